@@ -1,0 +1,75 @@
+// These tests run the real server on a simulated network, disk and clock.
+import json
+import server/access_test { Customer }
+import server/request_search
+import server/scenarios { TestClient, anonymous, as_user }
+import ./samples { small_design }
+
+fn with_server(scenario: fn()) { scenarios.run(main, scenario) }
+
+fn sign_up(name: Str) -> TestClient {
+  as_user(name).with_login(anonymous().post("/join", "name={name}&password={name}+password", :form))
+}
+
+fn log_in(name: Str) -> TestClient {
+  as_user(name)
+    .with_login(anonymous().post("/login", "name={name}&password={name}+password", :form))
+}
+
+// Returns the new study's path.
+fn create_study(coordinator: TestClient) -> Text {
+  "/studies/{coordinator.post("/studies", json.encode(small_design())).text_at("id")}"
+}
+
+test "a design that makes no sense is refused with the reason" with scenarios {
+  with_server(() => {
+    cora = sign_up("cora")
+    good = json.encode(small_design())
+    expect anonymous().post("/studies", good).status() == 401
+    expect cora.post("/studies", good).text_at("coordinator") == "cora"
+
+    for (part, replacement, reason) in [
+      (`["arctic"]`, `["arctic","arctic"]`, "a region twice"),
+      (`"first":2000,"last":2002`, `"first":2003,"last":2002`, "end before it begins"),
+      (`"first":2000,"last":2001`, `"first":1999,"last":2001`, "baseline inside"),
+      (`"first":2000,"last":2001`, `"first":2001,"last":2001`, "at least two years"),
+      (`"first":2050,"last":2051`, `"first":2002,"last":2051`, "after the test period"),
+      (`"first":2051,"last":2051`, `"first":2051,"last":2052`, "windows inside"),
+      (`"half_skill_error":1.000`, `"half_skill_error":0`, "half_skill_error"),
+    ] {
+      refused = cora.post("/studies", good.replace(part, replacement))
+      expect refused.status() == 400 and refused.contains(reason)
+    }
+
+    huge =
+      good.replace(`["arctic"]`, `["a","b","c"]`).replace(`2050,"last":2051`, `2050,"last":9999`)
+    expect cora.post("/studies", huge).contains("at most 200,000 values")
+  })
+}
+
+test "a coordinator has at most 100 studies" with scenarios {
+  with_server(() => {
+    cora = sign_up("cora")
+    for _ in 0..100 { _ = create_study(cora) }
+    expect cora.post("/studies", json.encode(small_design())).status() == 409
+    _ = create_study(sign_up("ann"))
+  })
+}
+
+fn set_up_customer(name: Str) -> Customer {
+  (coordinator, spare) = (sign_up(name), log_in(name))
+  _ = create_study(coordinator)
+  Customer { people: [coordinator], leavers: [(spare, spare.new_request("POST", "/logout", ""))] }
+}
+
+// This finds each route by itself, and fails if one customer can see or change another's data.
+test "each route keeps customers apart" with scenarios {
+  set_time_limit(5m)
+  access_test.run(with_server, set_up_customer)
+}
+
+// This sends thousands of generated requests, and fails if one breaks a rule in state.stet, causes
+// a panic or gets a 500.
+test "no sequence of requests breaks a rule" (seed: request_search.Seed) with scenarios {
+  request_search.run(with_server, seed, set_up_customer)
+}

@@ -1,0 +1,32 @@
+// These tests break each rule in `State.rules` on purpose. The routes never do, so nothing else
+// would notice if a rule were weakened or removed.
+import ./samples { small_design }
+
+fn party(name: Str) -> Party { Party { id: name, name } }
+
+// Cora coordinates the study "s".
+fn open_study() -> State {
+  var state = State {}
+  state.studies.insert("s", Study { coordinator: party("cora"), design: small_design() })
+  state
+}
+
+fn is_allowed(before: State, user_id: Str, make_edit: fn(edit State)) -> Bool {
+  var after = copy before, tx = saved_state.fake_tx(user_id, Moment.epoch())
+  make_edit(edit after)
+  saved_state.run_rules(before, after, edit tx)
+  tx.broken_rule is none
+}
+
+fn State.edit_study(edit self, change: fn(edit Study)) { expect @studies.update("s", change) }
+
+test "a study keeps the coordinator and design that it began with" {
+  study = Study { coordinator: party("ann"), design: small_design() }
+  expect is_allowed(open_study(), "ann", state => state.studies.insert("t", study))
+  expect not is_allowed(open_study(), "bo", state => state.studies.insert("t", study))
+  expect not is_allowed(open_study(), "ann", state => state.studies.put("s", study))
+  expect not is_allowed(open_study(), "cora", state => state.studies.remove("s"))
+  expect not is_allowed(open_study(), "cora", state => {
+    state.edit_study(own => own.design.half_skill_error = 2)
+  })
+}
