@@ -1,0 +1,72 @@
+// Arithmetic on monthly values, any of which may be missing. A missing month is none, and stays
+// none or is left out. Nothing here puts a number in its place.
+import ./design { Amount }
+
+// One value for each month of some whole years, from a January.
+pub type Months = List<Amount?>
+
+// The mean of the months that are given, to the nearest thousandth. Returns none if there are fewer
+// than `needed`. Halves round up whatever their sign, so adding a constant to every month adds just
+// that to the mean.
+pub fn mean(months: [Amount?], needed: Int) -> Amount? {
+  require needed >= 1
+  spec given = months.filter_map(month => month)
+  claim (result is not none) == (given.size >= needed)
+  claim if result is some(average) {
+    2 * (average.units * given.size - given.sum(value => value.units)).abs() <= given.size
+  }
+
+  values = months.filter_map(month => month)
+  if values.size < needed { return none }
+  total = values.sum(value => value.units)
+  Amount.units((2 * total + values.size).floor_div(2 * values.size))
+}
+
+// Subtracts month by month. A month is missing from the result if it's missing from either.
+pub fn minus(left: [Amount?], right: [Amount?]) -> Months {
+  require left.size == right.size
+  claim result.size == left.size
+  claim every at in 0..left.size {
+    if left[at] is some(a) and right[at] is some(b) {
+      result[at] is some(gap) and gap.units == a.units - b.units
+    } else {
+      result[at] is none
+    }
+  }
+
+  List.filled_by(left.size, at => difference(left[at], right[at]))
+}
+
+fn difference(left: Amount?, right: Amount?) -> Amount? { (try left) - (try right) }
+
+// The usual value of each calendar month in a baseline. Having twelve, and not one mean, takes the
+// seasons out, so that a gap in winter doesn't look like warming.
+pub type Normals = [Amount?; 12]
+
+// A calendar month has a normal if it's given in at least half of the baseline's years.
+pub fn normals(baseline: [Amount?]) -> Normals {
+  require baseline.size >= 12 and baseline.size % 12 == 0
+
+  years = baseline.size / 12
+  var found: Normals = [none; 12]
+  for month in 0..12 {
+    found[month] =
+      mean(List.filled_by(years, year => baseline[12 * year + month]), years.ceil_div(2))
+  }
+
+  found
+}
+
+// How far each month is from its normal. A month that has no normal becomes missing.
+pub fn anomalies(months: [Amount?], usual: Normals) -> Months {
+  claim result.size == months.size
+  claim every at in 0..months.size {
+    if months[at] is some(value) and usual[at % 12] is some(normal) {
+      result[at] is some(anomaly) and anomaly.units == value.units - normal.units
+    } else {
+      result[at] is none
+    }
+  }
+
+  List.filled_by(months.size, at => difference(months[at], usual[at % 12]))
+}

@@ -1,0 +1,61 @@
+import json
+import ./samples { climate, small_design, with_gaps }
+
+fn sent(regions: [(Text, Months)]) -> Sent { json.decode<Sent>(json.encode(Map.of_pairs(regions))) }
+
+fn steady(years: Int) -> Months { climate(years, _ => 0) }
+
+test "regions are put in the design's order, and have to match it" {
+  two = Design { ..small_design(), regions: ["arctic", "sahel"] }
+  (arctic, sahel) = (steady(3), climate(3, _ => 40_000))
+  expect arrange_test(two, sent([("sahel", sahel), ("arctic", arctic)])) == [arctic, sahel]
+  expect arrange_test(two, sent([("arctic", arctic)])) fails :missing_region(1)
+  expect arrange_test(
+    small_design(),
+    sent([("arctic", arctic), ("sahel", sahel)]),
+  ) fails :unknown_region
+  expect arrange_test(
+    small_design(),
+    sent([("arctic", steady(each(0, 2, 4)))]),
+  ) fails :wrong_length(0, 36)
+}
+
+test "a test series needs 80% of its months" {
+  enough = with_gaps(steady(3), [24, 25, 26, 27, 28, 29, 30])
+  expect arrange_test(small_design(), sent([("arctic", enough)])) == [enough]
+  expect arrange_test(
+    small_design(),
+    sent([("arctic", with_gaps(enough, [31]))]),
+  ) fails :too_sparse(0, 29)
+}
+
+test "a month with no normal doesn't count toward the 80%" {
+  no_winter_normals = with_gaps(steady(3), [0, 1, 2, 12, 13, 14])
+  expect arrange_test(small_design(), sent([("arctic", no_winter_normals)])) fails :too_sparse(
+    0,
+    29,
+  )
+}
+
+test "a bias, even a seasonal one, isn't an error" {
+  biased = climate(3, at => 5_000 - 700 * (at % 12))
+  expect errors(small_design(), [biased], [steady(3)]).all(error => error == some(0))
+}
+
+test "errors are measured from the baseline, where both sides have the month" {
+  later_baseline = Design { ..small_design(), baseline: Years { first: 2001, last: 2002 } }
+  warming = with_gaps(climate(3, at => 1_000 * (at / 12)), [1])
+  found = errors(later_baseline, [warming], [with_gaps(steady(3), [2])])
+  expect found[..4] == [some(-1.5), none, none, some(-1.5)]
+  expect found[12] == some(-0.5) and found[35] == some(0.5)
+}
+
+test "a gap in a window doesn't move its change, and a long one leaves it with none" {
+  future = climate(2, at => if at < 12 { 2_000 } else { 3_000 })
+  expect changes(small_design(), [steady(3)], [future]) == [[some(2), some(3)]]
+  expect changes(
+    small_design(),
+    [with_gaps(steady(3), [5])],
+    [with_gaps(future, [0, 1, 12, 13, 14])],
+  ) == [[some(2), none]]
+}
