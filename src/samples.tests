@@ -24,3 +24,8 @@ pub fn climate(years: Int, anomaly: fn(Int) -> Int) -> Months {
 pub fn with_gaps(months: Months, gaps: [Int]) -> Months {
   List.filled_by(months.size, at => if gaps.has(at) { none } else { months[at] })
 }
+
+// Errors in whole units.
+pub fn errors_of(values: [Int?]) -> Frozen<Months> {
+  Frozen.of(values.map(value => value.map(whole => Amount.units(1000 * whole))))
+}

@@ -1,0 +1,32 @@
+import ./samples { errors_of }
+
+test "errors that move together make a family, whatever their size" {
+  (wave, larger) = (errors_of([1, -1, 1, -1]), errors_of([30, -31, 29, -30]))
+  (opposite, unrelated) = (errors_of([-1, 1, -1, 1]), errors_of([1, 1, -1, -1]))
+  expect group([unrelated, wave, opposite, larger], 0.9) == [1, 2, 3, 2]
+  expect group([], 0.9).is_empty()
+}
+
+test "a chain of near copies is one family, in any order" {
+  // Each end correlates 0.707 with the middle, and not at all with the other.
+  (left, right) = (errors_of([1, -1, 1, -1]), errors_of([1, 1, -1, -1]))
+  middle = errors_of([2, 0, 0, -2])
+  expect group([left, right, middle], 0.707) == [1, 1, 1]
+  expect group([middle, left, right], 0.707) == [1, 1, 1]
+  expect group([left, right, middle], 0.708) == [1, 2, 3]
+}
+
+test "a gap doesn't hide a near copy" {
+  // If the gap were read as zero, these would correlate 0.
+  expect group([errors_of([1, -1, 2, -2, 90]), errors_of([1, -1, 2, -2, none])], 1) == [1, 1]
+}
+
+test "perfect models are related only to each other" {
+  (perfect, with_gap) = (errors_of([0, 0, 0, 0]), errors_of([0, none, 0, 0]))
+  expect group([perfect, errors_of([1, -1, 1, -1]), with_gap], 0.001) == [1, 2, 1]
+}
+
+test "the largest errors don't overflow" {
+  extreme = errors_of(List.filled_by(200_000, at => some(4_000_000 * (1 - 2 * (at % 2)))))
+  expect group([extreme, extreme], 1) == [1, 1]
+}
