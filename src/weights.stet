@@ -1,0 +1,103 @@
+// Each model's weight. This module is given only errors, which come from the test period.
+import ./design { Amount, Design, ErrorScale }
+import ./families
+import ./monthly { Months }
+
+pub type Weight = Decimal(9)
+
+// A perfect model's skill. It's large so that rounding doesn't show in a Weight.
+const full_skill = 1_000_000_000_000_000
+
+pub data Rating {
+  error: Amount,  // The root mean square, over the months compared.
+  months_compared: Int,
+  family: Int,
+  weight: Weight,
+  copy_of: Int? = none,  // The position of the first model that had just the same errors.
+}
+
+// Rates each model. They have to be in the order that they were sealed.
+//
+// Copies are set aside before anything is worked out, so that not even rounding can favor them. The
+// first keeps the whole weight, since sharing it would reward one of two models that differ only in
+// the future for submitting again.
+pub fn rate(design: Design, errors: [Frozen<Months>]) -> List<Rating> {
+  claim result.size == errors.size
+
+  distinct = without_copies(errors)
+  ratings = rate_distinct(design, distinct)
+  List.filled_by(errors.size, at => {
+    rating = ratings[distinct.find(errors[at]) else panic("a model or its original was kept")]
+    if errors[..at].find(errors[at]) is some(original) {
+      Rating { ..rating, weight: 0, copy_of: original }
+    } else {
+      rating
+    }
+  })
+}
+
+fn without_copies(errors: [Frozen<Months>]) -> List<Frozen<Months>> {
+  var distinct = List<Frozen<Months>>()
+  for model in errors { distinct.push_unique(model) }
+  distinct
+}
+
+fn rate_distinct(design: Design, errors: [Frozen<Months>]) -> List<Rating> {
+  claim result.size == errors.size
+  claim errors.is_empty() or result.sum(rating => rating.weight.units) == 1_000_000_000
+
+  if errors.is_empty() { return [] }
+  misses = errors.map(model => measure(model))
+  family = families.group(errors, design.family_correlation)
+  skills = misses.map(miss => miss.skill(design.half_skill_error))
+  whole: Weight = 1
+  weights = whole.split_by_weights(votes(skills, family)) else panic("every model has a vote")
+  List.filled_by(errors.size, at => Rating {
+    error: misses[at].root_mean_square(),
+    months_compared: misses[at].months,
+    family: family[at],
+    weight: weights[at],
+  })
+}
+
+// A family has as many votes as its best member has skill, and its members share them by skill.
+// They are rounded up, so that there's something to divide by even if every model is hopeless.
+fn votes(skills: [Int], family: [Int]) -> List<Int> {
+  var best = Map<Int, Int>(), total = Map<Int, Int>()
+  for at, skill in skills {
+    edit most = best.get_or_insert(family[at], 0)
+    most = max(most, skill)
+    total.get_or_insert(family[at], 0) += skill
+  }
+
+  List.filled_by(skills.size, at => {
+    best[family[at]].mul_div(skills[at], total[family[at]], :ceiling) else panic("a share fits")
+  })
+}
+
+// A model's squared errors, in millionths, added up over the months that have one.
+data Miss { months: Int, squares: i128 }
+
+fn measure(errors: [Amount?]) -> Miss {
+  var miss = Miss { months: 0, squares: 0 }
+  for month in errors {
+    error = month else continue
+    miss.months += 1
+    miss.squares += i128(error.units) * error.units
+  }
+
+  miss
+}
+
+fn Miss.root_mean_square(self) -> Amount {
+  root = (F64(@squares) / F64(@months)).sqrt()
+  Amount.units(root.round().to_int() else panic("coverage leaves some months to compare"))
+}
+
+// full_skill / (1 + (error / half_skill_error)²), rounded up.
+fn Miss.skill(self, half_skill_error: ErrorScale) -> Int {
+  scale = i128(half_skill_error.units) * half_skill_error.units * @months
+  skill = scale.mul_div(full_skill, scale + @squares, :ceiling)
+    else panic("coverage leaves some months to compare")
+  Int(skill)
+}
