@@ -23,6 +23,15 @@ pub data Rating {
 // the future for submitting again.
 pub fn rate(design: Design, errors: [Frozen<Months>]) -> List<Rating> {
   claim result.size == errors.size
+  claim every at in 0..errors.size {
+    result[at].weight
+      == if errors[..at].has(errors[at]) {
+        0
+      } else {
+        kept = without_copies(errors)
+        rate_distinct(design, kept)[kept.find(errors[at]) else 0].weight
+      }
+  }
 
   distinct = without_copies(errors)
   ratings = rate_distinct(design, distinct)
@@ -37,9 +46,56 @@ pub fn rate(design: Design, errors: [Frozen<Months>]) -> List<Rating> {
 }
 
 fn without_copies(errors: [Frozen<Months>]) -> List<Frozen<Months>> {
+  claim identical(result, firsts(errors))
+
   var distinct = List<Frozen<Months>>()
-  for model in errors { distinct.push_unique(model) }
+  for at, model in errors {
+    invariant identical(distinct, firsts(errors[..at]))
+
+    distinct.push_unique(model)
+  }
+
   distinct
+}
+
+spec fn firsts(errors: [Frozen<Months>]) -> [Frozen<Months>] {
+  claim every model in errors { result.has(model) }
+
+  last = errors.last() else return []
+  earlier = firsts(errors[..errors.size - 1])
+  if earlier.has(last) { earlier } else { earlier + [last] }
+}
+
+// A copy gets no weight and changes nobody else's, whatever is sealed before or after it.
+pub proof fn a_copy_gains_nothing(
+  design: Design,
+  without: [Frozen<Months>],
+  with_copy: [Frozen<Months>],
+  original: Size,
+  at: Size,
+) {
+  require original < at <= without.size
+  require with_copy == without[..at] + [without[original]] + without[at..]
+
+  claim if rate(design, with_copy) returns after { after[at].weight == 0 }
+  claim if rate(design, without) returns before and rate(design, with_copy) returns after {
+    every other in 0..without.size {
+      after[if other < at { other } else { other + 1 }].weight == before[other].weight
+    }
+  }
+
+  copy_is_dropped(without[..at], without[original], without[at..])
+}
+
+proof fn copy_is_dropped(
+  earlier: [Frozen<Months>],
+  model: Frozen<Months>,
+  later: [Frozen<Months>],
+) {
+  require earlier.has(model)
+  claim firsts(earlier + [model] + later) == firsts(earlier + later)
+
+  if not later.is_empty() { copy_is_dropped(earlier, model, later[..later.size - 1]) }
 }
 
 fn rate_distinct(design: Design, errors: [Frozen<Months>]) -> List<Rating> {
