@@ -2,7 +2,7 @@
 import json
 import server/access_test { Customer }
 import server/request_search
-import server/scenarios { TestClient, anonymous, as_user }
+import server/scenarios { Reply, TestClient, anonymous, as_user }
 import ./samples { small_design }
 
 fn with_server(scenario: fn()) { scenarios.run(main, scenario) }
@@ -19,6 +19,10 @@ fn log_in(name: Str) -> TestClient {
 // Returns the new study's path.
 fn create_study(coordinator: TestClient) -> Text {
   "/studies/{coordinator.post("/studies", json.encode(small_design())).text_at("id")}"
+}
+
+fn invite(coordinator: TestClient, study: Str, name: Str) -> Reply {
+  coordinator.post("{study}/centers", json.object().put("name", name).finish())
 }
 
 test "a design that makes no sense is refused with the reason" with scenarios {
@@ -56,16 +60,54 @@ test "a coordinator has at most 100 studies" with scenarios {
   })
 }
 
+test "anyone can look studies up, newest first" with scenarios {
+  with_server(() => {
+    cora = sign_up("cora")
+    oldest = create_study(cora)
+    for _ in 0..50 { _ = create_study(cora) }
+    expect anonymous().get(oldest).json_at("design") == json.encode(small_design())
+    expect anonymous().get("/studies/unknown").status() == 404
+
+    first = anonymous().get("/studies")
+    second = anonymous().get("/studies?from={first.text_at("next")}")
+    expect first.int_at("studies.size") == 50 and second.json_at("next") == "null"
+    expect oldest == "/studies/{second.text_at("studies.0.id")}"
+  })
+}
+
+test "only the coordinator invites centers, and can't be one" with scenarios {
+  with_server(() => {
+    (cora, ann) = (sign_up("cora"), sign_up("ann"))
+    study = create_study(cora)
+    expect invite(ann, study, "ann").status() == 403
+    expect invite(cora, study, "nobody").text_at("error") == "no_such_member"
+    expect invite(cora, study, "cora").text_at("error") == "coordinator_as_center"
+    for name in ["ann", "ANN"] {
+      expect invite(cora, study, name).json_at("centers") == `["ann"]`
+    }
+  })
+}
+
 fn set_up_customer(name: Str) -> Customer {
   (coordinator, spare) = (sign_up(name), log_in(name))
-  _ = create_study(coordinator)
-  Customer { people: [coordinator], leavers: [(spare, spare.new_request("POST", "/logout", ""))] }
+  center = sign_up("{name}-lab")
+  study = create_study(coordinator)
+  _ = invite(coordinator, study, "{name}-lab")
+  Customer {
+    people: [coordinator, center],
+    leavers: [(spare, spare.new_request("POST", "/logout", ""))],
+  }
 }
 
 // This finds each route by itself, and fails if one customer can see or change another's data.
 test "each route keeps customers apart" with scenarios {
   set_time_limit(5m)
-  access_test.run(with_server, set_up_customer)
+  access_test.run(with_server, set_up_customer, [
+    // Designs are public, and any member can be invited.
+    :shared("GET /studies"),
+    :shared("GET /studies/:id"),
+    :shared_input("POST /studies/:id/centers", "name"),
+  ])
 }
 
 // This sends thousands of generated requests, and fails if one breaks a rule in state.stet, causes

@@ -4,11 +4,16 @@ import server/store
 import ./design { Design }
 
 pub const max_studies_per_coordinator = 100
+pub const max_centers_per_study = 100
 
 // A member's name is kept beside their id, since it's published.
 pub data Party { id: Text, name: Text }
 
-pub data Study { coordinator: Party, design: Design }
+pub data Study { coordinator: Party, design: Design, centers: List<Party> = [] }
+
+pub fn Study.has_center(self, member_id: Str) -> Bool {
+  @centers.any(center => center.id == member_id)
+}
 
 pub data StudyIndexes { coordinator: store.Index<Text> }
 
@@ -41,5 +46,15 @@ pub State is saved_state.Stored {
     })
 
     tx.guard_rule("a study keeps the coordinator and design that it began with", design_is_fixed)
+
+    by_coordinator =
+      studies.all_old_rows(before.studies, study => study.coordinator.id == tx.user_id)
+    tx.guard_rule("only its coordinator changes a study", by_coordinator)
+
+    is_impartial = studies.all_changes(before.studies, (_, _, later) => {
+      later is some(study) and not study.has_center(study.coordinator.id)
+    })
+
+    tx.guard_rule("a study's coordinator isn't one of its centers", is_impartial)
   }
 }

@@ -20,6 +20,8 @@ fn is_allowed(before: State, user_id: Str, make_edit: fn(edit State)) -> Bool {
 
 fn State.edit_study(edit self, change: fn(edit Study)) { expect @studies.update("s", change) }
 
+fn State.invite(edit self, name: Str) { @edit_study(study => study.centers.push(party(name))) }
+
 test "a study keeps the coordinator and design that it began with" {
   study = Study { coordinator: party("ann"), design: small_design() }
   expect is_allowed(open_study(), "ann", state => state.studies.insert("t", study))
@@ -29,4 +31,10 @@ test "a study keeps the coordinator and design that it began with" {
   expect not is_allowed(open_study(), "cora", state => {
     state.edit_study(own => own.design.half_skill_error = 2)
   })
+}
+
+test "only its coordinator changes a study, and can't be one of its centers" {
+  expect is_allowed(open_study(), "cora", state => state.invite("bo"))
+  expect not is_allowed(open_study(), "bo", state => state.invite("bo"))
+  expect not is_allowed(open_study(), "cora", state => state.invite("cora"))
 }

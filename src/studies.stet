@@ -1,17 +1,28 @@
 // The routes for setting up a study and looking it up.
 import error
 import json { Json }
-import server/http { Created, Reply, Request, Response, SignedIn }
+import server/http { Anyone, Created, Reply, Request, Response, SignedIn }
 import server/verbs { Verbs }
-import ./design { Design }
-import ./state { database, max_studies_per_coordinator, Party, Study }
+import ./access
+import ./design { Design, Label }
+import ./state { database, max_centers_per_study, max_studies_per_coordinator, Party, Study }
 
-pub fn add_routes(edit router: http.Router<Text>) { router.write("POST /studies", create) }
+pub fn add_routes(edit router: http.Router<Text>) {
+  router.write("POST /studies", create)
+  router.read("GET /studies", list)
+  router.read("GET /studies/:id", show)
+  router.write("POST /studies/:id/centers", invite)
+}
 
-data StudyView is Json { id: Text, coordinator: Text, design: Design }
+data StudyView is Json { id: Text, coordinator: Text, centers: List<Text>, design: Design }
 
 fn view(id: Str, study: Study) -> StudyView {
-  StudyView { id, coordinator: study.coordinator.name, design: study.design }
+  StudyView {
+    id,
+    coordinator: study.coordinator.name,
+    centers: study.centers.map(center => center.name),
+    design: study.design,
+  }
 }
 
 fn create(caller: SignedIn<Text>, request: Request, design: Design) -> Response {
@@ -25,5 +36,45 @@ fn create(caller: SignedIn<Text>, request: Request, design: Design) -> Response 
     id = tx.new_id()
     state.studies.insert(id, study)
     Created(view(id, study)).respond()
+  })
+}
+
+data Cursor is http.Query { from: Text = "" }
+data StudyPage { studies: List<StudyView>, next: Text? }
+StudyPage is Json { writes_null = true }
+
+fn list(_: Anyone, request: Request, cursor: Cursor) -> StudyPage {
+  database.read(request, state => {
+    page = state.studies.all().reversed().page(cursor.from, 50, (id, study) => view(id, study))
+    StudyPage { studies: page.items, next: page.next }
+  })
+}
+
+fn show(_: Anyone, request: Request, id: Str) -> StudyView {
+  database.read(request, state => view(id, access.study(state, id)))
+}
+
+data Invitation is Json { name: Label }
+
+// Inviting a center again changes nothing.
+fn invite(caller: SignedIn<Text>, request: Request, id: Str, invitation: Invitation) -> Response {
+  database.write(request, caller, (state, tx) => {
+    var study = access.study_to_manage(state, tx, id)
+    member = tx.members.by_name(invitation.name)
+      else fail error.new(422, "Nobody has signed up with that name.", code: "no_such_member")
+    if member.id == study.coordinator.id {
+      fail error.new(422, "The coordinator knows the observations.", code: "coordinator_as_center")
+    }
+
+    if not study.has_center(member.id) {
+      if study.centers.size >= max_centers_per_study {
+        fail error.conflict("The study has too many centers.", code: "too_many_centers")
+      }
+
+      study.centers.push(Party { id: member.id, name: member.name })
+      state.studies.put(id, study)
+    }
+
+    http.json_of(200, view(id, study))
   })
 }
