@@ -8,14 +8,22 @@ import server/auth
 import server/config
 import server/http
 import server/members
+import server/private_rows
 import server/saved_state
+import server/saved_state_disk
+import ./access
 import ./accounts
+import ./observations
 import ./state { database }
 import ./studies
+
+// A stored series can only be read through these, whichever route tries.
+claim never uses private_rows.read_as except [access.read_own]
 
 fn add_routes(edit router: http.Router<Text>) {
   accounts.add_routes(edit router)
   studies.add_routes(edit router)
+  observations.add_routes(edit router)
   router.health("/healthz", () => true)
 }
 
@@ -31,7 +39,7 @@ fn main() {
 
   // Check the settings first, since opening the data may upgrade it, and that can't be undone.
   http_config.validate(host)
-  with saved_state.Store = database.open() {
+  with saved_state.Store = saved_state_disk.open(database) {
     cores.each(config.core_count(port), _ => {
       http.serve(
         host,

@@ -3,7 +3,9 @@ import json
 import server/access_test { Customer }
 import server/request_search
 import server/scenarios { Reply, TestClient, anonymous, as_user }
-import ./samples { small_design }
+import ./design { Design }
+import ./monthly { Months }
+import ./samples { climate, small_design, with_gaps }
 
 fn with_server(scenario: fn()) { scenarios.run(main, scenario) }
 
@@ -23,6 +25,16 @@ fn create_study(coordinator: TestClient) -> Text {
 
 fn invite(coordinator: TestClient, study: Str, name: Str) -> Reply {
   coordinator.post("{study}/centers", json.object().put("name", name).finish())
+}
+
+fn arctic(months: Months) -> Map<Text, Months> { Map.of_pairs([("arctic", months)]) }
+
+fn observations_body(months: Months) -> Text { json.object().put("test", arctic(months)).finish() }
+
+fn steady() -> Months { climate(3, _ => 0) }
+
+fn observe(coordinator: TestClient, study: Str, months: Months) -> Reply {
+  coordinator.put("{study}/observations", observations_body(months))
 }
 
 test "a design that makes no sense is refused with the reason" with scenarios {
@@ -88,11 +100,56 @@ test "only the coordinator invites centers, and can't be one" with scenarios {
   })
 }
 
+test "only the coordinator sets and sees the observations" with scenarios {
+  with_server(() => {
+    (cora, ann) = (sign_up("cora"), sign_up("ann"))
+    study = create_study(cora)
+    _ = invite(cora, study, "ann")
+    expect observe(ann, study, steady()).status() == 403
+    for months in [steady(), with_gaps(steady(), [3])] {
+      expect observe(cora, study, months).status() == 204
+      expect cora.get("{study}/observations").body == observations_body(months)
+    }
+
+    expect ann.get("{study}/observations").status() == 404
+    expect anonymous().get("{study}/observations").status() == 401
+  })
+}
+
+test "a series that doesn't fit the design is refused with the reason" with scenarios {
+  with_server(() => {
+    cora = sign_up("cora")
+    study = create_study(cora)
+    good = observations_body(steady())
+    for (body, code) in [
+      (good.replace("arctic", "sahel"), "unknown_region"),
+      (`{"test":{}}`, "missing_region"),
+      (observations_body(climate(2, _ => 0)), "wrong_length"),
+      (observations_body(List.filled(36, none)), "too_sparse"),
+    ] {
+      refused = cora.put("{study}/observations", body)
+      expect refused.status() == 422 and refused.text_at("error") == code
+    }
+
+    for value in ["1e20", "1000000.001", "260.0001", `"NaN"`] {
+      expect cora.put("{study}/observations", good.replace("260.000", value)).status() == 400
+    }
+
+    expect cora.get("{study}/observations").status() == 404
+  })
+}
+
 fn set_up_customer(name: Str) -> Customer {
   (coordinator, spare) = (sign_up(name), log_in(name))
   center = sign_up("{name}-lab")
   study = create_study(coordinator)
   _ = invite(coordinator, study, "{name}-lab")
+  _ = observe(coordinator, study, steady())
+  _ = coordinator.post("/studies", json.encode(Design {
+    ..small_design(),
+    regions: ["north", "south"],
+  }))
+
   Customer {
     people: [coordinator, center],
     leavers: [(spare, spare.new_request("POST", "/logout", ""))],

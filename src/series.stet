@@ -34,6 +34,17 @@ pub fn arrange(design: Design, period: Years, sent: Sent) -> Series {
   series
 }
 
+// The reverse of `arrange`.
+pub fn as_sent(design: Design, series: Series) -> Sent {
+  var sent = Sent()
+  for region, name in design.regions {
+    sent[name] =
+      series[region].map(month => month.map(value => Reading.of(value) else panic("it was sent")))
+  }
+
+  sent
+}
+
 // Like `arrange`, and also fails if a region has too few months left once it's on the baseline.
 pub fn arrange_test(design: Design, sent: Sent) -> Series {
   series = arrange(design, design.test_period, sent)

@@ -1,7 +1,9 @@
 // The stored data, and the rules that every change to it has to pass.
+import server/private_rows { Private }
 import server/saved_state { Tx }
 import server/store
 import ./design { Design }
+import ./series { Series }
 
 pub const max_studies_per_coordinator = 100
 pub const max_centers_per_study = 100
@@ -23,6 +25,9 @@ pub StudyIndexes is store.Indexes<Text, Study> {
 
 pub type State {
   pub studies: store.Table<Text, Study, store.InMemory, StudyIndexes> = store.Table(),
+
+  // By study. Series are large and seldom read, so they're kept on disk.
+  pub observations: store.Table<Text, Private<Series>, store.OnDisk> = store.Table(),
 }
 
 pub State is store.Tables
@@ -34,7 +39,7 @@ pub State is saved_state.Stored {
 
   fn rules(before: State, after: State, edit tx: Tx) {
     // A new table won't compile until it's listed here.
-    State { studies } = after
+    State { studies, observations } = after
 
     design_is_fixed = studies.all_changes(before.studies, (_, earlier, later) => {
       study = later else return false
@@ -56,5 +61,14 @@ pub State is saved_state.Stored {
     })
 
     tx.guard_rule("a study's coordinator isn't one of its centers", is_impartial)
+
+    held_by_coordinator = observations.all_changes(before.observations, (id, _, later) => {
+      later is some(row)
+        and row.owner == tx.user_id
+        and studies.get(id) is some(study)
+        and study.coordinator.id == tx.user_id
+    })
+
+    tx.guard_rule("only a study's coordinator holds its observations", held_by_coordinator)
   }
 }

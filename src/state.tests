@@ -38,3 +38,14 @@ test "only its coordinator changes a study, and can't be one of its centers" {
   expect not is_allowed(open_study(), "bo", state => state.invite("bo"))
   expect not is_allowed(open_study(), "cora", state => state.invite("cora"))
 }
+
+fn State.hold(edit self, study: Str, owner: Str) {
+  @observations.put(study, Private(owner, Series()))
+}
+
+test "only a study's coordinator holds its observations" {
+  expect is_allowed(open_study(), "cora", state => state.hold("s", "cora"))
+  expect not is_allowed(open_study(), "bo", state => state.hold("s", each("bo", "cora")))
+  expect not is_allowed(open_study(), "cora", state => state.hold("s", "bo"))
+  expect not is_allowed(open_study(), "cora", state => state.hold("unknown", "cora"))
+}
