@@ -6,7 +6,7 @@ import error
 import server/http { SignedIn }
 import server/private_rows { Private }
 import server/saved_state { Tx }
-import ./state { State, Study }
+import ./state { Party, Receipt, State, Study }
 
 pub fn study(state: State, id: Str) -> Study { error.found(state.studies.get(id)) }
 
@@ -18,6 +18,32 @@ pub fn study_to_manage(state: State, tx: Tx, id: Str) -> Study {
   }
 
   found
+}
+
+// Returns this change's caller as one of the study's centers.
+pub fn center(of: Study, tx: Tx) -> Party {
+  invited = of.centers.first_where(party => party.id == tx.user_id) else fail not_invited()
+  invited
+}
+
+fn not_invited() -> error.Error {
+  error.forbidden("You haven't been invited to this study.", code: "not_invited")
+}
+
+// The coordinator sees every receipt, to know when to close. A center sees only its own.
+pub fn receipts(state: State, caller: SignedIn<Text>, id: Str) -> List<(Text, Receipt)> {
+  found = study(state, id)
+  is_coordinator = found.coordinator.id == caller.id
+  if not is_coordinator and not found.has_center(caller.id) { fail not_invited() }
+  state.receipts.all().under(id).to_list().filter_map((((_, submission), receipt)) => {
+    if is_coordinator or receipt.center.id == caller.id { (submission, receipt) } else { none }
+  })
+}
+
+pub fn check_sealed_by_caller(state: State, tx: Tx, id: Str, submission: Str) {
+  if error.found(state.receipts.get((id, submission))).center.id != tx.user_id {
+    fail error.not_found()
+  }
 }
 
 // Someone else's row gets 404, as if it didn't exist.

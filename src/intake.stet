@@ -13,6 +13,10 @@ pub fn test_series(design: Design, sent: Sent) -> Series {
   series.arrange_test(design, sent) catch misfit { fail refusal(:test, misfit) }
 }
 
+pub fn future_series(design: Design, sent: Sent) -> Series {
+  series.arrange(design, design.future_period, sent) catch misfit { fail refusal(:future, misfit) }
+}
+
 fn refusal(part: Part, misfit: Misfit) -> error.Error {
   match misfit {
     :unknown_region => error.new(

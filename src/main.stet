@@ -16,6 +16,7 @@ import ./accounts
 import ./observations
 import ./state { database }
 import ./studies
+import ./submissions
 
 // A stored series can only be read through these, whichever route tries.
 claim never uses private_rows.read_as except [access.read_own]
@@ -24,6 +25,7 @@ fn add_routes(edit router: http.Router<Text>) {
   accounts.add_routes(edit router)
   studies.add_routes(edit router)
   observations.add_routes(edit router)
+  submissions.add_routes(edit router)
   router.health("/healthz", () => true)
 }
 

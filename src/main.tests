@@ -1,8 +1,10 @@
 // These tests run the real server on a simulated network, disk and clock.
 import json
+import tasks
 import server/access_test { Customer }
 import server/request_search
 import server/scenarios { Reply, TestClient, anonymous, as_user }
+import server/two_worlds
 import ./design { Design }
 import ./monthly { Months }
 import ./samples { climate, small_design, with_gaps }
@@ -35,6 +37,32 @@ fn steady() -> Months { climate(3, _ => 0) }
 
 fn observe(coordinator: TestClient, study: Str, months: Months) -> Reply {
   coordinator.put("{study}/observations", observations_body(months))
+}
+
+data Cast { cora: TestClient, ann: TestClient, bo: TestClient, study: Text }
+
+// Cora has invited Ann and Bo, and holds steady observations.
+fn ready_study() -> Cast {
+  (cora, ann, bo) = (sign_up("cora"), sign_up("ann"), sign_up("bo"))
+  study = create_study(cora)
+  for name in ["ann", "bo"] { _ = invite(cora, study, name) }
+  _ = observe(cora, study, steady())
+  Cast { cora, ann, bo, study }
+}
+
+fn submission_body(model: Str, test: Months, future: Months) -> Text {
+  json.object().put("model", model).put("test", arctic(test)).put("future", arctic(future)).finish()
+}
+
+// Right in the baseline, and then off by `size`, with a sign that flips every `run` months.
+fn wobbling(run: Int, size: Int) -> Months {
+  climate(3, at => if at < 24 { 0 } else { 1_000 * size * (1 - 2 * (at / run % 2)) })
+}
+
+// Models with different runs of 1, 2 or 6 months are unrelated, and are equally good.
+fn seal(center: TestClient, study: Str, model: Str, run: Int, warming: Int) -> Reply {
+  body = submission_body(model, wobbling(run, 3), climate(2, _ => 1_000 * warming))
+  center.post("{study}/submissions", body)
 }
 
 test "a design that makes no sense is refused with the reason" with scenarios {
@@ -139,17 +167,82 @@ test "a series that doesn't fit the design is refused with the reason" with scen
   })
 }
 
-fn set_up_customer(name: Str) -> Customer {
-  (coordinator, spare) = (sign_up(name), log_in(name))
-  center = sign_up("{name}-lab")
-  study = create_study(coordinator)
-  _ = invite(coordinator, study, "{name}-lab")
-  _ = observe(coordinator, study, steady())
-  _ = coordinator.post("/studies", json.encode(Design {
-    ..small_design(),
-    regions: ["north", "south"],
-  }))
+test "only its center reads or withdraws a submission, and the coordinator sees its receipt"
+    with scenarios {
+  with_server(() => {
+    Cast { cora, ann, bo, study } = ready_study()
+    body = submission_body("A1", with_gaps(steady(), [30]), List.filled(24, none))
+    eve = sign_up("eve")
+    expect eve.get("{study}/submissions").status() == 403
+    for other in [cora, eve] {
+      expect other.post("{study}/submissions", body).status() == 403
+    }
 
+    sealed = "{study}/submissions/{ann.post("{study}/submissions", body).text_at("id")}"
+    for other in [cora, bo] {
+      expect other.get(sealed).status() == 404 and other.delete(sealed).status() == 404
+    }
+
+    expect ann.get(sealed).body == body
+    expect cora.get("{study}/submissions").text_at("submissions.0.model") == "A1"
+    expect ann.get("{study}/submissions").int_at("submissions.size") == 1
+    expect bo.get("{study}/submissions").int_at("submissions.size") == 0
+
+    expect seal(ann, study, "A1", 1, 2).text_at("error") == "already_sealed"
+    expect ann.delete(sealed).status() == 204 and ann.get(sealed).status() == 404
+    expect seal(ann, study, "A1", 1, 2).status() == 201
+    short = submission_body("A2", steady(), climate(1, _ => 0))
+    expect ann.post("{study}/submissions", short).text_at("error") == "wrong_length"
+  })
+}
+
+test "a center has at most 20 submissions, and a study 100" with scenarios {
+  with_server(() => {
+    Cast { cora, ann, study, .. } = ready_study()
+    for number in 0..5 {
+      center = sign_up("center{number}")
+      _ = invite(cora, study, "center{number}")
+      for model in 0..20 { expect seal(center, study, "m{model}", 1, 2).status() == 201 }
+      expect seal(center, study, "extra", 1, 2).text_at("error") == "center_full"
+    }
+
+    expect seal(ann, study, "extra", 1, 2).text_at("error") == "study_full"
+  })
+}
+
+test "when a model is sent twice at once, it's sealed once" with scenarios {
+  with_server(() => {
+    Cast { ann, study, .. } = ready_study()
+    statuses =
+      simulate(only: [], () => tasks.map_index(2, _ => seal(ann, study, "A1", 1, 2).status()))
+    expect statuses.has(201) and statuses.has(409)
+  })
+}
+
+test "nobody else can tell what Ann has sealed, even by sending the same" with scenarios {
+  two_worlds.run(with_server, worlds => {
+    Cast { cora, ann, bo, study } = ready_study()
+    _ = worlds.secretly_either(
+      owner: ann,
+      outsiders: [cora, bo, anonymous()],
+      () => seal(ann, study, "A1", 1, 2),
+      () => seal(ann, study, "A1", 2, 3),
+    )
+    _ = seal(bo, study, "B1", 1, 2)
+  })
+}
+
+fn set_up_customer(name: Str) -> Customer {
+  (coordinator, spare, center) = (sign_up(name), log_in(name), sign_up("{name}-lab"))
+  design = Design { ..small_design(), regions: ["north", "south"] }
+  study = "/studies/{coordinator.post("/studies", json.encode(design)).text_at("id")}"
+  _ = invite(coordinator, study, "{name}-lab")
+
+  test = Map.of_pairs([("north", steady()), ("south", steady())])
+  future = Map.of_pairs([("north", climate(2, _ => 1_000)), ("south", climate(2, _ => 0))])
+  _ = coordinator.put("{study}/observations", json.object().put("test", test).finish())
+  body = json.object().put("model", "{name}-1").put("test", test).put("future", future).finish()
+  _ = center.post("{study}/submissions", body)
   Customer {
     people: [coordinator, center],
     leavers: [(spare, spare.new_request("POST", "/logout", ""))],

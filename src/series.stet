@@ -11,6 +11,8 @@ pub type Sent = Map<Text, List<Reading?>>
 // One period's readings for each of a study's regions, in the design's order.
 pub type Series = List<Months>
 
+pub data Projection { test: Series, future: Series }
+
 // `region` is a position in the design's list.
 pub type Misfit =
   | unknown_region

@@ -2,11 +2,13 @@
 import server/private_rows { Private }
 import server/saved_state { Tx }
 import server/store
-import ./design { Design }
-import ./series { Series }
+import ./design { Design, Label }
+import ./series { Projection, Series }
 
 pub const max_studies_per_coordinator = 100
 pub const max_centers_per_study = 100
+pub const max_submissions_per_study = 100
+pub const max_submissions_per_center = 20
 
 // A member's name is kept beside their id, since it's published.
 pub data Party { id: Text, name: Text }
@@ -16,6 +18,9 @@ pub data Study { coordinator: Party, design: Design, centers: List<Party> = [] }
 pub fn Study.has_center(self, member_id: Str) -> Bool {
   @centers.any(center => center.id == member_id)
 }
+
+// What's known of a submission while it's sealed.
+pub data Receipt { center: Party, model: Label, sealed_at: Moment }
 
 pub data StudyIndexes { coordinator: store.Index<Text> }
 
@@ -28,6 +33,10 @@ pub type State {
 
   // By study. Series are large and seldom read, so they're kept on disk.
   pub observations: store.Table<Text, Private<Series>, store.OnDisk> = store.Table(),
+
+  // By study and submission. The submissions' ids sort in the order that they were sealed.
+  pub receipts: store.Table<(Text, Text), Receipt> = store.Table(),
+  pub projections: store.Table<(Text, Text), Private<Projection>, store.OnDisk> = store.Table(),
 }
 
 pub State is store.Tables
@@ -39,7 +48,7 @@ pub State is saved_state.Stored {
 
   fn rules(before: State, after: State, edit tx: Tx) {
     // A new table won't compile until it's listed here.
-    State { studies, observations } = after
+    State { studies, observations, receipts, projections } = after
 
     design_is_fixed = studies.all_changes(before.studies, (_, earlier, later) => {
       study = later else return false
@@ -70,5 +79,30 @@ pub State is saved_state.Stored {
     })
 
     tx.guard_rule("only a study's coordinator holds its observations", held_by_coordinator)
+
+    by_own_center = receipts.all_changes(
+      before.receipts,
+      (key, earlier, later) => match (earlier, later) {
+        (none, some(sealed)) => sealed.center.id == tx.user_id
+          and projections.has(key)
+          and studies.get(key.0) is some(study)
+          and study.has_center(tx.user_id)
+        (some(withdrawn), none) => withdrawn.center.id == tx.user_id and not projections.has(key)
+        else => false
+      },
+    )
+
+    tx.guard_rule("a center seals and withdraws only its own submissions", by_own_center)
+
+    stays_sealed = projections.all_changes(
+      before.projections,
+      (key, earlier, later) => match (earlier, later) {
+        (none, some(sealed)) => sealed.owner == tx.user_id and receipts.has(key)
+        (some(_), none) => not receipts.has(key)
+        else => false
+      },
+    )
+
+    tx.guard_rule("a projection comes and goes with its receipt, and is never edited", stays_sealed)
   }
 }

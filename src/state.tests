@@ -49,3 +49,43 @@ test "only a study's coordinator holds its observations" {
   expect not is_allowed(open_study(), "cora", state => state.hold("s", "bo"))
   expect not is_allowed(open_study(), "cora", state => state.hold("unknown", "cora"))
 }
+
+fn State.seal(edit self, submission: Str, center: Str) {
+  receipt = Receipt { center: party(center), model: "m", sealed_at: Moment.epoch() }
+  @receipts.put(("s", submission), receipt)
+  @projections.put(("s", submission), Private(center, Projection { test: [], future: [] }))
+}
+
+fn State.withdraw(edit self, submission: Str) {
+  @receipts.remove(("s", submission))
+  @projections.remove(("s", submission))
+}
+
+// Ann and Bo are centers, and Ann has sealed "1".
+fn study_with_submission() -> State {
+  var state = open_study()
+  for center in ["ann", "bo"] { state.invite(center) }
+  state.seal("1", "ann")
+  state
+}
+
+test "a center seals and withdraws only its own submissions" {
+  before = study_with_submission()
+  expect is_allowed(before, "bo", state => state.seal("2", "bo"))
+  expect not is_allowed(before, "bo", state => state.seal("2", "ann"))
+  expect not is_allowed(before, "cora", state => state.seal("2", "cora"))
+  expect is_allowed(before, "ann", state => state.withdraw("1"))
+  expect not is_allowed(before, each("bo", "cora"), state => state.withdraw("1"))
+}
+
+test "a projection comes and goes with its receipt, and is never edited" {
+  before = study_with_submission()
+  edited = Private("ann", Projection { test: [[1]], future: [] })
+  expect not is_allowed(
+    before,
+    "ann",
+    state => state.projections.put(("s", each("1", "2")), edited),
+  )
+  expect not is_allowed(before, "ann", state => state.projections.remove(("s", "1")))
+  expect not is_allowed(before, "ann", state => state.receipts.remove(("s", "1")))
+}

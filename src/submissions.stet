@@ -1,0 +1,93 @@
+// The routes for sealing a model's projection, reading it back and withdrawing it.
+import error
+import json { Json }
+import server/http { Created, Reply, Request, Response, SignedIn }
+import server/private_rows { Private }
+import server/verbs { Verbs }
+import ./access
+import ./design { Label }
+import ./intake
+import ./series { Projection, Sent }
+import ./state { database, max_submissions_per_center, max_submissions_per_study, Receipt }
+
+pub fn add_routes(edit router: http.Router<Text>) {
+  router.with(intake.large_body, group => group.write("POST /studies/:id/submissions", seal))
+  router.read("GET /studies/:id/submissions", list)
+  router.read("GET /studies/:id/submissions/:submission", show)
+  router.write("DELETE /studies/:id/submissions/:submission", withdraw)
+}
+
+data Submission is Json { model: Label, test: Sent, future: Sent }
+data ReceiptView is Json { id: Text, center: Text, model: Text, sealed_at: Moment }
+data ReceiptList is Json { submissions: List<ReceiptView> }
+
+fn view(id: Str, receipt: Receipt) -> ReceiptView {
+  ReceiptView {
+    id,
+    center: receipt.center.name,
+    model: receipt.model,
+    sealed_at: receipt.sealed_at,
+  }
+}
+
+// A copy is accepted like any other, since refusing it would tell the sender what's been sealed.
+fn seal(caller: SignedIn<Text>, request: Request, id: Str, sent: Submission) -> Response {
+  database.write(request, caller, (state, tx) => {
+    study = access.study(state, id)
+    receipt = Receipt { center: access.center(study, tx), model: sent.model, sealed_at: tx.now }
+    check_room(state.receipts.all().under(id).values(), receipt)
+    projection = Projection {
+      test: intake.test_series(study.design, sent.test),
+      future: intake.future_series(study.design, sent.future),
+    }
+
+    submission = tx.new_id()
+    state.receipts.insert((id, submission), receipt)
+    state.projections.insert((id, submission), Private(tx.user_id, projection))
+    Created(view(submission, receipt)).respond()
+  })
+}
+
+fn check_room(sealed: [Receipt], new: Receipt) {
+  own = sealed.filter(receipt => receipt.center.id == new.center.id)
+  if own.any(receipt => receipt.model == new.model) {
+    fail error.conflict("You've sealed that model. Withdraw it first.", code: "already_sealed")
+  }
+
+  if own.size >= max_submissions_per_center {
+    fail error.conflict("You have too many submissions in this study.", code: "center_full")
+  }
+
+  if sealed.size >= max_submissions_per_study {
+    fail error.conflict("The study has too many submissions.", code: "study_full")
+  }
+}
+
+fn list(caller: SignedIn<Text>, request: Request, id: Str) -> ReceiptList {
+  database.read(request, state => {
+    receipts = access.receipts(state, caller, id)
+    ReceiptList { submissions: receipts.map(((submission, receipt)) => view(submission, receipt)) }
+  })
+}
+
+fn show(caller: SignedIn<Text>, request: Request, id: Str, submission: Str) -> Submission {
+  database.read(request, state => {
+    projection = access.read_own(caller, error.found(state.projections.get((id, submission))))
+    receipt = state.receipts.get((id, submission)) else panic("a projection has a receipt")
+    design = access.study(state, id).design
+    Submission {
+      model: receipt.model,
+      test: series.as_sent(design, projection.test),
+      future: series.as_sent(design, projection.future),
+    }
+  })
+}
+
+fn withdraw(caller: SignedIn<Text>, request: Request, id: Str, submission: Str) -> Response {
+  database.write(request, caller, (state, tx) => {
+    access.check_sealed_by_caller(state, tx, id, submission)
+    state.receipts.remove((id, submission))
+    state.projections.remove((id, submission))
+    http.empty(204)
+  })
+}
