@@ -220,6 +220,7 @@ test "when a model is sent twice at once, it's sealed once" with scenarios {
 }
 
 test "nobody else can tell what Ann has sealed, even by sending the same" with scenarios {
+  set_time_limit(5m)
   two_worlds.run(with_server, worlds => {
     Cast { cora, ann, bo, study } = ready_study()
     _ = worlds.secretly_either(

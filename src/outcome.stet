@@ -1,0 +1,61 @@
+// What closing works out about each submission. The ranges all follow from that.
+import ./design { Amount, Design }
+import ./monthly { Months }
+import ./ranges { Candidate, Range }
+import ./series { Projection, Series }
+import ./weights { Rating }
+
+// A mean change for each region and then each window.
+pub type Changes = List<List<Amount?>>
+
+// All that's needed of one submission, so that closing can read them one at a time.
+pub data Measured { submission: Text, errors: Frozen<Months>, changes: Changes }
+
+pub data Assessed { submission: Text, rating: Rating, changes: Changes }
+
+// The submissions, in the order that they were sealed.
+pub type Outcome = List<Assessed>
+
+pub fn measure(
+  design: Design,
+  observed: Series,
+  submission: Str,
+  projection: Projection,
+) -> Measured {
+  // The errors don't depend on the future.
+  claim result.errors.value == series.errors(design, projection.test, observed)
+
+  Measured {
+    submission,
+    errors: Frozen.of(series.errors(design, projection.test, observed)),
+    changes: series.changes(design, projection.test, projection.future),
+  }
+}
+
+pub fn assess(design: Design, measured: [Measured]) -> Outcome {
+  // The weights depend on nothing but the errors.
+  claim result.size == measured.size
+  claim every at in 0..measured.size {
+    result[at].submission == measured[at].submission
+      and result[at].rating == weights.rate(design, measured.map(model => model.errors))[at]
+  }
+
+  ratings = weights.rate(design, measured.map(model => model.errors))
+  List.filled_by(measured.size, at => Assessed {
+    submission: measured[at].submission,
+    rating: ratings[at],
+    changes: measured[at].changes,
+  })
+}
+
+// `region` and `window` are positions in the design's lists.
+pub fn range(outcome: Outcome, region: Int, window: Int, left_out_family: Int?) -> Range {
+  candidates = outcome.map(model => Candidate {
+    submission: model.submission,
+    family: model.rating.family,
+    weight: model.rating.weight,
+    change: model.changes[region][window],
+  })
+
+  ranges.combine(candidates, left_out_family)
+}
