@@ -1,11 +1,12 @@
 // Who may do what. Handlers don't test the caller themselves.
 //
 // Anyone may see a study's design and centers. Only its coordinator may manage it. A series can be
-// read only by whoever sent it.
+// read only by whoever sent it, and by the weighing once the study has closed.
 import error
 import server/http { SignedIn }
 import server/private_rows { Private }
 import server/saved_state { Tx }
+import ./series { Projection, Series }
 import ./state { Party, Receipt, State, Study }
 
 pub fn study(state: State, id: Str) -> Study { error.found(state.studies.get(id)) }
@@ -52,4 +53,22 @@ pub fn read_own<T: Copy + Owned>(caller: SignedIn<Text>, stored: Private<T>) -> 
 
   row = stored.read(private_rows.read_as(caller.id)) else fail error.not_found()
   row
+}
+
+pub fn unseal_observations(state: State, id: Str) -> Series {
+  claim state.is_closed(id)
+
+  if not state.is_closed(id) { panic("only a closed study is weighed") }
+  stored = state.observations.get(id) else panic("a closed study has observations")
+  observed = stored.read(private_rows.read_as(stored.owner)) else panic("that's its owner")
+  observed
+}
+
+pub fn unseal_projection(state: State, id: Str, submission: Str) -> Projection {
+  claim state.is_closed(id)
+
+  if not state.is_closed(id) { panic("only a closed study is weighed") }
+  stored = state.projections.get((id, submission)) else panic("a receipt has a projection")
+  projection = stored.read(private_rows.read_as(stored.owner)) else panic("that's its owner")
+  projection
 }

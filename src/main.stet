@@ -13,19 +13,28 @@ import server/saved_state
 import server/saved_state_disk
 import ./access
 import ./accounts
+import ./closing
 import ./observations
 import ./state { database }
 import ./studies
 import ./submissions
 
 // A stored series can only be read through these, whichever route tries.
-claim never uses private_rows.read_as except [access.read_own]
+claim never uses private_rows.read_as except [
+  access.read_own,
+  access.unseal_observations,
+  access.unseal_projection,
+]
+
+claim never uses access.unseal_observations except [closing.weigh]
+claim never uses access.unseal_projection except [closing.weigh]
 
 fn add_routes(edit router: http.Router<Text>) {
   accounts.add_routes(edit router)
   studies.add_routes(edit router)
   observations.add_routes(edit router)
   submissions.add_routes(edit router)
+  closing.add_routes(edit router)
   router.health("/healthz", () => true)
 }
 

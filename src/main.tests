@@ -233,6 +233,35 @@ test "nobody else can tell what Ann has sealed, even by sending the same" with s
   })
 }
 
+fn close(coordinator: TestClient, study: Str) -> Reply { coordinator.post("{study}/close", "") }
+
+test "a study closes once it has observations and a submission, and then takes no changes"
+    with scenarios {
+  with_server(() => {
+    Cast { cora, ann, bo, study } = ready_study()
+    expect close(cora, create_study(cora)).text_at("error") == "no_observations"
+    expect close(cora, study).text_at("error") == "no_submissions"
+    id = seal(ann, study, "A1", 1, 2).text_at("id")
+    expect close(ann, study).status() == 403
+    expect anonymous().get(study).json_at("closed_at") == "null"
+    expect close(cora, study).status() == 202
+    expect anonymous().get(study).json_at("closed_at") != "null"
+
+    for late in [
+      seal(bo, study, "B1", 2, 3),
+      ann.delete("{study}/submissions/{id}"),
+      observe(cora, study, wobbling(1, 3)),
+      invite(cora, study, "bo"),
+      close(cora, study),
+    ] {
+      expect late.status() == 409 and late.text_at("error") == "closed"
+    }
+
+    expect cora.get("{study}/submissions/{id}").status() == 404
+    expect ann.get("{study}/observations").status() == 404
+  })
+}
+
 fn set_up_customer(name: Str) -> Customer {
   (coordinator, spare, center) = (sign_up(name), log_in(name), sign_up("{name}-lab"))
   design = Design { ..small_design(), regions: ["north", "south"] }

@@ -1,8 +1,10 @@
 // The stored data, and the rules that every change to it has to pass.
+import error
 import server/private_rows { Private }
 import server/saved_state { Tx }
 import server/store
 import ./design { Design, Label }
+import ./outcome { Outcome }
 import ./series { Projection, Series }
 
 pub const max_studies_per_coordinator = 100
@@ -13,7 +15,16 @@ pub const max_submissions_per_center = 20
 // A member's name is kept beside their id, since it's published.
 pub data Party { id: Text, name: Text }
 
-pub data Study { coordinator: Party, design: Design, centers: List<Party> = [] }
+pub data Study {
+  coordinator: Party,
+  design: Design,
+  centers: List<Party> = [],
+  closed_at: Moment? = none,
+}
+
+pub fn Study.check_open(self) {
+  if @closed_at is not none { fail error.conflict("The study has closed.", code: "closed") }
+}
 
 pub fn Study.has_center(self, member_id: Str) -> Bool {
   @centers.any(center => center.id == member_id)
@@ -37,18 +48,26 @@ pub type State {
   // By study and submission. The submissions' ids sort in the order that they were sealed.
   pub receipts: store.Table<(Text, Text), Receipt> = store.Table(),
   pub projections: store.Table<(Text, Text), Private<Projection>, store.OnDisk> = store.Table(),
+
+  // By study, once it has closed and been weighed.
+  pub outcomes: store.Table<Text, Outcome, store.OnDisk> = store.Table(),
 }
 
 pub State is store.Tables
+
+pub fn State.is_closed(self, id: Str) -> Bool {
+  @studies.get(id) is some(study) and study.closed_at is not none
+}
 
 pub const database = saved_state.Database<State>.new()
 
 pub State is saved_state.Stored {
   keeps_members = true
+  keeps_jobs = true
 
   fn rules(before: State, after: State, edit tx: Tx) {
     // A new table won't compile until it's listed here.
-    State { studies, observations, receipts, projections } = after
+    State { studies, observations, receipts, projections, outcomes } = after
 
     design_is_fixed = studies.all_changes(before.studies, (_, earlier, later) => {
       study = later else return false
@@ -104,5 +123,23 @@ pub State is saved_state.Stored {
     )
 
     tx.guard_rule("a projection comes and goes with its receipt, and is never edited", stays_sealed)
+
+    closing_is_final = studies.all_old_rows(before.studies, study => study.closed_at is none)
+      and observations.all_changes(before.observations, (id, _, _) => not before.is_closed(id))
+      and receipts.all_changes(before.receipts, ((id, _), _, _) => not before.is_closed(id))
+    tx.guard_rule("a closed study's inputs never change", closing_is_final)
+
+    published_once = outcomes.all_changes(before.outcomes, (id, earlier, later) => {
+      earlier is none
+        and before.is_closed(id)
+        and later is some(assessed)
+        and assessed.map(model => model.submission)
+          == receipts.all().under(id).keys().map(key => key.1)
+    })
+
+    tx.guard_rule(
+      "an outcome is saved once, and has just its closed study's submissions",
+      published_once,
+    )
   }
 }

@@ -1,6 +1,9 @@
 // These tests break each rule in `State.rules` on purpose. The routes never do, so nothing else
 // would notice if a rule were weakened or removed.
+import ./design { Amount }
+import ./outcome { Assessed }
 import ./samples { small_design }
+import ./weights { Rating }
 
 fn party(name: Str) -> Party { Party { id: name, name } }
 
@@ -88,4 +91,35 @@ test "a projection comes and goes with its receipt, and is never edited" {
   )
   expect not is_allowed(before, "ann", state => state.projections.remove(("s", "1")))
   expect not is_allowed(before, "ann", state => state.receipts.remove(("s", "1")))
+}
+
+fn closed_study() -> State {
+  var state = study_with_submission()
+  state.edit_study(study => study.closed_at = Moment.epoch())
+  state
+}
+
+test "a closed study's inputs never change" {
+  before = closed_study()
+  expect not is_allowed(before, "bo", state => state.seal("2", "bo"))
+  expect not is_allowed(before, "ann", state => state.withdraw("1"))
+  expect not is_allowed(before, "cora", state => state.hold("s", "cora"))
+  expect not is_allowed(before, "cora", state => state.edit_study(study => study.closed_at = none))
+}
+
+fn State.publish(edit self, submissions: [Text], error: Amount = 1) {
+  rating = Rating { error, months_compared: 36, family: 1, weight: 1 }
+  @outcomes.put("s", submissions.map(submission => Assessed { submission, rating, changes: [] }))
+}
+
+test "an outcome is saved once, and has just its closed study's submissions" {
+  expect is_allowed(closed_study(), "", state => state.publish(["1"]))
+  expect not is_allowed(study_with_submission(), "", state => state.publish(["1"]))
+  expect not is_allowed(closed_study(), "", state => state.publish([]))
+  expect not is_allowed(closed_study(), "", state => state.publish(["1", "2"]))
+
+  var published = closed_study()
+  published.publish(["1"])
+  expect not is_allowed(published, "", state => state.publish(["1"], error: 2))
+  expect not is_allowed(published, "", state => state.outcomes.remove("s"))
 }

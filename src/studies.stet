@@ -14,13 +14,22 @@ pub fn add_routes(edit router: http.Router<Text>) {
   router.write("POST /studies/:id/centers", invite)
 }
 
-data StudyView is Json { id: Text, coordinator: Text, centers: List<Text>, design: Design }
+pub data StudyView {
+  id: Text,
+  coordinator: Text,
+  centers: List<Text>,
+  closed_at: Moment?,
+  design: Design,
+}
 
-fn view(id: Str, study: Study) -> StudyView {
+pub StudyView is Json { writes_null = true }
+
+pub fn view(id: Str, study: Study) -> StudyView {
   StudyView {
     id,
     coordinator: study.coordinator.name,
     centers: study.centers.map(center => center.name),
+    closed_at: study.closed_at,
     design: study.design,
   }
 }
@@ -60,6 +69,7 @@ data Invitation is Json { name: Label }
 fn invite(caller: SignedIn<Text>, request: Request, id: Str, invitation: Invitation) -> Response {
   database.write(request, caller, (state, tx) => {
     var study = access.study_to_manage(state, tx, id)
+    study.check_open()
     member = tx.members.by_name(invitation.name)
       else fail error.new(422, "Nobody has signed up with that name.", code: "no_such_member")
     if member.id == study.coordinator.id {

@@ -35,6 +35,7 @@ fn seal(caller: SignedIn<Text>, request: Request, id: Str, sent: Submission) -> 
   database.write(request, caller, (state, tx) => {
     study = access.study(state, id)
     receipt = Receipt { center: access.center(study, tx), model: sent.model, sealed_at: tx.now }
+    study.check_open()
     check_room(state.receipts.all().under(id).values(), receipt)
     projection = Projection {
       test: intake.test_series(study.design, sent.test),
@@ -86,6 +87,7 @@ fn show(caller: SignedIn<Text>, request: Request, id: Str, submission: Str) -> S
 fn withdraw(caller: SignedIn<Text>, request: Request, id: Str, submission: Str) -> Response {
   database.write(request, caller, (state, tx) => {
     access.check_sealed_by_caller(state, tx, id, submission)
+    access.study(state, id).check_open()
     state.receipts.remove((id, submission))
     state.projections.remove((id, submission))
     http.empty(204)
