@@ -15,6 +15,7 @@ import ./access
 import ./accounts
 import ./closing
 import ./observations
+import ./results
 import ./state { database }
 import ./studies
 import ./submissions
@@ -35,6 +36,7 @@ fn add_routes(edit router: http.Router<Text>) {
   observations.add_routes(edit router)
   submissions.add_routes(edit router)
   closing.add_routes(edit router)
+  results.add_routes(edit router)
   router.health("/healthz", () => true)
 }
 

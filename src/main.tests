@@ -3,7 +3,9 @@ import json
 import tasks
 import server/access_test { Customer }
 import server/request_search
-import server/scenarios { Reply, TestClient, anonymous, as_user }
+import server/scenarios {
+  Reply, TestClient, anonymous, as_user, becomes_true, power_loss, start, wait,
+}
 import server/two_worlds
 import ./design { Design }
 import ./monthly { Months }
@@ -219,18 +221,22 @@ test "when a model is sent twice at once, it's sealed once" with scenarios {
   })
 }
 
-test "nobody else can tell what Ann has sealed, even by sending the same" with scenarios {
+test "until closing, nobody can tell what Ann has sealed, even by sending the same" with scenarios {
   set_time_limit(5m)
-  two_worlds.run(with_server, worlds => {
-    Cast { cora, ann, bo, study } = ready_study()
-    _ = worlds.secretly_either(
-      owner: ann,
-      outsiders: [cora, bo, anonymous()],
-      () => seal(ann, study, "A1", 1, 2),
-      () => seal(ann, study, "A1", 2, 3),
-    )
-    _ = seal(bo, study, "B1", 1, 2)
-  })
+  two_worlds.run(
+    with_server,
+    worlds => {
+      Cast { cora, ann, bo, study } = ready_study()
+      _ = worlds.secretly_either(
+        owner: ann,
+        outsiders: [cora, bo, anonymous()],
+        () => seal(ann, study, "A1", 1, 2),
+        () => seal(ann, study, "A1", 2, 3),
+      )
+      _ = seal(bo, study, "B1", 1, 2)
+    },
+    except: ["POST /studies/:id/close"],
+  )
 }
 
 fn close(coordinator: TestClient, study: Str) -> Reply { coordinator.post("{study}/close", "") }
@@ -262,17 +268,127 @@ test "a study closes once it has observations and a submission, and then takes n
   })
 }
 
+fn await_results(study: Str) -> Reply {
+  expect becomes_true(15m, () => anonymous().get("{study}/results").status() == 200)
+  anonymous().get("{study}/results")
+}
+
+// One field of each item in a list.
+fn column(reply: Reply, list: Str, field: Str) -> List<Text> {
+  List.filled_by(
+    reply.int_at("{list}.size"),
+    at => reply.json_at("{list}.{at}.{field}").replace(`"`, ""),
+  )
+}
+
+test "closing publishes weights, families, ranges and shifts" with scenarios {
+  with_server(() => {
+    Cast { cora, ann, bo, study } = ready_study()
+    withdrawn = seal(bo, study, "B0", 6, 50).text_at("id")
+    _ = bo.delete("{study}/submissions/{withdrawn}")
+    original = seal(ann, study, "A1", 1, 4).text_at("id")
+    exact = seal(bo, study, "A1 again", 1, 4).text_at("id")
+
+    // Its errors are twice A1's, so its skill is 1/13 to A1's 1/4.
+    near_body = submission_body("A2", wobbling(1, 6), climate(2, _ => 6_000))
+    near = ann.post("{study}/submissions", near_body).text_at("id")
+    gappy_body =
+      submission_body("B1", wobbling(2, 3), with_gaps(climate(2, _ => 1_000), [12, 13, 14]))
+    gappy = bo.post("{study}/submissions", gappy_body).text_at("id")
+    expect anonymous().get("{study}/results").text_at("error") == "open"
+    _ = close(cora, study)
+
+    results = await_results(study)
+    expect column(results, "models", "submission") == [original, exact, near, gappy]
+    expect column(results, "models", "center") == ["ann", "bo", "ann", "bo"]
+    expect column(results, "models", "error") == ["1.732", "1.732", "3.464", "1.732"]
+    expect column(results, "models", "copy_of") == ["null", original, "null", "null"]
+    expect column(results, "models", "weight")
+      == ["0.382352941", "0.000000000", "0.117647059", "0.500000000"]
+    expect column(results, "families", "weight") == ["0.500000000", "0.500000000"]
+    expect results.json_at("families.0.submissions") == json.encode([original, exact, near])
+    expect column(results, "ranges.0.submissions", "submission") == [original, near, gappy]
+    expect results.json_at("ranges.0.spread")
+      == `{"low":1.000,"median":1.000,"high":6.000,"mean":2.735}`
+    expect column(results, "ranges.1.submissions", "submission") == [original, near]
+    expect results.json_at("ranges.1.spread")
+      == `{"low":4.000,"median":4.000,"high":6.000,"mean":4.471}`
+    expect not results.contains("shift")
+
+    without = anonymous().get("{study}/results/without/1")
+    expect column(without, "ranges.0.submissions", "submission") == [gappy]
+    expect without.json_at("ranges.0.shift")
+      == `{"low":0.000,"median":0.000,"high":-5.000,"mean":-1.735}`
+    expect without.json_at("ranges.1")
+      == `{"region":"arctic","window":{"first":2051,"last":2051},"spread":null,"shift":null,"submissions":[]}`
+    for family in ["0", "3", "x"] {
+      expect anonymous().get("{study}/results/without/{family}").status() == 404
+    }
+
+    power_loss()
+    start([])
+    expect anonymous().get("{study}/results").body == results.body
+  })
+}
+
+test "a seal or a withdrawal that races with closing counts just if it was accepted"
+    with scenarios {
+  with_server(() => {
+    Cast { cora, ann, bo, study } = ready_study()
+    _ = seal(ann, study, "stays", 1, 2)
+    leaving = seal(ann, study, "leaving", 6, 2).text_at("id")
+    replies = simulate(only: [], () => tasks.map_index(3, at => match at {
+      0 => close(cora, study)
+      1 => seal(bo, study, "arriving", 2, 3)
+      else => ann.delete("{study}/submissions/{leaving}")
+    }))
+
+    models = column(await_results(study), "models", "model")
+    expect replies[1].status() == if models.has("arriving") { 201 } else { 409 }
+    expect replies[2].status() == if models.has("leaving") { 409 } else { 204 }
+  })
+}
+
+// This runs many times, with a crash, a power loss, a full disk or a failed sync at each step.
+test "whatever fails, an accepted submission is weighed and a closed study is published"
+    with scenarios {
+  set_time_limit(5m)
+  with_server(() => {
+    Cast { cora, ann, bo, study } = ready_study()
+    _ = seal(ann, study, "A1", 1, 2)
+    (sealed, closed) = simulate(() => {
+      replies = (seal(bo, study, "B1", 2, 3), close(cora, study))
+      wait(1s)  // so that the weighing meets faults too
+      replies
+    })
+
+    if closed.end is not :status(202) { _ = close(cora, study) }
+    models = column(await_results(study), "models", "model")
+    expect models == column(cora.get("{study}/submissions"), "submissions", "model")
+    if sealed.end is :status(201) { expect models == ["A1", "B1"] }
+  })
+}
+
 fn set_up_customer(name: Str) -> Customer {
   (coordinator, spare, center) = (sign_up(name), log_in(name), sign_up("{name}-lab"))
   design = Design { ..small_design(), regions: ["north", "south"] }
-  study = "/studies/{coordinator.post("/studies", json.encode(design)).text_at("id")}"
-  _ = invite(coordinator, study, "{name}-lab")
-
   test = Map.of_pairs([("north", steady()), ("south", steady())])
   future = Map.of_pairs([("north", climate(2, _ => 1_000)), ("south", climate(2, _ => 0))])
-  _ = coordinator.put("{study}/observations", json.object().put("test", test).finish())
   body = json.object().put("model", "{name}-1").put("test", test).put("future", future).finish()
-  _ = center.post("{study}/submissions", body)
+
+  // One study stays open, and one is published.
+  for closes in [false, true] {
+    study = "/studies/{coordinator.post("/studies", json.encode(design)).text_at("id")}"
+    _ = invite(coordinator, study, "{name}-lab")
+    _ = coordinator.put("{study}/observations", json.object().put("test", test).finish())
+    _ = center.post("{study}/submissions", body)
+    if closes {
+      _ = close(coordinator, study)
+      _ = await_results(study)
+      _ = coordinator.get("{study}/results/without/1")
+    }
+  }
+
   Customer {
     people: [coordinator, center],
     leavers: [(spare, spare.new_request("POST", "/logout", ""))],
@@ -283,9 +399,10 @@ fn set_up_customer(name: Str) -> Customer {
 test "each route keeps customers apart" with scenarios {
   set_time_limit(5m)
   access_test.run(with_server, set_up_customer, [
-    // Designs are public, and any member can be invited.
+    // Designs and results are public, and any member can be invited.
     :shared("GET /studies"),
     :shared("GET /studies/:id"),
+    :shared("GET /studies/:id/results/*"),
     :shared_input("POST /studies/:id/centers", "name"),
   ])
 }

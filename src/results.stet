@@ -1,0 +1,130 @@
+// The routes that publish a closed study's weights and ranges, to anyone.
+import error
+import json { Json }
+import server/http { Anyone, Request }
+import server/verbs { Verbs }
+import ./access
+import ./design { Amount, Design, Years }
+import ./outcome { Outcome }
+import ./ranges { Member, Spread }
+import ./state { database, State }
+import ./weights { Weight }
+
+pub fn add_routes(edit router: http.Router<Text>) {
+  router.read("GET /studies/:id/results", show)
+  router.read("GET /studies/:id/results/without/:family", show_without)
+}
+
+data ModelView {
+  submission: Text,
+  center: Text,
+  model: Text,
+  family: Int,
+  weight: Weight,
+  error: Amount,
+  months_compared: Int,
+  copy_of: Text?,
+}
+
+data FamilyView is Json { family: Int, weight: Weight, submissions: List<Text> }
+
+// `shift` is there only when a family is left out, and is null if there's no spread.
+data RangeView {
+  region: Text,
+  window: Years,
+  spread: Spread?,
+  shift: Spread?? = none,
+  submissions: List<Member>,
+}
+
+ModelView is Json { writes_null = true }
+RangeView is Json { writes_null = true }
+
+data Results is Json {
+  models: List<ModelView>,
+  families: List<FamilyView>,
+  ranges: List<RangeView>,
+}
+
+data ResultsWithout is Json { left_out: FamilyView, ranges: List<RangeView> }
+
+fn show(_: Anyone, request: Request, id: Str) -> Results {
+  database.read(request, state => {
+    design = access.study(state, id).design
+    assessed = published(state, id)
+    Results {
+      models: model_views(state, id, assessed),
+      families: family_views(assessed),
+      ranges: range_views(design, assessed, none),
+    }
+  })
+}
+
+fn show_without(_: Anyone, request: Request, id: Str, family: Int) -> ResultsWithout {
+  database.read(request, state => {
+    design = access.study(state, id).design
+    assessed = published(state, id)
+    families = family_views(assessed)
+    left_out = families.first_where(view => view.family == family) else fail error.not_found()
+    ResultsWithout { left_out, ranges: range_views(design, assessed, family) }
+  })
+}
+
+fn published(state: State, id: Str) -> Outcome {
+  if not state.is_closed(id) {
+    fail error.conflict("The study hasn't closed.", code: "open")
+  }
+
+  state.outcomes.get(id)
+    else fail error.conflict("The study is being weighed. Try again in a moment.", code: "weighing")
+}
+
+fn model_views(state: State, id: Str, assessed: Outcome) -> List<ModelView> {
+  assessed.map(model => {
+    receipt =
+      state.receipts.get((id, model.submission)) else panic("a closed study keeps its receipts")
+    ModelView {
+      submission: model.submission,
+      center: receipt.center.name,
+      model: receipt.model,
+      family: model.rating.family,
+      weight: model.rating.weight,
+      error: model.rating.error,
+      months_compared: model.rating.months_compared,
+      copy_of: model.rating.copy_of.map(original => assessed[original].submission),
+    }
+  })
+}
+
+fn family_views(assessed: Outcome) -> List<FamilyView> {
+  assessed.group_by(model => model.rating.family).map((family, members) => FamilyView {
+    family,
+    weight: members.sum(model => model.rating.weight),
+    submissions: members.map(model => model.submission),
+  })
+}
+
+fn range_views(design: Design, assessed: Outcome, left_out_family: Int?) -> List<RangeView> {
+  var views = List<RangeView>()
+  for region, name in design.regions {
+    for window, years in design.windows {
+      range = outcome.range(assessed, region, window, left_out_family)
+      var view = RangeView {
+        region: name,
+        window: years,
+        spread: range.spread,
+        submissions: range.members,
+      }
+
+      if left_out_family is not none {
+        view.shift = some(shift(outcome.range(assessed, region, window, none).spread, range.spread))
+      }
+
+      views.push(view)
+    }
+  }
+
+  views
+}
+
+fn shift(whole: Spread?, rest: Spread?) -> Spread? { (try whole).shift_to(try rest) }
