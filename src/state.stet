@@ -65,6 +65,7 @@ pub State is saved_state.Stored {
   keeps_members = true
   keeps_jobs = true
 
+  // Each rule is checked at every change. Those that use `keeps_rule` are proved too.
   fn rules(before: State, after: State, edit tx: Tx) {
     // A new table won't compile until it's listed here.
     State { studies, observations, receipts, projections, outcomes } = after
@@ -78,11 +79,14 @@ pub State is saved_state.Stored {
       }
     })
 
-    tx.guard_rule("a study keeps the coordinator and design that it began with", design_is_fixed)
+    kept_design_is_fixed =
+      tx.keeps_rule("a study keeps the coordinator and design that it began with", design_is_fixed)
+    proved require kept_design_is_fixed
 
     by_coordinator =
       studies.all_old_rows(before.studies, study => study.coordinator.id == tx.user_id)
-    tx.guard_rule("only its coordinator changes a study", by_coordinator)
+    kept_by_coordinator = tx.keeps_rule("only its coordinator changes a study", by_coordinator)
+    proved require kept_by_coordinator
 
     is_impartial = studies.all_changes(before.studies, (_, _, later) => {
       later is some(study) and not study.has_center(study.coordinator.id)
@@ -97,7 +101,9 @@ pub State is saved_state.Stored {
         and study.coordinator.id == tx.user_id
     })
 
-    tx.guard_rule("only a study's coordinator holds its observations", held_by_coordinator)
+    kept_held_by_coordinator =
+      tx.keeps_rule("only a study's coordinator holds its observations", held_by_coordinator)
+    proved require kept_held_by_coordinator
 
     by_own_center = receipts.all_changes(
       before.receipts,
@@ -111,7 +117,9 @@ pub State is saved_state.Stored {
       },
     )
 
-    tx.guard_rule("a center seals and withdraws only its own submissions", by_own_center)
+    kept_by_own_center =
+      tx.keeps_rule("a center seals and withdraws only its own submissions", by_own_center)
+    proved require kept_by_own_center
 
     stays_sealed = projections.all_changes(
       before.projections,
@@ -122,12 +130,17 @@ pub State is saved_state.Stored {
       },
     )
 
-    tx.guard_rule("a projection comes and goes with its receipt, and is never edited", stays_sealed)
+    kept_stays_sealed = tx.keeps_rule(
+      "a projection comes and goes with its receipt, and is never edited",
+      stays_sealed,
+    )
+    proved require kept_stays_sealed
 
     closing_is_final = studies.all_old_rows(before.studies, study => study.closed_at is none)
       and observations.all_changes(before.observations, (id, _, _) => not before.is_closed(id))
       and receipts.all_changes(before.receipts, ((id, _), _, _) => not before.is_closed(id))
-    tx.guard_rule("a closed study's inputs never change", closing_is_final)
+    kept_closing_is_final = tx.keeps_rule("a closed study's inputs never change", closing_is_final)
+    proved require kept_closing_is_final
 
     published_once = outcomes.all_changes(before.outcomes, (id, earlier, later) => {
       earlier is none
