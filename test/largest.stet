@@ -1,0 +1,126 @@
+// Takes the largest study that the limits allow through the built server, and kills it on the way.
+//
+// It runs in an empty folder, with the program's path in PROGRAM and its address in URL.
+import exec
+import json
+import random
+import settings
+import tasks
+import web
+
+// With 267 years to test on and 10 in the future, a submission has 199,440 values.
+const region_count = 60
+const test_months = 267 * 12
+const future_months = 10 * 12
+const model_count = 100
+
+type Kelvin = Decimal(3)
+
+fn region_name(number: Int) -> Text { "region {number}" }
+
+fn design() -> Text {
+  regions = json.encode(List.filled_by(region_count, number => region_name(number)))
+  windows = List.filled_by(10, at => "\{\"first\":{2090 + at},\"last\":{2090 + at}}").join(",")
+  `{"title":"Largest","unit":"K","half_skill_error":1,"regions":`
+    + regions
+    + `,"test_period":{"first":1750,"last":2016},"baseline":{"first":1981,"last":2010}`
+    + `,"future_period":{"first":2090,"last":2099},"windows":[`
+    + windows
+    + "]}"
+}
+
+// Noise that no other seed's is related to, so that closing has to compare every pair.
+fn noise(seed: Int, months: Int) -> Map<Text, List<Kelvin>> {
+  var rng = random.new(u64(seed)), regions = Map<Text, List<Kelvin>>()
+  for number in 0..region_count {
+    regions[region_name(number)] =
+      List.filled_by(months, _ => Kelvin.units(280_000 + rng.below(4_000)))
+  }
+
+  regions
+}
+
+fn start() -> exec.Child {
+  program = settings.program("PROGRAM") else panic("PROGRAM isn't set")
+  options = exec.Start { output: :pipe, error: :inherit, overrides: exec.any_environment() }
+  :started(server) = exec.start(program, options) else panic("the server didn't start")
+  if Exec.stream(server, :output)?.next() is none { panic("the server didn't start") }
+  server
+}
+
+fn anonymous() -> web.Client {
+  web.Client { site: web.site(settings.url("URL") else panic("URL isn't set")) }
+}
+
+fn sign_up(name: Str) -> web.Client {
+  login = json.object().put("name", name).put("password", "a long password").finish()
+  token = json.parse(anonymous().post("/join", :json(login)).body).at("token").text()
+  url = settings.url("URL") else panic("URL isn't set")
+  web.Client { ..anonymous(), auth: web.bearer_from_secret(copy token, url) }
+}
+
+fn await_results(id: Str) -> web.Response {
+  for _ in 0..1_200 {
+    if anonymous().send("/studies/{id}/results", web.Request {}).status() != some(409) { break }
+    _ = tasks.sleep(250ms)
+  }
+
+  anonymous().get("/studies/{id}/results")
+}
+
+fn check_ranges(reply: web.Response, members: Int) {
+  results = json.parse(reply.body)
+  var count = 0
+  for range in results.at("ranges").items() {
+    count += 1
+    if range.at("submissions").items().count() != members { panic("a range lacks a submission") }
+  }
+
+  if count != 10 * region_count { panic("a range is missing") }
+}
+
+fn main() {
+  var server = start()
+  coordinator = sign_up("cora")
+  id = json.parse(coordinator.post("/studies", :json(design())).body).at("id").text()
+  observed = json.object().put("test", noise(model_count, test_months)).finish()
+  _ = coordinator.request("/studies/{id}/observations", web.Request {
+    method: "PUT",
+    body: :json(observed),
+  })
+
+  if coordinator.get("/studies/{id}/observations").body != observed.bytes {
+    panic("the observations changed")
+  }
+
+  for number in 0..5 {
+    center = sign_up("center{number}")
+    _ = coordinator.post(
+      "/studies/{id}/centers",
+      :json(json.object().put("name", "center{number}").finish()),
+    )
+    for model in 20 * number..20 * (number + 1) {
+      body = json.object()
+        .put("model", "model {model}")
+        .put("test", noise(model, test_months))
+        .put("future", noise(model, future_months))
+        .finish()
+      submission =
+        json.parse(center.post("/studies/{id}/submissions", :json(body)).body).at("id").text()
+      if model == 0 and center.get("/studies/{id}/submissions/{submission}").body != body.bytes {
+        panic("a submission changed")
+      }
+    }
+  }
+
+  // The weighing starts again after a kill.
+  _ = coordinator.post("/studies/{id}/close", :empty)
+  _ = exec.stop(server, :kill, 0s)
+  server = start()
+  began = Clock.monotonic()
+  check_ranges(await_results(id), model_count)
+  Console.print("weighed in {Clock.monotonic() - began}")
+  check_ranges(anonymous().get("/studies/{id}/results/without/{model_count}"), model_count - 1)
+
+  if exec.stop(server, :term, 10s) is not :exited(0) { panic("the server didn't stop cleanly") }
+}
