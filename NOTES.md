@@ -18,3 +18,30 @@
 6. What I sealed is what's weighed. Nobody else can change or withdraw it, and once a study has
    closed, neither its inputs nor its results change.
 7. A family of near copies counts for no more than its best member would alone.
+
+## Other rules
+- A design has up to 60 regions and 10 windows, and asks for at most 200,000 values in a submission.
+  Its baseline is two years or more inside the test period, and its future comes after that period.
+- A coordinator has up to 100 studies. A study has up to 100 centers and 100 submissions, of which
+  one center may have 20. Copies count toward those.
+- Anyone may sign up. Accounts and studies can't be deleted, and an invitation can't be taken back.
+- A coordinator can't be one of their own study's centers. Nothing can tell if they use a second
+  account, which is why centers' names are public.
+- Observations can be replaced until closing. Closing needs them and one submission, and has no
+  deadline.
+- A center can't have two submissions with one model name. To correct one, it withdraws it and seals
+  again, which puts it last in the order of sealing.
+- A calendar month has a baseline mean only if it's given in at least half of the baseline's years.
+  Otherwise that month counts as missing in every year of the series.
+- A test series, observed or modeled, is refused unless each region has `min_coverage_percent` (75
+  to 100) of its months. A future series may be all null.
+- A fill value inside the allowed range, such as -999, is read as a real value.
+- Regions count alike, month for month, whatever their area. A model has one weight for all of them.
+- Errors that never vary have no correlation, so such models are related only to each other.
+- A copy is listed in its original's family. Families are numbered in the order of first sealing.
+- A range treats its submissions' weights as relative to each other. The weight of one that's left out
+  goes to all the rest, and not just to its family. A range with no submissions has a null `spread`.
+- A percentile is always one submission's change: the smallest with that share of the weight at or
+  below it.
+- Means are rounded to three decimals, with halves going up, and weights to nine. A model whose weight
+  rounds to 0 goes into no range.

@@ -2,3 +2,100 @@
 
 An HTTP service that gathers modeling centers' sealed projections and combines them, rewarding skill
 on withheld observations and discounting models that are near copies.
+
+    stet build && tmp/main
+
+It listens on `HOST` and `PORT` (127.0.0.1:8080), and keeps its data in the folder `DATA` (data/).
+The largest study needs about 400 MB of memory while it's weighed.
+
+## A whole study
+
+```sh
+url=${URL:-http://127.0.0.1:8080}
+field() { sed "s/.*\"$1\":\"\([^\"]*\)\".*/\1/"; }
+join() { curl -s $url/join --json "{\"name\":\"$1\",\"password\":\"a long password\"}" | field token; }
+as() { token=$1; shift; curl -s -H "Authorization: Bearer $token" "$@"; echo; }
+cora=$(join cora)
+ann=$(join ann)
+
+study=$url/studies/$(as $cora $url/studies --json '{
+  "title": "Arctic warming", "unit": "K", "regions": ["arctic"], "half_skill_error": 1,
+  "test_period": {"first": 2000, "last": 2001}, "baseline": {"first": 2000, "last": 2001},
+  "future_period": {"first": 2050, "last": 2050}, "windows": [{"first": 2050, "last": 2050}]
+}' | field id)
+as $cora $study/centers --json '{"name": "ann"}'
+as $cora -X PUT $study/observations --json '{"test": {"arctic":
+  [0,0,0,0,0,0,0,0,0,0,0,0, 1,1,1,1,1,1,1,1,1,1,1,1]}}'
+
+seal() { as $ann $study/submissions --json \
+  "{\"model\":\"$1\", \"test\":{\"arctic\":[$2]}, \"future\":{\"arctic\":[$3]}}"; }
+seal A      0,0,0,0,0,0,0,0,0,0,0,0,2,0,2,0,2,0,2,0,2,0,2,0 3,3,3,3,3,3,3,3,3,3,3,null
+seal A-copy 0,0,0,0,0,0,0,0,0,0,0,0,2,0,2,0,2,0,2,0,2,0,2,0 3,3,3,3,3,3,3,3,3,3,3,null
+seal B      0,0,0,0,0,0,0,0,0,0,0,0,3,3,3,3,3,3,3,3,3,3,3,3 6,6,6,6,6,6,6,6,6,6,6,6
+
+as $cora -X POST $study/close
+sleep 1
+curl -s $study/results; echo
+curl -s $study/results/without/1; echo
+```
+
+A gets a weight of 0.615, its copy 0 and B 0.385. The range runs from 2.455 to 4.5 K, and without A's
+family its median rises by 2.045.
+
+## Routes
+
+| Route | Who | What |
+|-|-|-|
+| `POST /join`, `POST /login` | anyone | Take a `name` and `password`, and return a bearer `token`. `POST /logout` ends it |
+| `POST /studies` | a member | Fixes a design, with the caller as coordinator |
+| `GET /studies`, `GET /studies/:id` | anyone | Designs and centers, newest first. Pass a page's `next` as `?from=` |
+| `POST /studies/:id/centers` | coordinator | Invites a member by `name` |
+| `PUT`, `GET /studies/:id/observations` | coordinator | The withheld `test` series |
+| `POST /studies/:id/submissions` | a center | Seals a `model` with its `test` and `future` series |
+| `GET /studies/:id/submissions` | coordinator, centers | Receipts, with no values. A center sees only its own |
+| `GET`, `DELETE /studies/:id/submissions/:submission` | its center | Reads it back, or withdraws it before closing |
+| `POST /studies/:id/close` | coordinator | Fixes the inputs, and starts the weighing |
+| `GET /studies/:id/results` | anyone | Models, families and ranges. Until they're ready, 409 `open` or `weighing` |
+| `GET /studies/:id/results/without/:family` | anyone | The ranges without that family, and each one's `shift` |
+
+Periods are whole years. A series is a list with one entry for each month of its period, from
+January: a number within ±1,000,000 with at most three decimals, or `null` if the month is missing.
+
+## The method
+
+1. **Baseline.** Each series, in each region, has its own baseline mean for each calendar month
+   subtracted from it.
+2. **Errors.** A model's errors are its differences from the observations, over the test months that
+   both have, in all regions together. Its `error` is their root mean square, and its skill is
+   1 / (1 + (error / `half_skill_error`)²).
+3. **Copies.** A submission with just the same errors as an earlier one gets no weight.
+4. **Families.** Models whose errors correlate by `family_correlation` (0.9 by default) or more are
+   one family, and so are chains of them. A family is weighed by its best member's skill, and its
+   members share that weight by skill. The weights add up to 1.
+5. **Ranges.** For each region and window, a range has the weighted 5th, 50th and 95th percentiles
+   and mean of the models' changes from the baseline, and lists the submissions in it. One with under
+   `min_coverage_percent` (80 by default) of the window's months is left out of that range.
+
+## What's proved, and what's tested
+
+Proved, for calls that return:
+- A submission with the same errors as an earlier one gets no weight and changes nobody else's,
+  whatever else is sealed. That an exact copy arrives there with the same errors is only tested.
+- A submission's errors are worked out from just the design, its test series and the observations,
+  and the weights from just the design and the errors.
+- A mean counts only the months that are given, and a missing month stays missing when a baseline or
+  the observations are subtracted. That errors' sizes and correlations skip it is only tested.
+- A range lists exactly those of its candidates that have a weight and a change and aren't in the
+  family left out, and its percentiles and mean are those of the listed ones. Picking the candidates
+  for a region and window, the shifts and the JSON are only tested.
+- No route or job changes a design, edits a sealed series, seals or withdraws for another center, or
+  changes a closed study's inputs.
+- A stored series is read only for the member who owns it, or by the weighing. That the weighing
+  reads only closed studies is checked on every call.
+
+Checked at every change: a coordinator isn't one of their own centers, and a study's outcome is saved
+once, with exactly its submissions.
+
+Only tested: baselines, skill, families and the discount for near copies, against examples and a plain
+version in floats; who sees receipts; quotas; races with closing; crashes and disk faults; and the
+largest study, on the built server.
