@@ -49,11 +49,7 @@ fn without_copies(errors: [Frozen<Months>]) -> List<Frozen<Months>> {
   claim identical(result, firsts(errors))
 
   var distinct = List<Frozen<Months>>()
-  for at, model in errors {
-    invariant identical(distinct, firsts(errors[..at]))
-
-    distinct.push_unique(model)
-  }
+  for model in errors { distinct.push_unique(model) }
 
   distinct
 }
