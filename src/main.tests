@@ -130,6 +130,17 @@ test "only the coordinator invites centers, and can't be one" with scenarios {
   })
 }
 
+test "a study has at most 100 centers" with scenarios {
+  with_server(() => {
+    Cast { cora, study, .. } = ready_study()
+    for number in 3..=101 {
+      wait(10m)  // Sign-ups from one address are rate limited.
+      _ = sign_up("center{number}")
+      expect invite(cora, study, "center{number}").status() == if number <= 100 { 200 } else { 409 }
+    }
+  })
+}
+
 test "only the coordinator sets and sees the observations" with scenarios {
   with_server(() => {
     (cora, ann) = (sign_up("cora"), sign_up("ann"))
@@ -410,5 +421,6 @@ test "each route keeps customers apart" with scenarios {
 // This sends thousands of generated requests, and fails if one breaks a rule in state.stet, causes
 // a panic or gets a 500.
 test "no sequence of requests breaks a rule" (seed: request_search.Seed) with scenarios {
+  set_time_limit(120s)
   request_search.run(with_server, seed, set_up_customer)
 }
