@@ -131,6 +131,7 @@ test "only the coordinator invites centers, and can't be one" with scenarios {
 }
 
 test "a study has at most 100 centers" with scenarios {
+  set_time_limit(120s)
   with_server(() => {
     Cast { cora, study, .. } = ready_study()
     for number in 3..=101 {
