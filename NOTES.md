@@ -43,5 +43,6 @@
   goes to all the rest, and not just to its family. A range with no submissions has a null `spread`.
 - A percentile is always one submission's change: the smallest with that share of the weight at or
   below it.
-- Means are rounded to three decimals, with halves going up, and weights to nine. A model whose weight
+- Means are rounded to three decimals, with halves going up, and skills up to fifteen. Weights have
+  nine: each family's is rounded first, and then its members' shares of that. A model whose weight
   rounds to 0 goes into no range.

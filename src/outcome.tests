@@ -103,19 +103,18 @@ test "errors, families and weights match a plain version" (seed: u64) {
     if errors[..at].has(errors[at]) { 0.0 } else { 1 / (1 + squares[at]) }
   })
 
-  shares = List.filled_by(models.size, at => {
-    kin = List.filled_by(models.size, other => if labels[other] == labels[at] {
-      skills[other]
-    } else {
-      0.0
-    })
-
-    (kin.max() else panic("it's in its own family")) * skills[at] / kin.sum()
+  kin = labels.map(label => {
+    List.filled_by(models.size, other => if labels[other] == label { skills[other] } else { 0.0 })
   })
 
+  best = kin.map(family => family.max() else panic("it's in its own family"))
+  all_best = List.filled_by(models.size, at => if labels[at] == at { best[at] } else { 0.0 }).sum()
   for at, model in outcome {
+    family = outcome.filter(other => other.rating.family == model.rating.family)
+    together = F64(family.sum(other => other.rating.weight.units))
+    expect (together - 1e9 * best[at] / all_best).abs() < 1.001
+    expect (F64(model.rating.weight.units) - together * skills[at] / kin[at].sum()).abs() < 1.001
     expect (F64(model.rating.error.units) - 1000 * squares[at].sqrt()).abs() < 0.501
-    expect (F64(model.rating.weight.units) - 1e9 * shares[at] / shares.sum()).abs() < 1.001
     expect outcome.find_where(other => other.rating.family == model.rating.family)
       == some(labels[at])
   }

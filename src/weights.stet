@@ -102,8 +102,7 @@ fn rate_distinct(design: Design, errors: [Frozen<Months>]) -> List<Rating> {
   misses = errors.map(model => measure(model))
   family = families.group(errors, design.family_correlation)
   skills = misses.map(miss => miss.skill(design.half_skill_error))
-  whole: Weight = 1
-  weights = whole.split_by_weights(votes(skills, family)) else panic("every model has a vote")
+  weights = share_out(skills, family)
   List.filled_by(errors.size, at => Rating {
     error: misses[at].root_mean_square(),
     months_compared: misses[at].months,
@@ -112,19 +111,37 @@ fn rate_distinct(design: Design, errors: [Frozen<Months>]) -> List<Rating> {
   })
 }
 
-// A family has as many votes as its best member has skill, and its members share them by skill.
-// They are rounded up, so that there's something to divide by even if every model is hopeless.
-fn votes(skills: [Int], family: [Int]) -> List<Int> {
-  var best = Map<Int, Int>(), total = Map<Int, Int>()
-  for at, skill in skills {
-    edit most = best.get_or_insert(family[at], 0)
-    most = max(most, skill)
-    total.get_or_insert(family[at], 0) += skill
+// The families divide the whole weight by the skill of their best members, and then each family's
+// members divide its part by their own. Rounding each member's weight in one step would let a
+// family gain by its size.
+fn share_out(skills: [Int], family: [Int]) -> List<Weight> {
+  best = best_members(skills, family)
+  parts = split(1, best.map(at => skills[at]))
+  var weights = List.filled(skills.size, Weight.units(0))
+  for place, leader in best {
+    kin = List.filled_by(skills.size, at => if family[at] == family[leader] {
+      skills[at]
+    } else {
+      0
+    })
+
+    shares = split(parts[place], kin)
+    weights = List.filled_by(skills.size, at => weights[at] + shares[at])
   }
 
-  List.filled_by(skills.size, at => {
-    best[family[at]].mul_div(skills[at], total[family[at]], :ceiling) else panic("a share fits")
-  })
+  weights
+}
+
+fn split(whole: Weight, skills: [Int]) -> List<Weight> {
+  whole.split_by_weights(skills) else panic("every model has some skill")
+}
+
+// The position of each family's most skillful member, or of the first of several that tie.
+fn best_members(skills: [Int], family: [Int]) -> List<Int> {
+  positions = List.filled_by(skills.size, at => at)
+  positions.filter(at => not positions.any(other => {
+    family[other] == family[at] and (skills[other], -other) > (skills[at], -at)
+  }))
 }
 
 // A model's squared errors, in millionths, added up over the months that have one.
@@ -146,7 +163,8 @@ fn Miss.root_mean_square(self) -> Amount {
   Amount.units(root.round().to_int() else panic("coverage leaves some months to compare"))
 }
 
-// full_skill / (1 + (error / half_skill_error)²), rounded up.
+// full_skill / (1 + (error / half_skill_error)²). It's rounded up, so that there's something to
+// divide by even if every model is hopeless.
 fn Miss.skill(self, half_skill_error: ErrorScale) -> Int {
   scale = i128(half_skill_error.units) * half_skill_error.units * @months
   skill = scale.mul_div(full_skill, scale + @squares, :ceiling)

@@ -1,4 +1,6 @@
+import random
 import sim
+import ./design { Correlation }
 import ./samples { errors_of, small_design }
 
 fn weights_of(models: [Frozen<Months>]) -> List<Weight> {
@@ -52,6 +54,10 @@ test "a copy changes nobody's weight" (drawn: List<[Tiny; 4]>) {
   expect weights_of(models + [models[original]]) == weights_of(models) + [0]
 }
 
+fn family_weight(ratings: [Rating], family: Int) -> Weight {
+  ratings.filter(rating => rating.family == family).sum(rating => rating.weight)
+}
+
 test "a family weighs what its best member would without the rest" (drawn: List<[Tiny; 4]>) {
   models = models_of(drawn)
   ratings = rate(small_design(), models)
@@ -61,11 +67,58 @@ test "a family weighs what its best member would without the rest" (drawn: List<
     if squares[at] < squares[best.get_or_insert(rating.family, at)] { best[rating.family] = at }
   }
 
-  alone = weights_of(best.map((_, at) => models[at]))
-  for place, family in best.keys() {
-    together = ratings.filter(rating => rating.family == family).sum(rating => rating.weight)
+  leaders = best.values().sorted()
+  alone = weights_of(leaders.map(at => models[at]))
+  for place, at in leaders {
+    expect family_weight(ratings, ratings[at].family) == alone[place]
+  }
+}
 
-    // Each member's weight is rounded by less than one unit.
-    expect (together - alone[place]).units.abs() <= models.size
+test "near copies gain nothing from rounding, however poor the models are" {
+  size = each(1, 700, 30_000, 1_000_000)
+  strict = Design { ..small_design(), half_skill_error: 0.001 }
+  ratings = rate(strict, [step(size)] + List.filled_by(19, at => wave(size + at)))
+  expect ratings[0].weight == 0.5 and ratings[1..].sum(rating => rating.weight) == 0.5
+}
+
+// Up to 16 models with three years of errors, of any size up to the largest. They're variations on
+// three patterns, with gaps, and some are copies.
+fn crowd(edit rng: random.Rng) -> List<Frozen<Months>> {
+  patterns = List.filled_by(3, _ => List.filled_by(36, _ => rng.below(201) - 100))
+  scale = 10.pow(rng.below(8))
+  var models = List<Frozen<Months>>()
+  for count in 0..1 + rng.below(16) {
+    if count > 0 and rng.below(6) == 0 {
+      models.push(models[rng.below(count)])
+      continue
+    }
+
+    (pattern, size, blur) = (patterns[rng.below(3)], 1 + rng.below(3), 1 + rng.below(100))
+    models.push(Frozen.of(pattern.map(error => {
+      if rng.below(12) == 0 { none } else { Amount.units(scale * (size * error + rng.below(blur))) }
+    })))
+  }
+
+  models
+}
+
+test "a family weighs just the most that any one member would in its place" (seed: u64) {
+  var rng = random.new(seed)
+  design = Design {
+    ..small_design(),
+    half_skill_error: Amount.units(10.pow(rng.below(10))),
+    family_correlation: Correlation.units(300 + rng.below(701)),
+  }
+
+  models = crowd(edit rng)
+  ratings = rate(design, models)
+  positions = List.filled_by(models.size, at => at)
+  for family, members in positions.group_by(at => ratings[at].family) {
+    alone = members.map(member => {
+      kept = positions.filter(at => at == member or not members.has(at))
+      rate(design, kept.map(at => models[at]))[kept.count(at => at < member)].weight
+    })
+
+    expect alone.max() == some(family_weight(ratings, family))
   }
 }
