@@ -29,6 +29,23 @@ test "a test series needs 80% of its months" {
   ) fails :too_sparse(0, 29)
 }
 
+test "a design sets how many months a test series needs" {
+  (percent, needed) = each((75, 27), (76, 28), (97, 35), (100, 36))
+  custom = Design { ..small_design(), min_coverage_percent: percent }
+  enough = with_gaps(steady(3), List.filled_by(36 - needed, at => 35 - at))
+  expect arrange_test(custom, sent([("arctic", enough)])) == [enough]
+  expect arrange_test(custom, sent([("arctic", with_gaps(enough, [0]))])) fails :too_sparse(0, _)
+}
+
+test "each region needs its own 80%" {
+  two = Design { ..small_design(), regions: ["arctic", "sahel"] }
+  sparse = with_gaps(steady(3), [24, 25, 26, 27, 28, 29, 30, 31])
+  expect arrange_test(two, sent([("arctic", steady(3)), ("sahel", sparse)])) fails :too_sparse(
+    1,
+    29,
+  )
+}
+
 test "a month with no normal doesn't count toward the 80%" {
   no_winter_normals = with_gaps(steady(3), [0, 1, 2, 12, 13, 14])
   expect arrange_test(small_design(), sent([("arctic", no_winter_normals)])) fails :too_sparse(

@@ -1,0 +1,184 @@
+// Random studies, and a plain version of README.md's method in floats to compare their results
+// with. It calls none of the code that it checks.
+import random
+import ./design { Amount, Correlation, Design, Years }
+import ./monthly { Months }
+import ./series { Projection, Series }
+
+pub data Entries { design: Design, observed: Series, models: List<Projection> }
+
+// Every setting varies. Some models are new, some repeat an earlier one's test period, and some are
+// more or less near one.
+pub fn entries(seed: u64) -> Entries {
+  var rng = random.new(seed), models = List<Projection>()
+  design = any_design(edit rng)
+  for count in 0..1 + rng.below(7) {
+    test = match if count == 0 { 0 } else { rng.below(3) } {
+      0 => any_test(edit rng, design)
+      1 => models[rng.below(count)].test
+      else => {
+        (relative, most) = (rng.below(count), 100 + rng.below(4_000))
+        nudged(edit rng, models[relative].test, most)
+      }
+    }
+
+    models.push(Projection { test, future: any_future(edit rng, design) })
+  }
+
+  observed = any_test(edit rng, design)
+  Entries { design, observed, models }
+}
+
+fn any_design(edit rng: random.Rng) -> Design {
+  (test_period, future_period) =
+    (Years { first: 2000, last: 2004 }, Years { first: 2050, last: 2052 })
+  Design {
+    title: "Drawn",
+    unit: "K",
+    regions: ["south", "north", "east"].first_items(1 + rng.below(3)).map(name => Text(name)),
+    test_period,
+    baseline: any_part(edit rng, test_period, 2),
+    future_period,
+    windows: List.filled_by(1 + rng.below(3), _ => any_part(edit rng, future_period, 1)),
+    half_skill_error: Amount.units(100 + rng.below(5_000)),
+    family_correlation: Correlation.units(500 + rng.below(501)),
+    min_coverage_percent: 75 + rng.below(26),
+  }
+}
+
+fn any_part(edit rng: random.Rng, whole: Years, least: Int) -> Years {
+  count = least + rng.below(whole.count() - least + 1)
+  first = whole.first + rng.below(whole.count() - count + 1)
+  Years { first, last: first + count - 1 }
+}
+
+// Each region has gaps, but not so many that the series would be refused.
+fn any_test(edit rng: random.Rng, design: Design) -> Series {
+  design.regions.map(_ => {
+    var months = noise(edit rng, design.test_period)
+    for _ in 0..rng.below(16) {
+      var thinner = copy months
+      thinner[rng.below(months.size)] = none
+      if is_covered(design, anomalies(design, thinner, thinner)) { months = thinner }
+    }
+
+    months
+  })
+}
+
+pub fn any_future(edit rng: random.Rng, design: Design) -> Series {
+  design.regions.map(_ => {
+    var months = noise(edit rng, design.future_period)
+    for _ in 0..rng.below(10) { months[rng.below(months.size)] = none }
+    months
+  })
+}
+
+fn noise(edit rng: random.Rng, period: Years) -> Months {
+  List.filled_by(
+    period.months(),
+    at => some(Amount.units(280_000 + 900 * (at % 12) + rng.below(4_000))),
+  )
+}
+
+fn nudged(edit rng: random.Rng, test: Series, most: Int) -> Series {
+  test.map(months => months.map(month => month.map(value => value + Amount.units(rng.below(most)))))
+}
+
+// From here on, amounts are in thousandths.
+fn average(values: [F64]) -> F64 { values.sum() / F64(values.size) }
+
+fn is_covered(design: Design, months: [F64?]) -> Bool {
+  100 * months.count(month => month is not none) >= design.min_coverage_percent * months.size
+}
+
+fn anomalies(design: Design, test: Months, months: Months) -> List<F64?> {
+  List.filled_by(months.size, at => {
+    var baseline = List<F64>()
+    for year in design.baseline.first..=design.baseline.last {
+      if test[12 * (year - design.test_period.first) + at % 12] is some(value) {
+        baseline.push(F64(value.units))
+      }
+    }
+
+    if 2 * baseline.size < design.baseline.count() { return none }
+    F64((try months[at]).units) - average(baseline).round()
+  })
+}
+
+fn errors(design: Design, test: Series, observed: Series) -> List<F64?> {
+  var found = List<F64?>()
+  for region, months in test {
+    truth = anomalies(design, observed[region], observed[region])
+    for at, anomaly in anomalies(design, months, months) {
+      found.push(if anomaly is some(a) and truth[at] is some(b) { a - b } else { none })
+    }
+  }
+
+  found
+}
+
+fn correlation(left: [F64?], right: [F64?]) -> F64 {
+  pairs = List.filled_by(left.size, at => at).filter_map(at => (try left[at], try right[at]))
+  (mean_a, mean_b) = (average(pairs.map(pair => pair.0)), average(pairs.map(pair => pair.1)))
+  centered = pairs.map(((a, b)) => (a - mean_a, b - mean_b))
+  centered.sum(((a, b)) => a * b)
+    / (centered.sum(((a, _)) => a * a) * centered.sum(((_, b)) => b * b)).sqrt()
+}
+
+fn families(design: Design, all_errors: [List<F64?>]) -> List<Int> {
+  var labels = List.filled_by(all_errors.size, at => at)
+  for a in 0..labels.size {
+    for b in 0..a {
+      thousandths = 1000 * correlation(all_errors[a], all_errors[b])
+      if thousandths + 1e-6 < F64(design.family_correlation.units) { continue }
+      (kept, dropped) = (min(labels[a], labels[b]), max(labels[a], labels[b]))
+      labels = labels.map(label => if label == dropped { kept } else { label })
+    }
+  }
+
+  labels.map(label => Set.of(labels[..label]).size + 1)
+}
+
+// `share` is the model's part of its family's weight.
+pub data Expected {
+  error: F64,
+  months_compared: Int,
+  copy_of: Int?,
+  family: Int,
+  family_weight: F64,
+  share: F64,
+}
+
+pub fn Entries.ratings(self) -> List<Expected> {
+  all_errors = @models.map(model => errors(@design, model.test, @observed))
+  family = families(@design, all_errors)
+  given = all_errors.map(months => months.filter_map(month => month))
+  sizes = given.map(months => average(months.map(error => error * error)).sqrt())
+  originals = List.filled_by(@models.size, at => all_errors[..at].find(all_errors[at]))
+  var skills = List<F64>(), best = Map<Int, F64>(), total = Map<Int, F64>()
+  for at, size in sizes {
+    ratio = size / F64(@design.half_skill_error.units)
+    skills.push(if originals[at] is none { 1 / (1 + ratio * ratio) } else { 0 })
+    best[family[at]] = max(best.get(family[at]) else 0, skills[at])
+    total.get_or_insert(family[at], 0) += skills[at]
+  }
+
+  List.filled_by(@models.size, at => Expected {
+    error: sizes[at],
+    months_compared: given[at].size,
+    copy_of: originals[at],
+    family: family[at],
+    family_weight: best[family[at]] / best.values().sum(),
+    share: skills[at] / total[family[at]],
+  })
+}
+
+// A model's mean change, or none if it has too little of the window.
+pub fn Entries.change(self, model: Int, region: Int, window: Years) -> F64? {
+  Projection { test, future } = @models[model]
+  start = 12 * (window.first - @design.future_period.first)
+  months = anomalies(@design, test[region], future[region])[start..start + window.months()]
+  if not is_covered(@design, months) { return none }
+  average(months.filter_map(month => month))
+}
