@@ -9,6 +9,9 @@ import server/scenarios {
 import server/two_worlds
 import ./design { Design }
 import ./monthly { Months }
+import ./plain { Entries }
+import ./published
+import ./series { Projection, Series }
 import ./samples { climate, small_design, with_gaps }
 
 fn with_server(scenario: fn()) { scenarios.run(main, scenario) }
@@ -313,6 +316,7 @@ test "closing publishes weights, families, ranges and shifts" with scenarios {
     results = await_results(study)
     expect column(results, "models", "submission") == [original, exact, near, gappy]
     expect column(results, "models", "center") == ["ann", "bo", "ann", "bo"]
+    expect column(results, "models", "model") == ["A1", "A1 again", "A2", "B1"]
     expect column(results, "models", "error") == ["1.732", "1.732", "3.464", "1.732"]
     expect column(results, "models", "copy_of") == ["null", original, "null", "null"]
     expect column(results, "models", "weight")
@@ -340,6 +344,65 @@ test "closing publishes weights, families, ranges and shifts" with scenarios {
     power_loss()
     start([])
     expect anonymous().get("{study}/results").body == results.body
+  })
+}
+
+// The regions are sent in the opposite of the design's order.
+fn by_region(design: Design, series: Series) -> Map<Text, Months> {
+  var regions = Map<Text, Months>()
+  for at, name in reverse design.regions { regions[name] = series[at] }
+  regions
+}
+
+// Returns the submission's id.
+fn seal_projection(
+  center: TestClient,
+  study: Str,
+  design: Design,
+  model: Str,
+  sent: Projection,
+) -> Text {
+  body = json.object()
+    .put("model", model)
+    .put("test", by_region(design, sent.test))
+    .put("future", by_region(design, sent.future))
+  center.post("{study}/submissions", body.finish()).text_at("id")
+}
+
+// Returns the study's path and its submissions' ids. The observations are replaced and a submission
+// is withdrawn on the way, so that it shows if either is weighed.
+fn enter(cora: TestClient, centers: [TestClient], drawn: Entries) -> (Text, List<Text>) {
+  Entries { design, observed, models } = drawn
+  study = "/studies/{cora.post("/studies", json.encode(design)).text_at("id")}"
+  for name in ["ann", "bo"] { _ = invite(cora, study, name) }
+  for series in [models[0].test, observed] {
+    body = json.object().put("test", by_region(design, series)).finish()
+    expect cora.put("{study}/observations", body).status() == 204
+  }
+
+  mistake =
+    seal_projection(centers[0], study, design, "m0", Projection { ..models[0], test: observed })
+  expect centers[0].delete("{study}/submissions/{mistake}").status() == 204
+  (
+    study,
+    List.filled_by(
+      models.size,
+      at => seal_projection(centers[at % 2], study, design, "m{at}", models[at]),
+    ),
+  )
+}
+
+test "two drawn studies each publish what a plain version finds" (seed: u64) with scenarios {
+  set_time_limit(120s)
+  with_server(() => {
+    (cora, centers) = (sign_up("cora"), [sign_up("ann"), sign_up("bo")])
+    drawn = [plain.entries(seed), plain.entries(~seed)]
+    entered = drawn.map(entries => enter(cora, centers, entries))
+    for (study, _) in entered { expect close(cora, study).status() == 202 }
+    for at, (study, ids) in entered {
+      _ = await_results(study)
+      published.check(drawn[at], ids, path => anonymous().get("{study}{path}").body)
+    }
   })
 }
 

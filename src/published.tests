@@ -1,0 +1,117 @@
+// Checks the JSON that a study publishes against the plain version. Ranges are recomputed from the
+// submissions that they list, as an outsider would.
+import json { Json }
+import ./design { Amount, Years }
+import ./plain { Entries }
+import ./weights { Weight }
+
+data Model {
+  submission: Text,
+  family: Int,
+  weight: Weight,
+  error: Amount,
+  months_compared: Int,
+  copy_of: Text?,
+}
+
+data Family { family: Int, weight: Weight, submissions: List<Text> }
+data Listed { submission: Text, weight: Weight, change: Amount }
+data Numbers { low: Amount, median: Amount, high: Amount, mean: Amount }
+
+data Range {
+  region: Text,
+  window: Years,
+  spread: Numbers?,
+  shift: Numbers?,
+  submissions: List<Listed>,
+}
+
+data Whole is Json { models: List<Model>, families: List<Family>, ranges: List<Range> }
+data Without is Json { left_out: Family, ranges: List<Range> }
+
+// `ids` has each model's submission, and `get` fetches a path under the study's.
+pub fn check(study: Entries, ids: [Text], get: fn(Str) -> Text) {
+  whole = json.decode<Whole>(get("/results"))
+  expect whole.models.map(model => model.submission) == ids
+  check_models(study, whole)
+  check_ranges(study, whole.models, whole.ranges, none)
+  for family in whole.families {
+    without = json.decode<Without>(get("/results/without/{family.family}"))
+    expect without.left_out == family
+    check_ranges(study, whole.models, without.ranges, family.family)
+    for at, range in without.ranges {
+      expect range.shift == difference(range.spread, whole.ranges[at].spread)
+    }
+  }
+}
+
+fn check_models(study: Entries, whole: Whole) {
+  ratings = study.ratings()
+  expect whole.families.size == Set.of(ratings.map(expected => expected.family)).size
+  for at, expected in ratings {
+    (model, family) = (whole.models[at], whole.families[expected.family - 1])
+    expect (F64(model.error.units) - expected.error).abs() < 0.501
+    expect model.months_compared == expected.months_compared
+    expect model.copy_of == expected.copy_of.map(original => whole.models[original].submission)
+    expect model.family == expected.family and family.family == expected.family
+    expect (F64(family.weight.units) - 1e9 * expected.family_weight).abs() < 1.001
+    expect (F64(model.weight.units) - F64(family.weight.units) * expected.share).abs() < 1.001
+
+    members = whole.models.filter(other => other.family == model.family)
+    expect family.submissions == members.map(member => member.submission)
+  }
+}
+
+fn check_ranges(study: Entries, models: [Model], ranges: [Range], left_out: Int?) {
+  windows = study.design.windows
+  expect ranges.size == study.design.regions.size * windows.size
+  for place, range in ranges {
+    (region, window) = (place / windows.size, windows[place % windows.size])
+    expect range.region == study.design.regions[region] and range.window == window
+
+    var count = 0
+    for at, model in models {
+      if model.weight == 0 or left_out == some(model.family) { continue }
+      change = study.change(at, region, window) else continue
+      listed = range.submissions[count]
+      expect listed.submission == model.submission and listed.weight == model.weight
+      expect (F64(listed.change.units) - change).abs() < 0.501
+      count += 1
+    }
+
+    expect range.submissions.size == count
+    expect range.spread == numbers(range.submissions)
+  }
+}
+
+fn numbers(listed: [Listed]) -> Numbers? {
+  total = listed.sum(one => one.weight.units)
+  moment = listed.sum(one => one.weight.units * one.change.units)
+  Numbers {
+    low: try percentile(listed, 5),
+    median: try percentile(listed, 50),
+    high: try percentile(listed, 95),
+    mean: Amount.units(try moment.mul_div(2, total, :floor).map(twice => (twice + 1).floor_div(2))),
+  }
+}
+
+fn percentile(listed: [Listed], percent: Int) -> Amount? {
+  total = listed.sum(one => one.weight.units)
+  listed
+    .map(one => one.change)
+    .filter(change => {
+      100 * listed.filter(one => one.change <= change).sum(one => one.weight.units)
+        >= percent * total
+    })
+    .min()
+}
+
+fn difference(left: Numbers?, right: Numbers?) -> Numbers? {
+  (a, b) = (try left, try right)
+  Numbers {
+    low: a.low - b.low,
+    median: a.median - b.median,
+    high: a.high - b.high,
+    mean: a.mean - b.mean,
+  }
+}
