@@ -254,6 +254,24 @@ test "until closing, nobody can tell what Ann has sealed, even by sending the sa
   )
 }
 
+test "until closing, no center can tell what's observed, even by sealing the same" with scenarios {
+  set_time_limit(5m)
+  two_worlds.run(with_server, worlds => {
+    Cast { cora, ann, bo, study } = ready_study()
+    _ = worlds.secretly_either(
+      owner: cora,
+      outsiders: [ann, bo, anonymous()],
+      () => observe(cora, study, wobbling(1, 3)),
+      () => observe(cora, study, with_gaps(wobbling(2, 5), [24, 25, 26, 27, 28, 29, 30])),
+    )
+
+    // In one world A1 is perfect, and in the other B1 has few months to be compared in.
+    _ = seal(ann, study, "A1", 1, 2)
+    gappy = with_gaps(steady(), [0, 1, 2, 3, 4, 5, 6])
+    _ = bo.post("{study}/submissions", submission_body("B1", gappy, climate(2, _ => 0)))
+  })
+}
+
 fn close(coordinator: TestClient, study: Str) -> Reply { coordinator.post("{study}/close", "") }
 
 test "a study closes once it has observations and a submission, and then takes no changes"
@@ -286,6 +304,46 @@ test "a study closes once it has observations and a submission, and then takes n
 fn await_results(study: Str) -> Reply {
   expect becomes_true(15m, () => anonymous().get("{study}/results").status() == 200)
   anonymous().get("{study}/results")
+}
+
+// The baseline takes out a bias, so two worlds that differ only in that have the same results.
+fn biased(years: Int, bias: Int) -> Months { climate(years, at => 1_000 * bias + 10 * at) }
+
+test "after closing, a center's series show only through the results" with scenarios {
+  set_time_limit(5m)
+  two_worlds.run(with_server, worlds => {
+    Cast { cora, ann, bo, study } = ready_study()
+    sealed = worlds.secretly_either(
+      owner: ann,
+      outsiders: [cora, bo],
+      () => ann.post("{study}/submissions", submission_body("A1", biased(3, 0), biased(2, 0))),
+      () => ann.post("{study}/submissions", submission_body("A1", biased(3, 7), biased(2, 7))),
+    )
+    _ = close(cora, study)
+    _ = await_results(study)
+    _ = cora.get("{study}/results/without/1")
+    for other in [cora, bo] {
+      _ = other.delete("{study}/submissions/{sealed.text_at("id")}")
+    }
+  })
+}
+
+test "after closing, the observations show only through the results" with scenarios {
+  set_time_limit(5m)
+  two_worlds.run(with_server, worlds => {
+    Cast { cora, ann, study, .. } = ready_study()
+    _ = worlds.secretly_either(
+      owner: cora,
+      outsiders: [ann],
+      () => observe(cora, study, biased(3, 0)),
+      () => observe(cora, study, biased(3, 7)),
+    )
+    sealed = seal(ann, study, "A1", 1, 2)
+    _ = close(cora, study)
+    _ = await_results(study)
+    _ = ann.get("{study}/results/without/1")
+    _ = ann.delete("{study}/submissions/{sealed.text_at("id")}")
+  })
 }
 
 // One field of each item in a list.
