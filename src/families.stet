@@ -29,26 +29,73 @@ pub fn group(errors: [Frozen<Months>], threshold: Correlation) -> List<Int> {
 // Pearson's correlation, over the months that both have. It isn't defined for errors that never
 // vary, as a perfect model's don't, so those count as alike to each other and unlike any others.
 fn correlation(left: [Amount?], right: [Amount?]) -> F64 {
-  require left.size == right.size
-
-  var count = 0, sum_a = 0, sum_b = 0
-  var sum_aa: i128 = 0, sum_bb: i128 = 0, sum_ab: i128 = 0
-  for at in 0..left.size {
-    a = (left[at] else continue).units
-    b = (right[at] else continue).units
-    count += 1
-    sum_a += a
-    sum_b += b
-    sum_aa += i128(a) * a
-    sum_bb += i128(b) * b
-    sum_ab += i128(a) * b
-  }
-
-  spread_a = count * sum_aa - i128(sum_a) * sum_a
-  spread_b = count * sum_bb - i128(sum_b) * sum_b
+  Sums { count, a, b, aa, bb, ab } = add_up(left, right)
+  spread_a = count * aa - i128(a) * a
+  spread_b = count * bb - i128(b) * b
   if spread_a == 0 or spread_b == 0 {
     return if spread_a == spread_b { 1 } else { 0 }
   }
 
-  F64(count * sum_ab - i128(sum_a) * sum_b) / (F64(spread_a) * F64(spread_b)).sqrt()
+  F64(count * ab - i128(a) * b) / (F64(spread_a) * F64(spread_b)).sqrt()
+}
+
+// All that a correlation needs of two models' errors, a and b.
+data Sums { count: Int = 0, a: Int = 0, b: Int = 0, aa: i128 = 0, bb: i128 = 0, ab: i128 = 0 }
+
+fn add_up(left: [Amount?], right: [Amount?]) -> Sums {
+  require left.size == right.size
+  claim result.are_of(in_both(left, right, left.size))
+
+  var sums = Sums {}
+  for at in 0..left.size {
+    invariant sums.are_of(in_both(left, right, at))
+
+    a = (left[at] else continue).units
+    b = (right[at] else continue).units
+    sums.count += 1
+    sums.a += a
+    sums.b += b
+    sums.aa += i128(a) * a
+    sums.bb += i128(b) * b
+    sums.ab += i128(a) * b
+  }
+
+  sums
+}
+
+// The months before `end` in which both models have an error.
+spec fn in_both(left: [Amount?], right: [Amount?], end: Int) -> [(Amount, Amount)] {
+  require 0 <= end <= left.size and left.size == right.size
+
+  if end == 0 { return [] }
+  earlier = in_both(left, right, end - 1)
+  if left[end - 1] is some(a) and right[end - 1] is some(b) { earlier + [(a, b)] } else { earlier }
+}
+
+spec fn Sums.are_of(self, pairs: [(Amount, Amount)]) -> Bool {
+  @count == pairs.size
+    and @a == pairs.sum(((a, _)) => a.units)
+    and @b == pairs.sum(((_, b)) => b.units)
+    and @aa == pairs.sum(((a, _)) => a.units * a.units)
+    and @bb == pairs.sum(((_, b)) => b.units * b.units)
+    and @ab == pairs.sum(((a, b)) => a.units * b.units)
+}
+
+// A month that either model lacks counts for nothing, whatever the other has there.
+pub proof fn a_gap_is_skipped(left: [Amount?], right: [Amount?], gap: Size) {
+  require gap < left.size and left.size == right.size
+  require left[gap] is none or right[gap] is none
+
+  claim if correlation(left, right) returns with_gap
+      and correlation(left.without(gap), right.without(gap)) returns closed_up {
+    identical(with_gap, closed_up)
+  }
+
+  prove every end in 0..gap + 1 {
+    in_both(left, right, end) == in_both(left.without(gap), right.without(gap), end)
+  }
+
+  prove every end in gap..left.size {
+    in_both(left, right, end + 1) == in_both(left.without(gap), right.without(gap), end)
+  }
 }

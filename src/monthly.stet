@@ -5,16 +5,19 @@ import ./design { Amount }
 // One value for each month of some whole years, from a January.
 pub type Months = List<Amount?>
 
+pub spec fn given(months: [Amount?]) -> [Amount] { months.filter_map(month => month) }
+
+pub spec fn is_mean(values: [Amount], average: Amount) -> Bool {
+  2 * (average.units * values.size - values.sum(value => value.units)).abs() <= values.size
+}
+
 // The mean of the months that are given, to the nearest thousandth. Returns none if there are fewer
 // than `needed`. Halves round up whatever their sign, so adding a constant to every month adds just
 // that to the mean.
 pub fn mean(months: [Amount?], needed: Int) -> Amount? {
   require needed >= 1
-  spec given = months.filter_map(month => month)
-  claim (result is not none) == (given.size >= needed)
-  claim if result is some(average) {
-    2 * (average.units * given.size - given.sum(value => value.units)).abs() <= given.size
-  }
+  claim (result is not none) == (given(months).size >= needed)
+  claim if result is some(average) { is_mean(given(months), average) }
 
   values = months.filter_map(month => month)
   if values.size < needed { return none }
@@ -46,15 +49,31 @@ pub type Normals = [Amount?; 12]
 // A calendar month has a normal if it's given in at least half of the baseline's years.
 pub fn normals(baseline: [Amount?]) -> Normals {
   require baseline.size >= 12 and baseline.size % 12 == 0
+  claim every month in 0..12 { is_normal(in_each_year(baseline, month), result[month]) }
 
   years = baseline.size / 12
   var found: Normals = [none; 12]
   for month in 0..12 {
+    invariant every done in 0..month { is_normal(in_each_year(baseline, done), found[done]) }
+
     found[month] =
       mean(List.filled_by(years, year => baseline[12 * year + month]), years.ceil_div(2))
   }
 
   found
+}
+
+spec fn in_each_year(months: [Amount?], month: Int) -> [Amount?] {
+  require 0 <= month < 12
+
+  range_list(0, months.size / 12).map(year => months[12 * year + month])
+}
+
+spec fn is_normal(years: [Amount?], normal: Amount?) -> Bool {
+  match normal {
+    some(average) => 2 * given(years).size >= years.size and is_mean(given(years), average)
+    none => 2 * given(years).size < years.size
+  }
 }
 
 // How far each month is from its normal. A month that has no normal becomes missing.

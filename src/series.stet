@@ -22,6 +22,8 @@ pub type Misfit =
 
 // Fails unless every region is there, with a value or a null for every month of the period.
 pub fn arrange(design: Design, period: Years, sent: Sent) -> Series {
+  claim if succeeds { holds(design, result, sent) and fits(design, period, result) }
+
   if sent.any((name, _) => not design.regions.any(known => known == name)) {
     fail Misfit.unknown_region
   }
@@ -34,6 +36,19 @@ pub fn arrange(design: Design, period: Years, sent: Sent) -> Series {
   }
 
   series
+}
+
+// The series has just what was sent for each region, and a gap for each null.
+pub spec fn holds(design: Design, series: Series, sent: Sent) -> Bool {
+  series.size == design.regions.size and every region, months in series {
+    sent.get(design.regions[region]) is some(readings)
+      and months.size == readings.size
+      and every at, month in months { month?.units == readings[at]?.units }
+  }
+}
+
+pub spec fn fits(design: Design, period: Years, series: Series) -> Bool {
+  series.size == design.regions.size and every months in series { months.size == period.months() }
 }
 
 // The reverse of `arrange`.
@@ -49,6 +64,10 @@ pub fn as_sent(design: Design, series: Series) -> Sent {
 
 // Like `arrange`, and also fails if a region has too few months left once it's on the baseline.
 pub fn arrange_test(design: Design, sent: Sent) -> Series {
+  claim if succeeds {
+    holds(design, result, sent) and fits(design, design.test_period, result)
+  }
+
   series = arrange(design, design.test_period, sent)
   needed = months_needed(design, design.test_period)
   for region, months in series {
@@ -61,12 +80,44 @@ pub fn arrange_test(design: Design, sent: Sent) -> Series {
 
 // How a model's anomalies differ from the observed ones, for one region after another.
 pub fn errors(design: Design, test: Series, observed: Series) -> Months {
+  spec months = design.test_period.months()
+  claim if fits(design, design.test_period, test) and fits(design, design.test_period, observed) {
+    result.size == test.size * months and every region in 0..test.size {
+      every at in 0..months {
+        result[region * months + at]?.units == difference(
+          anomaly(test[region], normals(design, test[region]), at),
+          anomaly(observed[region], normals(design, observed[region]), at),
+        )
+      }
+    }
+  }
+
   monthly.minus(test_anomalies(design, test), test_anomalies(design, observed))
 }
+
+spec fn anomaly(months: [Amount?], usual: Normals, at: Int) -> Int? {
+  require 0 <= at < months.size
+
+  difference(months[at]?.units, usual[at % 12]?.units)
+}
+
+spec fn difference(left: Int?, right: Int?) -> Int? { (try left) - (try right) }
 
 // A model's mean change from its own baseline, for each region and then each window. It's none
 // where too much of the window is missing.
 pub fn changes(design: Design, test: Series, future: Series) -> List<List<Amount?>> {
+  claim result.size == design.regions.size
+  claim every region, by_window in result {
+    by_window.size == design.windows.size and every window, change in by_window {
+      is_change(
+        design,
+        design.windows[window],
+        monthly.anomalies(future[region], normals(design, test[region])),
+        change,
+      )
+    }
+  }
+
   List.filled_by(design.regions.size, region => {
     anomalies = monthly.anomalies(future[region], normals(design, test[region]))
     design.windows.map(window => {
@@ -75,11 +126,38 @@ pub fn changes(design: Design, test: Series, future: Series) -> List<List<Amount
   })
 }
 
+// The mean of the window's months that are given, if they're at least the design's percentage.
+spec fn is_change(design: Design, window: Years, anomalies: [Amount?], change: Amount?) -> Bool {
+  start = 12 * (window.first - design.future_period.first)
+  end = 12 * (window.last + 1 - design.future_period.first)
+  if not (0 <= start <= end <= anomalies.size) { return false }
+  values = monthly.given(anomalies[start..end])
+  is_covered = 100 * values.size >= design.min_coverage_percent * (end - start)
+  match change {
+    some(average) => is_covered and monthly.is_mean(values, average)
+    none => not is_covered
+  }
+}
+
 fn test_anomalies(design: Design, test: Series) -> Months {
-  test.flat_map(months => monthly.anomalies(months, normals(design, months)))
+  spec months = design.test_period.months()
+  claim if fits(design, design.test_period, test) {
+    result.size == test.size * months and every region in 0..test.size {
+      every at in 0..months {
+        result[region * months + at]?.units
+          == anomaly(test[region], normals(design, test[region]), at)
+      }
+    }
+  }
+
+  test.flat_map(region => monthly.anomalies(region, normals(design, region)))
 }
 
 fn normals(design: Design, test: [Amount?]) -> Normals {
+  spec start = 12 * (design.baseline.first - design.test_period.first)
+  spec end = 12 * (design.baseline.last + 1 - design.test_period.first)
+  claim result == monthly.normals(test[start..end])
+
   monthly.normals(within(test, design.test_period, design.baseline))
 }
 

@@ -148,6 +148,9 @@ fn best_members(skills: [Int], family: [Int]) -> List<Int> {
 data Miss { months: Int, squares: i128 }
 
 fn measure(errors: [Amount?]) -> Miss {
+  claim result.months == monthly.given(errors).size
+  claim result.squares == monthly.given(errors).sum(error => error.units * error.units)
+
   var miss = Miss { months: 0, squares: 0 }
   for month in errors {
     error = month else continue
