@@ -7,23 +7,105 @@ import ./monthly { Months }
 // much as `threshold`, or a chain of such pairs links them. Families are numbered from 1, in the
 // order of their first members.
 pub fn group(errors: [Frozen<Months>], threshold: Correlation) -> List<Int> {
-  // Rounding in the floats mustn't part a pair that's exactly at the threshold.
-  least = F64(threshold.units) / 1000 - 1e-9
-  var linked = graph.UnionFind.new()
-  for later in 0..errors.size {
-    for earlier in 0..later {
-      if linked.find(earlier) == linked.find(later) { continue }
-      if correlation(errors[earlier], errors[later]) >= least { _ = linked.union(earlier, later) }
+  claim result.size == errors.size
+  claim keeps_related_together(result, errors, threshold)
+
+  // No way of labeling the models that keeps related ones together splits a family.
+  claim every labels: List<Int> {
+    if keeps_related_together(labels, errors, threshold) {
+      every a in 0..errors.size {
+        every b in 0..errors.size {
+          if result[a] == result[b] { labels[a] == labels[b] }
+        }
+      }
     }
   }
 
-  var numbers = Map<Int, Int>(), families = List<Int>()
-  for model in 0..errors.size {
-    next = numbers.size + 1
-    families.push(numbers.get_or_insert(linked.find(model), next))
+  var linked = graph.UnionFind.new()
+  for later in 0..errors.size {
+    invariant every b in 0..later {
+      every a in 0..b {
+        if is_related(errors[a], errors[b], threshold) {
+          linked.smallest_in_set(a) == linked.smallest_in_set(b)
+        }
+      }
+    }
+
+    invariant is_forced(linked, errors, threshold)
+
+    for earlier in 0..later {
+      invariant every b in 0..later {
+        every a in 0..b {
+          if is_related(errors[a], errors[b], threshold) {
+            linked.smallest_in_set(a) == linked.smallest_in_set(b)
+          }
+        }
+      }
+
+      invariant every a in 0..earlier {
+        if is_related(errors[a], errors[later], threshold) {
+          linked.smallest_in_set(a) == linked.smallest_in_set(later)
+        }
+      }
+
+      invariant is_forced(linked, errors, threshold)
+
+      if linked.find(earlier) == linked.find(later) { continue }
+      if reaches(errors[earlier], errors[later], threshold) { _ = linked.union(earlier, later) }
+    }
   }
 
-  families
+  numbered(linked.labels(errors.size))
+}
+
+pub spec fn is_related(left: Months, right: Months, threshold: Correlation) -> Bool {
+  reaches(left, right, threshold) returns _ and reaches(left, right, threshold)
+}
+
+pub spec fn keeps_related_together(
+  labels: [Int],
+  errors: [Frozen<Months>],
+  threshold: Correlation,
+) -> Bool {
+  labels.size == errors.size and every b in 0..errors.size {
+    every a in 0..b {
+      if is_related(errors[a], errors[b], threshold) { labels[a] == labels[b] }
+    }
+  }
+}
+
+// Only links that every such labeling has.
+spec fn is_forced(
+  linked: graph.UnionFind,
+  errors: [Frozen<Months>],
+  threshold: Correlation,
+) -> Bool {
+  every labels: List<Int> {
+    if keeps_related_together(labels, errors, threshold) {
+      every a in 0..errors.size {
+        every b in 0..errors.size {
+          if linked.smallest_in_set(a) == linked.smallest_in_set(b) { labels[a] == labels[b] }
+        }
+      }
+    }
+  }
+}
+
+// Renumbers the labels from 1, in the order that they first appear.
+fn numbered(labels: [Size]) -> List<Int> {
+  claim result.size == labels.size
+  claim every a in 0..labels.size {
+    every b in 0..labels.size { (result[a] == result[b]) == (labels[a] == labels[b]) }
+  }
+
+  var seen = List<Size>()
+  for label in labels { seen.push_unique(label) }
+  labels.map(label => 1 + (seen.find(label) else panic("every label was seen")))
+}
+
+// Rounding in the floats mustn't part a pair that's exactly at the threshold.
+fn reaches(left: [Amount?], right: [Amount?], threshold: Correlation) -> Bool {
+  correlation(left, right) >= F64(threshold.units) / 1000 - 1e-9
 }
 
 // Pearson's correlation, over the months that both have. It isn't defined for errors that never
