@@ -1,11 +1,14 @@
 // Each model's weight. This module is given only errors, which come from the test period.
+part proofs/weights
+
 import ./design { Amount, Design, ErrorScale }
 import ./families
 import ./monthly { Months }
+import ./shares
 
 pub type Weight = Decimal(9)
 
-// A perfect model's skill. It's large so that rounding doesn't show in a Weight.
+// A perfect model's skill. It's large so that rounding seldom shows in a Weight.
 const full_skill = 1_000_000_000_000_000
 
 pub data Rating {
@@ -32,6 +35,13 @@ pub fn rate(design: Design, errors: [Frozen<Months>]) -> List<Rating> {
         rate_distinct(design, kept)[kept.find(errors[at]) else 0].weight
       }
   }
+
+  claim every at in 0..errors.size {
+    kept = without_copies(errors)
+    result[at].family == rate_distinct(design, kept)[kept.find(errors[at]) else 0].family
+  }
+
+  claim every at, model in errors { result[at].is_about(model) }
 
   distinct = without_copies(errors)
   ratings = rate_distinct(design, distinct)
@@ -62,47 +72,25 @@ spec fn firsts(errors: [Frozen<Months>]) -> [Frozen<Months>] {
   if earlier.has(last) { earlier } else { earlier + [last] }
 }
 
-// A copy gets no weight and changes nobody else's, whatever is sealed before or after it.
-pub proof fn a_copy_gains_nothing(
-  design: Design,
-  without: [Frozen<Months>],
-  with_copy: [Frozen<Months>],
-  original: Size,
-  at: Size,
-) {
-  require original < at <= without.size
-  require with_copy == without[..at] + [without[original]] + without[at..]
-
-  claim if rate(design, with_copy) returns after { after[at].weight == 0 }
-  claim if rate(design, without) returns before and rate(design, with_copy) returns after {
-    every other in 0..without.size {
-      after[if other < at { other } else { other + 1 }].weight == before[other].weight
-    }
-  }
-
-  copy_is_dropped(without[..at], without[original], without[at..])
-}
-
-proof fn copy_is_dropped(
-  earlier: [Frozen<Months>],
-  model: Frozen<Months>,
-  later: [Frozen<Months>],
-) {
-  require earlier.has(model)
-  claim firsts(earlier + [model] + later) == firsts(earlier + later)
-
-  if not later.is_empty() { copy_is_dropped(earlier, model, later[..later.size - 1]) }
-}
-
 fn rate_distinct(design: Design, errors: [Frozen<Months>]) -> List<Rating> {
   claim result.size == errors.size
   claim errors.is_empty() or result.sum(rating => rating.weight.units) == 1_000_000_000
+  claim every at, model in errors { result[at].is_about(model) }
+
+  // The design's own settings decide the families and the skills.
+  claim if not errors.is_empty() {
+    grouped = families.group(errors, design.family_correlation)
+    result.map(rating => rating.family) == grouped
+      and result.map(rating => rating.weight)
+        == shares.by_family(skills_of(design, errors), grouped)
+  }
 
   if errors.is_empty() { return [] }
   misses = errors.map(model => measure(model))
   family = families.group(errors, design.family_correlation)
   skills = misses.map(miss => miss.skill(design.half_skill_error))
-  weights = share_out(skills, family)
+  prove skills == skills_of(design, errors)
+  weights = shares.by_family(skills, family)
   List.filled_by(errors.size, at => Rating {
     error: misses[at].root_mean_square(),
     months_compared: misses[at].months,
@@ -111,37 +99,27 @@ fn rate_distinct(design: Design, errors: [Frozen<Months>]) -> List<Rating> {
   })
 }
 
-// The families divide the whole weight by the skill of their best members, and then each family's
-// members divide its part by their own. Rounding each member's weight in one step would let a
-// family gain by its size.
-fn share_out(skills: [Int], family: [Int]) -> List<Weight> {
-  best = best_members(skills, family)
-  parts = split(1, best.map(at => skills[at]))
-  var weights = List.filled(skills.size, Weight.units(0))
-  for place, leader in best {
-    kin = List.filled_by(skills.size, at => if family[at] == family[leader] {
-      skills[at]
-    } else {
-      0
-    })
-
-    shares = split(parts[place], kin)
-    weights = List.filled_by(skills.size, at => weights[at] + shares[at])
-  }
-
-  weights
+// The error that's published comes from just the months that have one.
+spec fn Rating.is_about(self, errors: Months) -> Bool {
+  measure(errors) returns _
+    and measure(errors).root_mean_square() returns _
+    and @error == measure(errors).root_mean_square()
+    and @months_compared == monthly.given(errors).size
 }
 
-fn split(whole: Weight, skills: [Int]) -> List<Weight> {
-  whole.split_by_weights(skills) else panic("every model has some skill")
+// README.md's formula for each model's skill, over the months that have an error.
+pub spec fn skills_of(design: Design, errors: [Frozen<Months>]) -> [Int] {
+  errors.map(model => {
+    given = monthly.given(model)
+    exact_skill(design.half_skill_error, given.size, given.sum(error => error.units * error.units))
+  })
 }
 
-// The position of each family's most skillful member, or of the first of several that tie.
-fn best_members(skills: [Int], family: [Int]) -> List<Int> {
-  positions = List.filled_by(skills.size, at => at)
-  positions.filter(at => not positions.any(other => {
-    family[other] == family[at] and (skills[other], -other) > (skills[at], -at)
-  }))
+spec fn exact_skill(half_skill_error: ErrorScale, months: Int, squares: Int) -> Int {
+  claim 0 <= result <= full_skill
+
+  scale = half_skill_error.units * half_skill_error.units * months
+  if scale <= 0 or squares < 0 { 0 } else { (full_skill * scale).ceil_div(scale + squares) }
 }
 
 // A model's squared errors, in millionths, added up over the months that have one.
@@ -169,6 +147,10 @@ fn Miss.root_mean_square(self) -> Amount {
 // full_skill / (1 + (error / half_skill_error)²). It's rounded up, so that there's something to
 // divide by even if every model is hopeless.
 fn Miss.skill(self, half_skill_error: ErrorScale) -> Int {
+  claim if @months >= 0 and @squares >= 0 {
+    result == exact_skill(half_skill_error, @months, @squares)
+  }
+
   scale = i128(half_skill_error.units) * half_skill_error.units * @months
   skill = scale.mul_div(full_skill, scale + @squares, :ceiling)
     else panic("coverage leaves some months to compare")
