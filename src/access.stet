@@ -56,7 +56,7 @@ pub fn read_own<T: Copy + Owned>(caller: SignedIn<Text>, stored: Private<T>) -> 
 }
 
 pub fn unseal_observations(state: State, id: Str) -> Series {
-  claim state.is_closed(id)
+  claim state.is_closed(id) and contents(state.observations.row(id)) == some(result)
 
   if not state.is_closed(id) { panic("only a closed study is weighed") }
   stored = state.observations.get(id) else panic("a closed study has observations")
@@ -65,10 +65,16 @@ pub fn unseal_observations(state: State, id: Str) -> Series {
 }
 
 pub fn unseal_projection(state: State, id: Str, submission: Str) -> Projection {
-  claim state.is_closed(id)
+  claim state.is_closed(id) and contents(state.projections.row((id, submission))) == some(result)
 
   if not state.is_closed(id) { panic("only a closed study is weighed") }
   stored = state.projections.get((id, submission)) else panic("a receipt has a projection")
   projection = stored.read(private_rows.read_as(stored.owner)) else panic("that's its owner")
   projection
+}
+
+// For claims, which may look inside any row. main.stet keeps code from calling it.
+pub fn contents<T: Copy + Owned>(stored: Private<T>?) -> T? {
+  row = try stored
+  try row.read(private_rows.read_as(row.owner))
 }

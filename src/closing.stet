@@ -10,6 +10,7 @@ import server/store
 import server/verbs { Verbs }
 import ./access
 import ./outcome { Measured, Outcome }
+import ./series { Series }
 import ./state { database, State }
 import ./studies
 
@@ -54,13 +55,23 @@ fn weigh(job: jobs.Job<Text>) -> Outcome {
   observed = store.read_state(copy saved, state => access.unseal_observations(state, id))
   var measured = List<Measured>()
   for (_, submission) in saved.receipts.all().under(id).keys() {
-    measured.push(store.read_state(copy saved, state => {
-      outcome.measure(design, observed, submission, access.unseal_projection(state, id, submission))
-    }))
+    measured.push(store.read_state(copy saved, state => measure(state, id, submission, observed)))
   }
 
   cores.compute(() => outcome.assess(design, measured))
     else fail error.new(503, "the weighing was interrupted")
+}
+
+fn measure(state: State, id: Str, submission: Str, observed: Series) -> Measured {
+  // What was sealed is what's measured, by its own study's design.
+  claim if succeeds {
+    state.studies.row(id) is some(study)
+      and access.contents(state.projections.row((id, submission))) is some(projection)
+      and result.is_of(study.design, observed, submission, projection)
+  }
+
+  design = access.study(state, id).design
+  outcome.measure(design, observed, submission, access.unseal_projection(state, id, submission))
 }
 
 fn publish(edit state: State, edit _tx: Tx, id: Text, assessed: Outcome) {

@@ -1,4 +1,6 @@
 // What closing works out about each submission. The ranges all follow from that.
+part proofs/outcome
+
 import ./design { Amount, Design }
 import ./monthly { Months }
 import ./ranges { Candidate, Range }
@@ -24,6 +26,7 @@ pub fn measure(
 ) -> Measured {
   // The errors don't depend on the future.
   claim result.errors.value == series.errors(design, projection.test, observed)
+  claim result.is_of(design, observed, submission, projection)
 
   Measured {
     submission,
@@ -32,11 +35,26 @@ pub fn measure(
   }
 }
 
+pub spec fn Measured.is_of(
+  self,
+  design: Design,
+  observed: Series,
+  submission: Str,
+  projection: Projection,
+) -> Bool {
+  @submission == submission
+    and series.errors(design, projection.test, observed) returns _
+    and @errors.value == series.errors(design, projection.test, observed)
+    and series.changes(design, projection.test, projection.future) returns _
+    and @changes == series.changes(design, projection.test, projection.future)
+}
+
 pub fn assess(design: Design, measured: [Measured]) -> Outcome {
   // The weights depend on nothing but the errors.
   claim result.size == measured.size
   claim every at in 0..measured.size {
     result[at].submission == measured[at].submission
+      and result[at].changes == measured[at].changes
       and result[at].rating == weights.rate(design, measured.map(model => model.errors))[at]
   }
 

@@ -1,0 +1,60 @@
+// Proofs that compare two studies, given the series that were sealed in each.
+part of outcome
+
+// `measured` is what closing makes of these submissions. closing.stet proves that it is.
+spec fn are_measured(
+  design: Design,
+  observed: Series,
+  sealed: [Projection],
+  measured: [Measured],
+) -> Bool {
+  measured.size == sealed.size
+    and every at, model in measured { model.is_of(design, observed, model.submission, sealed[at]) }
+}
+
+// Two studies with the same test series have the same ratings, whatever their futures, and whoever
+// sealed them.
+pub proof fn only_the_test_period_counts(
+  design: Design,
+  observed: Series,
+  sealed: [Projection],
+  measured: [Measured],
+  other_sealed: [Projection],
+  other_measured: [Measured],
+) {
+  require are_measured(design, observed, sealed, measured)
+  require are_measured(design, observed, other_sealed, other_measured)
+  require sealed.map(model => model.test) == other_sealed.map(model => model.test)
+
+  claim if assess(design, measured) returns one and assess(design, other_measured) returns other {
+    one.map(model => model.rating) == other.map(model => model.rating)
+  }
+
+  prove measured.map(model => model.errors) == other_measured.map(model => model.errors)
+}
+
+// A submission with an earlier one's test series gets no weight, and the others keep theirs,
+// whatever is sealed before or after it.
+pub proof fn a_copy_gains_nothing(
+  design: Design,
+  observed: Series,
+  sealed: [Projection],
+  measured: [Measured],
+  original: Size,
+  repeat: Size,
+) {
+  require are_measured(design, observed, sealed, measured)
+  require original < repeat < sealed.size and sealed[repeat].test == sealed[original].test
+
+  claim if assess(design, measured) returns with_copy { with_copy[repeat].rating.weight == 0 }
+  claim if assess(design, measured) returns with_copy
+      and assess(design, measured.without(repeat)) returns without {
+    with_copy.without(repeat).map(model => model.rating.weight)
+      == without.map(model => model.rating.weight)
+  }
+
+  all = measured.map(model => model.errors)
+  rest = measured.without(repeat).map(model => model.errors)
+  prove all == rest[..repeat] + [rest[original]] + rest[repeat..]
+  weights.a_copy_gains_nothing(design, rest, all, original, repeat)
+}
