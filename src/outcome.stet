@@ -3,7 +3,7 @@ part proofs/outcome
 
 import ./design { Amount, Design }
 import ./monthly { Months }
-import ./ranges { Candidate, Range }
+import ./ranges { Candidate, Member, Range }
 import ./series { Projection, Series }
 import ./weights { Rating }
 
@@ -68,6 +68,9 @@ pub fn assess(design: Design, measured: [Measured]) -> Outcome {
 
 // `region` and `window` are positions in the design's lists.
 pub fn range(outcome: Outcome, region: Int, window: Int, left_out_family: Int?) -> Range {
+  claim result.members == taking_part(outcome, region, window, left_out_family)
+  claim ranges.is_spread(result.members, result.spread)
+
   candidates = outcome.map(model => Candidate {
     submission: model.submission,
     family: model.rating.family,
@@ -76,4 +79,18 @@ pub fn range(outcome: Outcome, region: Int, window: Int, left_out_family: Int?) 
   })
 
   ranges.combine(candidates, left_out_family)
+}
+
+// Each submission that has a weight and a change for this region and window, and isn't left out.
+pub spec fn taking_part(
+  outcome: Outcome,
+  region: Int,
+  window: Int,
+  left_out_family: Int?,
+) -> [Member] {
+  outcome.filter_map(model => {
+    if model.rating.weight <= 0 or left_out_family == some(model.rating.family) { return none }
+    change = try try (try model.changes.get(region)).get(window)
+    Member { submission: model.submission, weight: model.rating.weight, change }
+  })
 }

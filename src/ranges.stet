@@ -46,13 +46,7 @@ pub fn combine(candidates: [Candidate], left_out_family: Int?) -> Range {
   })
 
   // Its numbers are those of the submissions that it lists.
-  claim (result.spread is none) == result.members.is_empty()
-  claim if result.spread is some(spread) {
-    is_percentile(result.members, 5, spread.low)
-      and is_percentile(result.members, 50, spread.median)
-      and is_percentile(result.members, 95, spread.high)
-      and is_mean(result.members, spread.mean)
-  }
+  claim is_spread(result.members, result.spread)
 
   members = candidates.filter_map(candidate => candidate.member(left_out_family))
   if members.is_empty() { return Range { members, spread: none } }
@@ -64,6 +58,15 @@ pub fn combine(candidates: [Candidate], left_out_family: Int?) -> Range {
   }
 
   Range { members, spread }
+}
+
+pub spec fn is_spread(members: [Member], spread: Spread?) -> Bool {
+  found = spread else return members.is_empty()
+  not members.is_empty()
+    and is_percentile(members, 5, found.low)
+    and is_percentile(members, 50, found.median)
+    and is_percentile(members, 95, found.high)
+    and is_mean(members, found.mean)
 }
 
 fn Candidate.member(self, left_out_family: Int?) -> Member? {

@@ -40,34 +40,72 @@ data RangeView {
 ModelView is Json { writes_null = true }
 RangeView is Json { writes_null = true }
 
-data Results is Json {
+pub data Results is Json {
   models: List<ModelView>,
   families: List<FamilyView>,
   ranges: List<RangeView>,
 }
 
-data ResultsWithout is Json { left_out: FamilyView, ranges: List<RangeView> }
+pub data ResultsWithout is Json { left_out: FamilyView, ranges: List<RangeView> }
 
 fn show(_: Anyone, request: Request, id: Str) -> Results {
-  database.read(request, state => {
-    design = access.study(state, id).design
-    assessed = published(state, id)
-    Results {
-      models: model_views(state, id, assessed),
-      families: family_views(assessed),
-      ranges: range_views(design, assessed, none),
-    }
-  })
+  database.read(request, state => of_study(state, id))
 }
 
 fn show_without(_: Anyone, request: Request, id: Str, family: Int) -> ResultsWithout {
-  database.read(request, state => {
-    design = access.study(state, id).design
-    assessed = published(state, id)
-    families = family_views(assessed)
-    left_out = families.first_where(view => view.family == family) else fail error.not_found()
-    ResultsWithout { left_out, ranges: range_views(design, assessed, family) }
-  })
+  database.read(request, state => without_family(state, id, family))
+}
+
+pub fn of_study(state: State, id: Str) -> Results {
+  claim if succeeds {
+    state.studies.row(id) is some(study)
+      and study.closed_at is not none
+      and state.outcomes.row(id) is some(saved)
+      and shows_ranges(result.ranges, study.design, saved, none)
+      and result.models.map(model => (model.submission, model.family, model.weight))
+        == saved.map(model => (model.submission, model.rating.family, model.rating.weight))
+  }
+
+  design = access.study(state, id).design
+  assessed = published(state, id)
+  Results {
+    models: model_views(state, id, assessed),
+    families: family_views(assessed),
+    ranges: range_views(design, assessed, none),
+  }
+}
+
+pub fn without_family(state: State, id: Str, family: Int) -> ResultsWithout {
+  claim if succeeds {
+    state.studies.row(id) is some(study)
+      and study.closed_at is not none
+      and state.outcomes.row(id) is some(saved)
+      and shows_ranges(result.ranges, study.design, saved, family)
+      and result.left_out.family == family
+  }
+
+  design = access.study(state, id).design
+  assessed = published(state, id)
+  families = family_views(assessed)
+  left_out = families.first_where(view => view.family == family) else fail error.not_found()
+  ResultsWithout { left_out, ranges: range_views(design, assessed, family) }
+}
+
+// There's one view for each region and then each window, under that region's name and those years.
+// It lists just the submissions that take part there, and its numbers are theirs.
+spec fn shows_ranges(
+  views: [RangeView],
+  design: Design,
+  assessed: Outcome,
+  left_out_family: Int?,
+) -> Bool {
+  views.size == design.regions.size * design.windows.size and every place, view in views {
+    (region, window) = (place / design.windows.size, place % design.windows.size)
+    design.regions.get(region) == some(view.region)
+      and view.window == design.windows[window]
+      and view.submissions == outcome.taking_part(assessed, region, window, left_out_family)
+      and ranges.is_spread(view.submissions, view.spread)
+  }
 }
 
 fn published(state: State, id: Str) -> Outcome {
@@ -105,26 +143,21 @@ fn family_views(assessed: Outcome) -> List<FamilyView> {
 }
 
 fn range_views(design: Design, assessed: Outcome, left_out_family: Int?) -> List<RangeView> {
-  var views = List<RangeView>()
-  for region, name in design.regions {
-    for window, years in design.windows {
-      range = outcome.range(assessed, region, window, left_out_family)
-      var view = RangeView {
-        region: name,
-        window: years,
-        spread: range.spread,
-        submissions: range.members,
-      }
+  claim shows_ranges(result, design, assessed, left_out_family)
 
-      if left_out_family is not none {
-        view.shift = some(shift(outcome.range(assessed, region, window, none).spread, range.spread))
-      }
-
-      views.push(view)
+  List.filled_by(design.regions.size * design.windows.size, place => {
+    (region, window) = (place / design.windows.size, place % design.windows.size)
+    range = outcome.range(assessed, region, window, left_out_family)
+    RangeView {
+      region: design.regions[region],
+      window: design.windows[window],
+      spread: range.spread,
+      shift: left_out_family.map(
+        _ => shift(outcome.range(assessed, region, window, none).spread, range.spread)
+      ),
+      submissions: range.members,
     }
-  }
-
-  views
+  })
 }
 
 fn shift(whole: Spread?, rest: Spread?) -> Spread? { (try whole).shift_to(try rest) }
