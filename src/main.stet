@@ -16,6 +16,7 @@ import ./accounts
 import ./closing
 import ./observations
 import ./results
+import ./secrecy
 import ./state { database }
 import ./studies
 import ./submissions

@@ -7,14 +7,14 @@ import server/verbs { Verbs }
 import ./access
 import ./intake
 import ./series { Sent }
-import ./state { database }
+import ./state { database, State }
 
 pub fn add_routes(edit router: http.Router<Text>) {
   router.with(intake.large_body, group => group.write("PUT /studies/:id/observations", hold))
   router.read("GET /studies/:id/observations", show)
 }
 
-data Observations is Json { test: Sent }
+pub data Observations is Json { test: Sent }
 
 // Replacing them is harmless, since the coordinator can't see how any model would do.
 fn hold(caller: SignedIn<Text>, request: Request, id: Str, sent: Observations) -> Response {
@@ -27,9 +27,11 @@ fn hold(caller: SignedIn<Text>, request: Request, id: Str, sent: Observations) -
 }
 
 fn show(caller: SignedIn<Text>, request: Request, id: Str) -> Observations {
-  database.read(request, state => {
-    design = access.study(state, id).design
-    stored = error.found(state.observations.get(id))
-    Observations { test: series.as_sent(design, access.read_own(caller, stored)) }
-  })
+  database.read(request, state => read_back(state, caller, id))
+}
+
+pub fn read_back(state: State, caller: SignedIn<Text>, id: Str) -> Observations {
+  design = access.study(state, id).design
+  stored = error.found(state.observations.get(id))
+  Observations { test: series.as_sent(design, access.read_own(caller, stored)) }
 }

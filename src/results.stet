@@ -2,12 +2,13 @@
 import error
 import json { Json }
 import server/http { Anyone, Request }
+import server/store
 import server/verbs { Verbs }
 import ./access
 import ./design { Amount, Design, Years }
 import ./outcome { Outcome }
 import ./ranges { Member, Spread }
-import ./state { database, State }
+import ./state { database, Receipt, State }
 import ./weights { Weight }
 
 pub fn add_routes(edit router: http.Router<Text>) {
@@ -69,7 +70,7 @@ pub fn of_study(state: State, id: Str) -> Results {
   design = access.study(state, id).design
   assessed = published(state, id)
   Results {
-    models: model_views(state, id, assessed),
+    models: model_views(state.receipts, id, assessed),
     families: family_views(assessed),
     ranges: range_views(design, assessed, none),
   }
@@ -117,10 +118,13 @@ fn published(state: State, id: Str) -> Outcome {
     else fail error.conflict("The study is being weighed. Try again in a moment.", code: "weighing")
 }
 
-fn model_views(state: State, id: Str, assessed: Outcome) -> List<ModelView> {
+fn model_views(
+  receipts: store.Table<(Text, Text), Receipt>,
+  id: Str,
+  assessed: Outcome,
+) -> List<ModelView> {
   assessed.map(model => {
-    receipt =
-      state.receipts.get((id, model.submission)) else panic("a closed study keeps its receipts")
+    receipt = receipts.get((id, model.submission)) else panic("a closed study keeps its receipts")
     ModelView {
       submission: model.submission,
       center: receipt.center.name,

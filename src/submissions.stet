@@ -3,12 +3,13 @@ import error
 import json { Json }
 import server/http { Created, Reply, Request, Response, SignedIn }
 import server/private_rows { Private }
+import server/saved_state { Tx }
 import server/verbs { Verbs }
 import ./access
 import ./design { Label }
 import ./intake
 import ./series { Projection, Sent }
-import ./state { database, max_submissions_per_center, max_submissions_per_study, Receipt }
+import ./state { database, max_submissions_per_center, max_submissions_per_study, Receipt, State }
 
 pub fn add_routes(edit router: http.Router<Text>) {
   router.with(intake.large_body, group => group.write("POST /studies/:id/submissions", seal))
@@ -17,9 +18,9 @@ pub fn add_routes(edit router: http.Router<Text>) {
   router.write("DELETE /studies/:id/submissions/:submission", withdraw)
 }
 
-data Submission is Json { model: Label, test: Sent, future: Sent }
+pub data Submission is Json { model: Label, test: Sent, future: Sent }
 data ReceiptView is Json { id: Text, center: Text, model: Text, sealed_at: Moment }
-data ReceiptList is Json { submissions: List<ReceiptView> }
+pub data ReceiptList is Json { submissions: List<ReceiptView> }
 
 fn view(id: Str, receipt: Receipt) -> ReceiptView {
   ReceiptView {
@@ -33,20 +34,32 @@ fn view(id: Str, receipt: Receipt) -> ReceiptView {
 // A copy is accepted like any other, since refusing it would tell the sender what's been sealed.
 fn seal(caller: SignedIn<Text>, request: Request, id: Str, sent: Submission) -> Response {
   database.write(request, caller, (state, tx) => {
-    study = access.study(state, id)
-    receipt = Receipt { center: access.center(study, tx), model: sent.model, sealed_at: tx.now }
-    study.check_open()
-    check_room(state.receipts.all().under(id).values(), receipt)
-    projection = Projection {
-      test: intake.test_series(study.design, sent.test),
-      future: intake.future_series(study.design, sent.future),
-    }
-
+    (receipt, projection) = accept(state, tx, id, sent)
     submission = tx.new_id()
     state.receipts.insert((id, submission), receipt)
     state.projections.insert((id, submission), Private(tx.user_id, projection))
     Created(view(submission, receipt)).respond()
   })
+}
+
+// Returns what to store for a submission, or fails with the reason that it's refused.
+pub fn accept(state: State, tx: Tx, id: Str, sent: Submission) -> (Receipt, Projection) {
+  claim if succeeds {
+    state.studies.row(id) is some(study)
+      and series.holds(study.design, result.1.test, sent.test)
+      and series.holds(study.design, result.1.future, sent.future)
+  }
+
+  study = access.study(state, id)
+  receipt = Receipt { center: access.center(study, tx), model: sent.model, sealed_at: tx.now }
+  study.check_open()
+  check_room(state.receipts.all().under(id).values(), receipt)
+  projection = Projection {
+    test: intake.test_series(study.design, sent.test),
+    future: intake.future_series(study.design, sent.future),
+  }
+
+  (receipt, projection)
 }
 
 fn check_room(sealed: [Receipt], new: Receipt) {
@@ -65,23 +78,27 @@ fn check_room(sealed: [Receipt], new: Receipt) {
 }
 
 fn list(caller: SignedIn<Text>, request: Request, id: Str) -> ReceiptList {
-  database.read(request, state => {
-    receipts = access.receipts(state, caller, id)
-    ReceiptList { submissions: receipts.map(((submission, receipt)) => view(submission, receipt)) }
-  })
+  database.read(request, state => receipt_list(state, caller, id))
+}
+
+pub fn receipt_list(state: State, caller: SignedIn<Text>, id: Str) -> ReceiptList {
+  receipts = access.receipts(state, caller, id)
+  ReceiptList { submissions: receipts.map(((submission, receipt)) => view(submission, receipt)) }
 }
 
 fn show(caller: SignedIn<Text>, request: Request, id: Str, submission: Str) -> Submission {
-  database.read(request, state => {
-    projection = access.read_own(caller, error.found(state.projections.get((id, submission))))
-    receipt = state.receipts.get((id, submission)) else panic("a projection has a receipt")
-    design = access.study(state, id).design
-    Submission {
-      model: receipt.model,
-      test: series.as_sent(design, projection.test),
-      future: series.as_sent(design, projection.future),
-    }
-  })
+  database.read(request, state => read_back(state, caller, id, submission))
+}
+
+pub fn read_back(state: State, caller: SignedIn<Text>, id: Str, submission: Str) -> Submission {
+  projection = access.read_own(caller, error.found(state.projections.get((id, submission))))
+  receipt = state.receipts.get((id, submission)) else panic("a projection has a receipt")
+  design = access.study(state, id).design
+  Submission {
+    model: receipt.model,
+    test: series.as_sent(design, projection.test),
+    future: series.as_sent(design, projection.future),
+  }
 }
 
 fn withdraw(caller: SignedIn<Text>, request: Request, id: Str, submission: Str) -> Response {
