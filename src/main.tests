@@ -464,6 +464,26 @@ test "two drawn studies each publish what a plain version finds" (seed: u64) wit
   })
 }
 
+// Ids decide which is the original, so they have to keep the order of sealing.
+test "the first one sealed keeps its weight, however the copies arrive" with scenarios {
+  with_server(() => {
+    Cast { cora, ann, bo, study } = ready_study()
+    original = seal(ann, study, "A1", 1, 2).text_at("id")
+    power_loss()
+    start([])
+    _ = seal(bo, study, "B1", 2, 3)
+    copies = tasks.map_index(36, at => {
+      seal(if at % 2 == 0 { ann } else { bo }, study, "copy {at}", 1, 2 + at % 3).status()
+    })
+
+    expect copies.all(status => status == 201) and close(cora, study).status() == 202
+    results = await_results(study)
+    expect column(results, "models", "copy_of") == ["null", "null"] + List.filled(36, original)
+    expect column(results, "ranges.0.submissions", "weight") == ["0.500000000", "0.500000000"]
+    expect column(results, "ranges.0.submissions", "change") == ["2.000", "3.000"]
+  })
+}
+
 test "a seal or a withdrawal that races with closing counts just if it was accepted"
     with scenarios {
   with_server(() => {
