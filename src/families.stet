@@ -173,10 +173,6 @@ pub proof fn a_gap_is_skipped(left: [Amount?], right: [Amount?], gap: Size) {
     identical(with_gap, closed_up)
   }
 
-  prove every end in 0..gap + 1 {
-    in_both(left, right, end) == in_both(left.without(gap), right.without(gap), end)
-  }
-
   prove every end in gap..left.size {
     in_both(left, right, end + 1) == in_both(left.without(gap), right.without(gap), end)
   }

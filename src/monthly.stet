@@ -54,8 +54,6 @@ pub fn normals(baseline: [Amount?]) -> Normals {
   years = baseline.size / 12
   var found: Normals = [none; 12]
   for month in 0..12 {
-    invariant every done in 0..month { is_normal(in_each_year(baseline, done), found[done]) }
-
     found[month] =
       mean(List.filled_by(years, year => baseline[12 * year + month]), years.ceil_div(2))
   }

@@ -22,7 +22,6 @@ pub fn by_family(skills: [Int], family: [Int]) -> List<Weight> {
   parts = split(1, best.map(at => skills[at]))
   var weights = List.filled(skills.size, Weight.units(0))
   for place, leader in best {
-    invariant weights.size == skills.size
     invariant weights.sum(weight => weight.units) == parts[..place].sum(part => part.units)
     invariant every other in 0..best.size {
       total(weights, family, family[best[other]])
@@ -94,9 +93,6 @@ pub fn best_members(skills: [Int], family: [Int]) -> List<Int> {
 
   positions = List.filled_by(skills.size, at => at)
   best = positions.filter(at => best_kin(skills, family, at) == at)
-  prove every at in 0..skills.size {
-    positions[at] == at and best_kin(skills, family, at) returns _
-  }
 
   prove every at in 0..skills.size {
     if best_kin(skills, family, at) == at { best.has(at) }

@@ -17,24 +17,7 @@ pub proof fn only_the_best_count(skills: [Int], family: [Int], best_skills: [Int
   }
 
   if best_members(best_skills, apart) returns all {
-    prove every at in 0..apart.size { all.has(at) }
     prove all == range_list(0, apart.size)
     prove all.map(at => best_skills[at]) == best_skills
-    if by_family(best_skills, apart) returns alone {
-      prove every place in 0..apart.size {
-        total(alone, apart, apart[place]) == alone[place].units
-      } by {
-        sum_differs_at(
-          range_list(0, apart.size),
-          place,
-          at => if apart[at] == apart[place] { alone[at].units } else { 0 },
-          _ => 0,
-        )
-      }
-
-      prove every place in 0..apart.size {
-        all[place] == place and alone[place].units == split(1, best_skills)[place].units
-      }
-    }
   }
 }

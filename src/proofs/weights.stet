@@ -57,7 +57,6 @@ pub proof fn a_family_gains_nothing(
       and only_best == best.map(at => errors[at])
       and rate(design, only_best) returns alone {
     rated_without_copies(design, errors)
-    prove has_no_copies(only_best) and not only_best.is_empty()
     rated_without_copies(design, only_best)
     family = together.map(rating => rating.family)
     apart = alone.map(rating => rating.family)
