@@ -78,24 +78,41 @@ January: a number within ±1,000,000 with at most three decimals, or `null` if t
 
 ## What's proved, and what's tested
 
-Proved, for calls that return:
-- A submission with the same errors as an earlier one gets no weight and changes nobody else's,
-  whatever else is sealed. That an exact copy arrives there with the same errors is only tested.
-- A submission's errors are worked out from just the design, its test series and the observations,
-  and the weights from just the design and the errors.
-- A mean counts only the months that are given, and a missing month stays missing when a baseline or
-  the observations are subtracted. That errors' sizes and correlations skip it is only tested.
-- A range lists exactly those of its candidates that have a weight and a change and aren't in the
-  family left out, and its percentiles and mean are those of the listed ones. Picking the candidates
-  for a region and window, the shifts and the JSON are only tested.
-- No route or job changes a design, edits a sealed series, seals or withdraws for another center, or
-  changes a closed study's inputs.
-- A stored series is read only for the member who owns it, or by the weighing. That the weighing
-  reads only closed studies is checked on every call.
+The numbers are those of the rules in NOTES.md. Proofs cover calls that return, and trust Stet's store.
 
-Checked at every change: a coordinator isn't one of their own centers, and a study's outcome is saved
-once, with exactly its submissions.
+1. **Copies.** Proved: a submission with an earlier one's test series gets no weight and changes
+   nobody else's, whatever else is sealed. Only tested: that it moves no range, and that submissions
+   are weighed in the order of sealing.
+2. **The test period.** Proved: with the same design, observations and test series, every model gets
+   the same error, family and weight, whatever the futures.
+3. **Missing months.** Proved: a null is accepted as a gap, and stays one when a baseline or the
+   observations are subtracted. Baseline means, errors' sizes, correlations and changes count only the
+   months that are given. A window has a change just when it has `min_coverage_percent` of its months.
+   Only tested: the last step of an error's size or a correlation, which is in floats, and refusing a
+   test series with too few months.
+4. **Ranges.** Proved of what both results routes return: there's one range for each region and
+   window. It lists exactly the saved outcome's submissions that have a weight and a change there and
+   aren't in the family left out, and its percentiles and mean are theirs. Only tested: the shifts, the
+   list of families, and writing it all as JSON.
+5. **Secrecy.** Proved: a stored series is read only for its owner, or by the weighing. Other values in
+   someone else's series would change no reply or refusal of the GET routes for observations,
+   submissions, receipts and saved results, nor whether a submission is accepted. That trusts each
+   handler to pass on its real caller. That the weighing reads only closed studies is checked on every
+   call. Only tested: who sees receipts, and the other routes, by comparing two worlds with different
+   series or observations, before and after closing. Timing isn't checked. The results are meant to
+   depend on the series, and do tell something about them.
+6. **Sealing.** Proved: an accepted submission has just the values that were sent, and the stored one
+   is what's measured. No route or job changes a design, edits a sealed series, seals or withdraws for
+   another center, or changes a closed study's inputs. Checked at every change: a coordinator isn't one
+   of their own centers, and a study's outcome is saved once, with exactly its submissions. Only
+   tested: that the routes store what they accept, and that the job hands on the study's own
+   observations and design, and saves what it worked out.
+7. **Families.** Proved, of the models that aren't copies: a family weighs exactly what its best member
+   would if only each family's best had been sealed, and the weights add up to 1. Families are just
+   the chains of pairs that pass the test against the design's `family_correlation`, and skills follow
+   the formula with its `half_skill_error`. Only tested: that test, which is in floats; how members
+   share their family's weight; and shrinking one family to its best while the others stay whole.
 
-Only tested: baselines, skill, families and the discount for near copies, against examples and a plain
-version in floats; who sees receipts; quotas; races with closing; crashes and disk faults; and the
-largest study, on the built server.
+Drawn studies, with every setting varied, are compared with a plain version in floats, both directly
+and through the server's JSON. Also only tested: quotas, races with closing, crashes and disk faults,
+and the largest study, on the built server.
