@@ -23,25 +23,11 @@ pub fn group(errors: [Frozen<Months>], threshold: Correlation) -> List<Int> {
 
   var linked = graph.UnionFind.new()
   for later in 0..errors.size {
-    invariant every b in 0..later {
-      every a in 0..b {
-        if is_related(errors[a], errors[b], threshold) {
-          linked.smallest_in_set(a) == linked.smallest_in_set(b)
-        }
-      }
-    }
-
+    invariant has_every_link(linked, errors[..later], threshold)
     invariant is_forced(linked, errors, threshold)
 
     for earlier in 0..later {
-      invariant every b in 0..later {
-        every a in 0..b {
-          if is_related(errors[a], errors[b], threshold) {
-            linked.smallest_in_set(a) == linked.smallest_in_set(b)
-          }
-        }
-      }
-
+      invariant has_every_link(linked, errors[..later], threshold)
       invariant every a in 0..earlier {
         if is_related(errors[a], errors[later], threshold) {
           linked.smallest_in_set(a) == linked.smallest_in_set(later)
@@ -74,7 +60,21 @@ pub spec fn keeps_related_together(
   }
 }
 
-// Only links that every such labeling has.
+spec fn has_every_link(
+  linked: graph.UnionFind,
+  errors: [Frozen<Months>],
+  threshold: Correlation,
+) -> Bool {
+  every b in 0..errors.size {
+    every a in 0..b {
+      if is_related(errors[a], errors[b], threshold) {
+        linked.smallest_in_set(a) == linked.smallest_in_set(b)
+      }
+    }
+  }
+}
+
+// It has only links that every labeling has, if that keeps related models together.
 spec fn is_forced(
   linked: graph.UnionFind,
   errors: [Frozen<Months>],
