@@ -1,6 +1,7 @@
-// Runs whole random studies, and compares them with a plain version of the method.
+// Runs whole studies, and compares random ones with a plain version of the method.
 import random
 import ./plain { Entries, any_future, entries }
+import ./samples { climate, small_design, with_gaps }
 
 fn close(study: Entries) -> Outcome {
   Entries { design, observed, models } = study
@@ -65,4 +66,19 @@ test "a copy moves no range, even if a constant is added to it" (seed: u64, offs
       expect range(after, region, window, none) == range(before, region, window, none)
     }
   }
+}
+
+fn ratings_in_small_study(observed: Months, tests: [Months]) -> List<Rating> {
+  models = tests.map(test => Projection { test: [test], future: [climate(2, _ => 0)] })
+  close(Entries { design: small_design(), observed: [observed], models }).map(model => model.rating)
+}
+
+test "a model that matches every observation is the best, though the observations start late" {
+  exact = climate(3, at => 1_000 * (at / 12))
+
+  // It's too warm in the months that weren't observed, and by 0.2 in the last year.
+  off = climate(3, at => 1_000 * (at / 12) + if at < 6 { 1_000 } else { 200 * (at / 24) })
+  ratings = ratings_in_small_study(with_gaps(exact, [0, 1, 2, 3, 4, 5]), [exact, off])
+  expect ratings.map(rating => rating.error) == [0, 0.126]
+  expect ratings[0].weight > ratings[1].weight
 }
