@@ -1,6 +1,6 @@
 // Runs whole studies, and compares random ones with a plain version of the method.
 import random
-import ./plain { Entries, any_future, entries }
+import ./plain { Entries, any_design, any_future, any_whole_test, entries, thinned }
 import ./samples { climate, small_design, with_gaps }
 
 fn close(study: Entries) -> Outcome {
@@ -81,4 +81,44 @@ test "a model that matches every observation is the best, though the observation
   ratings = ratings_in_small_study(with_gaps(exact, [0, 1, 2, 3, 4, 5]), [exact, off])
   expect ratings.map(rating => rating.error) == [0, 0.126]
   expect ratings[0].weight > ratings[1].weight
+}
+
+fn with_seasonal_bias(edit rng: random.Rng, test: Series) -> Series {
+  test.map(months => {
+    bias = List.filled_by(12, _ => Amount.units(rng.below(20_000) - 10_000))
+    List.filled_by(months.size, at => months[at].map(value => value + bias[at % 12]))
+  })
+}
+
+test "a model that's right but for a bias has no error, whichever months are missing" (seed: u64) {
+  var rng = random.new(seed)
+  design = any_design(edit rng)
+  truth = any_whole_test(edit rng, design)
+  observed = thinned(edit rng, design, truth)
+  biased = with_seasonal_bias(edit rng, truth)
+  model = Projection {
+    test: thinned(edit rng, design, biased),
+    future: any_future(edit rng, design),
+  }
+
+  expect close(Entries { design, observed, models: [model] })[0].rating.error == 0
+}
+
+// Puts other values in the months that have no observation.
+fn with_other_guesses(edit rng: random.Rng, test: Series, observed: Series) -> Series {
+  List.filled_by(test.size, region => List.filled_by(test[region].size, at => {
+    value = try test[region][at]
+    if observed[region][at] is none { Amount.units(rng.below(300_000)) } else { value }
+  }))
+}
+
+test "what models say of months that weren't observed changes no rating" (seed: u64) {
+  study = entries(seed)
+  var rng = random.new(~seed)
+  models = study.models.map(model => {
+    Projection { ..model, test: with_other_guesses(edit rng, model.test, study.observed) }
+  })
+
+  expect close(Entries { ..study, models }).map(model => model.rating)
+    == close(study).map(model => model.rating)
 }

@@ -29,7 +29,7 @@ pub fn entries(seed: u64) -> Entries {
   Entries { design, observed, models }
 }
 
-fn any_design(edit rng: random.Rng) -> Design {
+pub fn any_design(edit rng: random.Rng) -> Design {
   (test_period, future_period) =
     (Years { first: 2000, last: 2004 }, Years { first: 2050, last: 2052 })
   Design {
@@ -52,10 +52,20 @@ fn any_part(edit rng: random.Rng, whole: Years, least: Int) -> Years {
   Years { first, last: first + count - 1 }
 }
 
-// Each region has gaps, but not so many that the series would be refused.
 fn any_test(edit rng: random.Rng, design: Design) -> Series {
-  design.regions.map(_ => {
-    var months = noise(edit rng, design.test_period)
+  whole = any_whole_test(edit rng, design)
+  thinned(edit rng, design, whole)
+}
+
+// It has no gaps.
+pub fn any_whole_test(edit rng: random.Rng, design: Design) -> Series {
+  design.regions.map(_ => noise(edit rng, design.test_period))
+}
+
+// Gives each region gaps, but not so many that the series would be refused.
+pub fn thinned(edit rng: random.Rng, design: Design, test: Series) -> Series {
+  test.map(whole => {
+    var months = copy whole
     for _ in 0..rng.below(16) {
       var thinner = copy months
       thinner[rng.below(months.size)] = none
