@@ -33,6 +33,8 @@
   again, which puts it last in the order of sealing.
 - A calendar month has a baseline mean only if it's given in at least half of the baseline's years.
   Otherwise that month counts as missing in every year of the series.
+- When two series are compared and no baseline year has a calendar month in both, all the test years
+  that do stand in for that month's baseline.
 - A test series, observed or modeled, is refused unless each region has `min_coverage_percent` (75
   to 100) of its months. A future series may be all null.
 - A fill value inside the allowed range, such as -999, is read as a real value.

@@ -66,7 +66,8 @@ January: a number within ±1,000,000 with at most three decimals, or `null` if t
 1. **Baseline.** Each series, in each region, has its own baseline mean for each calendar month
    subtracted from it.
 2. **Errors.** A model's errors are its differences from the observations, over the test months that
-   both have, in all regions together. Its `error` is their root mean square, and its skill is
+   both have, in all regions together. For this, both baseline means come from just the months that
+   both have. Its `error` is their root mean square, and its skill is
    1 / (1 + (error / `half_skill_error`)²).
 3. **Copies.** A submission with just the same errors as an earlier one gets no weight.
 4. **Families.** Models whose errors correlate by `family_correlation` (0.9 by default) or more are

@@ -54,11 +54,17 @@ pub fn normals(baseline: [Amount?]) -> Normals {
   years = baseline.size / 12
   var found: Normals = [none; 12]
   for month in 0..12 {
-    found[month] =
-      mean(List.filled_by(years, year => baseline[12 * year + month]), years.ceil_div(2))
+    found[month] = mean(yearly(baseline, month), years.ceil_div(2))
   }
 
   found
+}
+
+fn yearly(months: [Amount?], month: Int) -> Months {
+  require 0 <= month < 12
+  claim result == in_each_year(months, month)
+
+  List.filled_by(months.size / 12, year => months[12 * year + month])
 }
 
 spec fn in_each_year(months: [Amount?], month: Int) -> [Amount?] {
@@ -71,6 +77,30 @@ spec fn is_normal(years: [Amount?], normal: Amount?) -> Bool {
   match normal {
     some(average) => 2 * given(years).size >= years.size and is_mean(given(years), average)
     none => 2 * given(years).size < years.size
+  }
+}
+
+// How far off a model is in each calendar month, given its `errors` and their part in the baseline.
+// That's the mean of the baseline's years that have the month, however few. If none does, all the
+// years stand in for them, so that no month is lost.
+pub fn biases(errors: [Amount?], baseline: [Amount?]) -> Normals {
+  claim every month in 0..12 {
+    is_bias(in_each_year(errors, month), in_each_year(baseline, month), result[month])
+  }
+
+  var found: Normals = [none; 12]
+  for month in 0..12 {
+    found[month] = mean(yearly(baseline, month), 1) else mean(yearly(errors, month), 1)
+  }
+
+  found
+}
+
+spec fn is_bias(all_years: [Amount?], baseline_years: [Amount?], bias: Amount?) -> Bool {
+  counted = given(if given(baseline_years).is_empty() { all_years } else { baseline_years })
+  match bias {
+    some(average) => not counted.is_empty() and is_mean(counted, average)
+    none => counted.is_empty()
   }
 }
 

@@ -116,13 +116,27 @@ fn anomalies(design: Design, test: Months, months: Months) -> List<F64?> {
   })
 }
 
+// Takes out each calendar month's mean over the baseline, or over all years if that has none.
+fn centered(design: Design, months: [F64?]) -> List<F64?> {
+  List.filled_by(months.size, at => {
+    value = try months[at]
+    var all = List<F64>(), baseline = List<F64>()
+    for year in design.test_period.first..=design.test_period.last {
+      other = months[12 * (year - design.test_period.first) + at % 12] else continue
+      all.push(other)
+      if design.baseline.first <= year <= design.baseline.last { baseline.push(other) }
+    }
+
+    value - (average(if baseline.is_empty() { all } else { baseline }) + 0.5).floor()
+  })
+}
+
 fn errors(design: Design, test: Series, observed: Series) -> List<F64?> {
   var found = List<F64?>()
   for region, months in test {
+    model = anomalies(design, months, months)
     truth = anomalies(design, observed[region], observed[region])
-    for at, anomaly in anomalies(design, months, months) {
-      found.push(if anomaly is some(a) and truth[at] is some(b) { a - b } else { none })
-    }
+    found += centered(design, List.filled_by(model.size, at => (try model[at]) - (try truth[at])))
   }
 
   found

@@ -78,21 +78,53 @@ pub fn arrange_test(design: Design, sent: Sent) -> Series {
   series
 }
 
-// How a model's anomalies differ from the observed ones, for one region after another.
+// How a model differs from the observations on a common baseline, for one region after another.
 pub fn errors(design: Design, test: Series, observed: Series) -> Months {
   spec months = design.test_period.months()
   claim if fits(design, design.test_period, test) and fits(design, design.test_period, observed) {
     result.size == test.size * months and every region in 0..test.size {
+      apart = differences(design, test[region], observed[region])
       every at in 0..months {
-        result[region * months + at]?.units == difference(
-          anomaly(test[region], normals(design, test[region]), at),
-          anomaly(observed[region], normals(design, observed[region]), at),
-        )
+        result[region * months + at]?.units == anomaly(apart, biases(design, apart), at)
       }
     }
   }
 
-  monthly.minus(test_anomalies(design, test), test_anomalies(design, observed))
+  on_common_baseline(
+    design,
+    List.filled_by(test.size, region => differences(design, test[region], observed[region])),
+  )
+}
+
+// How one region's anomalies differ from the observed ones.
+fn differences(design: Design, test: [Amount?], observed: [Amount?]) -> Months {
+  claim result.size == test.size and every at in 0..test.size {
+    result[at]?.units == difference(
+      anomaly(test, normals(design, test), at),
+      anomaly(observed, normals(design, observed), at),
+    )
+  }
+
+  monthly.minus(
+    monthly.anomalies(test, normals(design, test)),
+    monthly.anomalies(observed, normals(design, observed)),
+  )
+}
+
+// Two series with different gaps get their normals from different years, so they'd seem to differ
+// even where they agree. This gives their differences as if both normals came from the same years.
+fn on_common_baseline(design: Design, apart: Series) -> Months {
+  spec months = design.test_period.months()
+  claim if fits(design, design.test_period, apart) {
+    result.size == apart.size * months and every region in 0..apart.size {
+      every at in 0..months {
+        result[region * months + at]?.units
+          == anomaly(apart[region], biases(design, apart[region]), at)
+      }
+    }
+  }
+
+  apart.flat_map(region => monthly.anomalies(region, biases(design, region)))
 }
 
 spec fn anomaly(months: [Amount?], usual: Normals, at: Int) -> Int? {
@@ -139,26 +171,20 @@ spec fn is_change(design: Design, window: Years, anomalies: [Amount?], change: A
   }
 }
 
-fn test_anomalies(design: Design, test: Series) -> Months {
-  spec months = design.test_period.months()
-  claim if fits(design, design.test_period, test) {
-    result.size == test.size * months and every region in 0..test.size {
-      every at in 0..months {
-        result[region * months + at]?.units
-          == anomaly(test[region], normals(design, test[region]), at)
-      }
-    }
-  }
-
-  test.flat_map(region => monthly.anomalies(region, normals(design, region)))
-}
-
 fn normals(design: Design, test: [Amount?]) -> Normals {
   spec start = 12 * (design.baseline.first - design.test_period.first)
   spec end = 12 * (design.baseline.last + 1 - design.test_period.first)
   claim result == monthly.normals(test[start..end])
 
   monthly.normals(within(test, design.test_period, design.baseline))
+}
+
+fn biases(design: Design, errors: [Amount?]) -> Normals {
+  spec start = 12 * (design.baseline.first - design.test_period.first)
+  spec end = 12 * (design.baseline.last + 1 - design.test_period.first)
+  claim result == monthly.biases(errors, errors[start..end])
+
+  monthly.biases(errors, within(errors, design.test_period, design.baseline))
 }
 
 // The months of `part`, out of those of `whole`.

@@ -67,6 +67,13 @@ test "errors are measured from the baseline, where both sides have the month" {
   expect found[12] == some(-0.5) and found[35] == some(0.5)
 }
 
+test "with no baseline year in common, a month's errors are measured from all the years" {
+  warming = with_gaps(climate(4, at => 1_000 * (at / 12)), [0])
+  longer = Design { ..small_design(), test_period: Years { first: 2000, last: 2003 } }
+  found = errors(longer, [warming], [with_gaps(steady(4), [12])])
+  expect [0, 12, 24, 36].map(at => found[at]) == [none, none, some(-0.5), some(0.5)]
+}
+
 test "a gap in a window doesn't move its change, and a long one leaves it with none" {
   future = climate(2, at => if at < 12 { 2_000 } else { 3_000 })
   expect changes(small_design(), [steady(3)], [future]) == [[some(2), some(3)]]
