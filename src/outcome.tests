@@ -122,3 +122,12 @@ test "what models say of months that weren't observed changes no rating" (seed: 
   expect close(Entries { ..study, models }).map(model => model.rating)
     == close(study).map(model => model.rating)
 }
+
+test "a model that's sealed again with gaps in its baseline joins its own family" {
+  rival = climate(3, at => if at < 24 { 0 } else { 1_000 })
+  model = climate(3, at => [1_000, -1_000, 0][at / 12] * (1 - 2 * (at % 2)))
+  again = with_gaps(model, [0, 1, 2, 3, 4, 5])
+  ratings = ratings_in_small_study(climate(3, _ => 0), [rival, model, again])
+  expect ratings.map(rating => rating.family) == [1, 2, 2]
+  expect ratings[0].weight == ratings_in_small_study(climate(3, _ => 0), [rival, again])[0].weight
+}
