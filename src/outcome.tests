@@ -1,6 +1,6 @@
 // Runs whole studies, and compares random ones with a plain version of the method.
 import random
-import ./plain { Entries, any_design, any_future, any_whole_test, entries, thinned }
+import ./plain { Entries, any_design, any_future, any_whole_test, entries, nudged, thinned }
 import ./samples { climate, small_design, with_gaps }
 
 fn close(study: Entries) -> Outcome {
@@ -130,4 +130,33 @@ test "a model that's sealed again with gaps in its baseline joins its own family
   ratings = ratings_in_small_study(climate(3, _ => 0), [rival, model, again])
   expect ratings.map(rating => rating.family) == [1, 2, 2]
   expect ratings[0].weight == ratings_in_small_study(climate(3, _ => 0), [rival, again])[0].weight
+}
+
+// Seals two whole test series, each with gaps of its own, in a study whose observations have
+// others.
+fn stay_together(edit rng: random.Rng, design: Design, one: Series, other: Series) -> Bool {
+  truth = any_whole_test(edit rng, design)
+  observed = thinned(edit rng, design, truth)
+  models = [one, other].map(whole => {
+    Projection { test: thinned(edit rng, design, whole), future: any_future(edit rng, design) }
+  })
+
+  close(Entries { design, observed, models }).all(model => model.rating.family == 1)
+}
+
+test "no gaps or bias part a model from itself, however strict the design" (seed: u64) {
+  var rng = random.new(seed)
+  design = Design { ..any_design(edit rng), family_correlation: 1 }
+  model = any_whole_test(edit rng, design)
+  biased = with_seasonal_bias(edit rng, model)
+  expect stay_together(edit rng, design, model, biased)
+}
+
+// The two differ by at most a fortieth of what a model varies by.
+test "no gaps part a model from a near copy" (seed: u64) {
+  var rng = random.new(seed)
+  design = Design { ..any_design(edit rng), family_correlation: 0.99 }
+  model = any_whole_test(edit rng, design)
+  near = nudged(edit rng, model, 100)
+  expect stay_together(edit rng, design, model, near)
 }

@@ -91,7 +91,7 @@ fn noise(edit rng: random.Rng, period: Years) -> Months {
   )
 }
 
-fn nudged(edit rng: random.Rng, test: Series, most: Int) -> Series {
+pub fn nudged(edit rng: random.Rng, test: Series, most: Int) -> Series {
   test.map(months => months.map(month => month.map(value => value + Amount.units(rng.below(most)))))
 }
 
