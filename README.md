@@ -6,7 +6,8 @@ on withheld observations and discounting models that are near copies.
     stet build && tmp/main
 
 It listens on `HOST` and `PORT` (127.0.0.1:8080), and keeps its data in the folder `DATA` (data/).
-The largest study needs about 400 MB of memory while it's weighed.
+The largest study needs about 400 MB of memory while it's weighed. That takes under 10 seconds, or up
+to a minute if every model has gaps of its own.
 
 ## A whole study
 
@@ -71,8 +72,9 @@ January: a number within ±1,000,000 with at most three decimals, or `null` if t
    1 / (1 + (error / `half_skill_error`)²).
 3. **Copies.** A submission with just the same errors as an earlier one gets no weight.
 4. **Families.** Models whose errors correlate by `family_correlation` (0.9 by default) or more are
-   one family, and so are chains of them. A family is weighed by its best member's skill, and its
-   members share that weight by skill. The weights add up to 1.
+   one family, and so are chains of them. Two models are compared as if each had the other's gaps
+   too. A family is weighed by its best member's skill, and its members share that weight by skill.
+   The weights add up to 1.
 5. **Ranges.** For each region and window, a range has the weighted 5th, 50th and 95th percentiles
    and mean of the models' changes from the baseline, and lists the submissions in it. One with under
    `min_coverage_percent` (80 by default) of the window's months is left out of that range.

@@ -1,18 +1,19 @@
 // Groups models whose errors move together.
 import graph
-import ./design { Amount, Correlation }
+import ./design { Amount, Design }
 import ./monthly { Months }
+import ./series
 
 // Returns each model's family. Two models are in one family if their errors correlate at least as
-// much as `threshold`, or a chain of such pairs links them. Families are numbered from 1, in the
-// order of their first members.
-pub fn group(errors: [Frozen<Months>], threshold: Correlation) -> List<Int> {
+// much as the design asks, or a chain of such pairs links them. Families are numbered from 1, in
+// the order of their first members.
+pub fn group(errors: [Frozen<Months>], design: Design) -> List<Int> {
   claim result.size == errors.size
-  claim keeps_related_together(result, errors, threshold)
+  claim keeps_related_together(result, errors, design)
 
   // No way of labeling the models that keeps related ones together splits a family.
   claim every labels: List<Int> {
-    if keeps_related_together(labels, errors, threshold) {
+    if keeps_related_together(labels, errors, design) {
       every a in 0..errors.size {
         every b in 0..errors.size {
           if result[a] == result[b] { labels[a] == labels[b] }
@@ -23,51 +24,47 @@ pub fn group(errors: [Frozen<Months>], threshold: Correlation) -> List<Int> {
 
   var linked = graph.UnionFind.new()
   for later in 0..errors.size {
-    invariant has_every_link(linked, errors[..later], threshold)
-    invariant is_forced(linked, errors, threshold)
+    invariant has_every_link(linked, errors[..later], design)
+    invariant is_forced(linked, errors, design)
 
     for earlier in 0..later {
-      invariant has_every_link(linked, errors[..later], threshold)
+      invariant has_every_link(linked, errors[..later], design)
       invariant every a in 0..earlier {
-        if is_related(errors[a], errors[later], threshold) {
+        if is_related(errors[a], errors[later], design) {
           linked.smallest_in_set(a) == linked.smallest_in_set(later)
         }
       }
 
-      invariant is_forced(linked, errors, threshold)
+      invariant is_forced(linked, errors, design)
 
       if linked.find(earlier) == linked.find(later) { continue }
-      if reaches(errors[earlier], errors[later], threshold) { _ = linked.union(earlier, later) }
+      if reaches(errors[earlier], errors[later], design) { _ = linked.union(earlier, later) }
     }
   }
 
   numbered(linked.labels(errors.size))
 }
 
-pub spec fn is_related(left: Months, right: Months, threshold: Correlation) -> Bool {
-  reaches(left, right, threshold) returns _ and reaches(left, right, threshold)
+pub spec fn is_related(left: Months, right: Months, design: Design) -> Bool {
+  reaches(left, right, design) returns _ and reaches(left, right, design)
 }
 
 pub spec fn keeps_related_together(
   labels: [Int],
   errors: [Frozen<Months>],
-  threshold: Correlation,
+  design: Design,
 ) -> Bool {
   labels.size == errors.size and every b in 0..errors.size {
     every a in 0..b {
-      if is_related(errors[a], errors[b], threshold) { labels[a] == labels[b] }
+      if is_related(errors[a], errors[b], design) { labels[a] == labels[b] }
     }
   }
 }
 
-spec fn has_every_link(
-  linked: graph.UnionFind,
-  errors: [Frozen<Months>],
-  threshold: Correlation,
-) -> Bool {
+spec fn has_every_link(linked: graph.UnionFind, errors: [Frozen<Months>], design: Design) -> Bool {
   every b in 0..errors.size {
     every a in 0..b {
-      if is_related(errors[a], errors[b], threshold) {
+      if is_related(errors[a], errors[b], design) {
         linked.smallest_in_set(a) == linked.smallest_in_set(b)
       }
     }
@@ -75,13 +72,9 @@ spec fn has_every_link(
 }
 
 // It has only links that every labeling has, if that keeps related models together.
-spec fn is_forced(
-  linked: graph.UnionFind,
-  errors: [Frozen<Months>],
-  threshold: Correlation,
-) -> Bool {
+spec fn is_forced(linked: graph.UnionFind, errors: [Frozen<Months>], design: Design) -> Bool {
   every labels: List<Int> {
-    if keeps_related_together(labels, errors, threshold) {
+    if keeps_related_together(labels, errors, design) {
       every a in 0..errors.size {
         every b in 0..errors.size {
           if linked.smallest_in_set(a) == linked.smallest_in_set(b) { labels[a] == labels[b] }
@@ -104,8 +97,25 @@ fn numbered(labels: [Size]) -> List<Int> {
 }
 
 // Rounding in the floats mustn't part a pair that's exactly at the threshold.
-fn reaches(left: [Amount?], right: [Amount?], threshold: Correlation) -> Bool {
-  correlation(left, right) >= F64(threshold.units) / 1000 - 1e-9
+fn reaches(left: [Amount?], right: [Amount?], design: Design) -> Bool {
+  likeness(left, right, design) >= F64(design.family_correlation.units) / 1000 - 1e-9
+}
+
+// A gap moves a model's baseline, and with it the errors in its other years. So two models are
+// compared as if each had the other's gaps too.
+fn likeness(left: [Amount?], right: [Amount?], design: Design) -> F64 {
+  if have_same_gaps(left, right) { return correlation(left, right) }
+  correlation(series.with_gaps_of(design, left, right), series.with_gaps_of(design, right, left))
+}
+
+fn have_same_gaps(left: [Amount?], right: [Amount?]) -> Bool {
+  require left.size == right.size
+
+  for at, error in left {
+    if (error is none) != (right[at] is none) { return false }
+  }
+
+  true
 }
 
 // Pearson's correlation, over the months that both have. It isn't defined for errors that never

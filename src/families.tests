@@ -1,32 +1,44 @@
-import ./samples { errors_of }
+import ./design { Correlation }
+import ./samples { errors_of, small_design }
+
+fn with_threshold(family_correlation: Correlation) -> Design {
+  Design { ..small_design(), family_correlation }
+}
+
+// Errors that are 0 through the baseline, and then these, and then missing.
+fn after_baseline(values: [Int?]) -> Frozen<Months> {
+  errors_of(List.filled(24, some(0)) + values + List.filled(12 - values.size, none))
+}
 
 test "errors that move together make a family, whatever their size" {
   (wave, larger) = (errors_of([1, -1, 1, -1]), errors_of([30, -31, 29, -30]))
   (opposite, unrelated) = (errors_of([-1, 1, -1, 1]), errors_of([1, 1, -1, -1]))
-  expect group([unrelated, wave, opposite, larger], 0.9) == [1, 2, 3, 2]
-  expect group([], 0.9).is_empty()
+  expect group([unrelated, wave, opposite, larger], with_threshold(0.9)) == [1, 2, 3, 2]
+  expect group([], with_threshold(0.9)).is_empty()
 }
 
 test "a chain of near copies is one family, in any order" {
   // Each end correlates 0.707 with the middle, and not at all with the other.
   (left, right) = (errors_of([1, -1, 1, -1]), errors_of([1, 1, -1, -1]))
   middle = errors_of([2, 0, 0, -2])
-  expect group([left, right, middle], 0.707) == [1, 1, 1]
-  expect group([middle, left, right], 0.707) == [1, 1, 1]
-  expect group([left, right, middle], 0.708) == [1, 2, 3]
+  expect group([left, right, middle], with_threshold(0.707)) == [1, 1, 1]
+  expect group([middle, left, right], with_threshold(0.707)) == [1, 1, 1]
+  expect group([left, right, middle], with_threshold(0.708)) == [1, 2, 3]
 }
 
 test "a gap doesn't hide a near copy" {
   // If the gap were read as zero, these would correlate 0.
-  expect group([errors_of([1, -1, 2, -2, 90]), errors_of([1, -1, 2, -2, none])], 1) == [1, 1]
+  (whole, with_gap) = (after_baseline([1, -1, 2, -2, 90]), after_baseline([1, -1, 2, -2, none]))
+  expect group([whole, with_gap], with_threshold(1)) == [1, 1]
 }
 
 test "perfect models are related only to each other" {
-  (perfect, with_gap) = (errors_of([0, 0, 0, 0]), errors_of([0, none, 0, 0]))
-  expect group([perfect, errors_of([1, -1, 1, -1]), with_gap], 0.001) == [1, 2, 1]
+  (perfect, with_gap) = (after_baseline([0, 0, 0, 0]), after_baseline([0, none, 0, 0]))
+  expect group([perfect, after_baseline([1, -1, 1, -1]), with_gap], with_threshold(0.001))
+    == [1, 2, 1]
 }
 
 test "the largest errors don't overflow" {
   extreme = errors_of(List.filled_by(200_000, at => some(4_000_000 * (1 - 2 * (at % 2)))))
-  expect group([extreme, extreme], 1) == [1, 1]
+  expect group([extreme, extreme], with_threshold(1)) == [1, 1]
 }

@@ -142,19 +142,42 @@ fn errors(design: Design, test: Series, observed: Series) -> List<F64?> {
   found
 }
 
-fn correlation(left: [F64?], right: [F64?]) -> F64 {
-  pairs = List.filled_by(left.size, at => at).filter_map(at => (try left[at], try right[at]))
+// Both models' errors in the months that both have, measured from just those months.
+fn paired(design: Design, left: [F64?], right: [F64?]) -> List<(F64, F64)> {
+  months = design.test_period.months()
+  var pairs = List<(F64, F64)>()
+  for start in 0..left.size by months {
+    (own, other) = (left[start..start + months], right[start..start + months])
+    a = centered(design, List.filled_by(months, at => if other[at] is none {
+      none
+    } else {
+      own[at]
+    }))
+
+    b = centered(design, List.filled_by(months, at => if own[at] is none {
+      none
+    } else {
+      other[at]
+    }))
+
+    pairs += List.filled_by(months, at => at).filter_map(at => (try a[at], try b[at]))
+  }
+
+  pairs
+}
+
+fn correlation(pairs: [(F64, F64)]) -> F64 {
   (mean_a, mean_b) = (average(pairs.map(pair => pair.0)), average(pairs.map(pair => pair.1)))
-  centered = pairs.map(((a, b)) => (a - mean_a, b - mean_b))
-  centered.sum(((a, b)) => a * b)
-    / (centered.sum(((a, _)) => a * a) * centered.sum(((_, b)) => b * b)).sqrt()
+  offsets = pairs.map(((a, b)) => (a - mean_a, b - mean_b))
+  offsets.sum(((a, b)) => a * b)
+    / (offsets.sum(((a, _)) => a * a) * offsets.sum(((_, b)) => b * b)).sqrt()
 }
 
 fn families(design: Design, all_errors: [List<F64?>]) -> List<Int> {
   var labels = List.filled_by(all_errors.size, at => at)
   for a in 0..labels.size {
     for b in 0..a {
-      thousandths = 1000 * correlation(all_errors[a], all_errors[b])
+      thousandths = 1000 * correlation(paired(design, all_errors[a], all_errors[b]))
       if thousandths + 1e-6 < F64(design.family_correlation.units) { continue }
       (kept, dropped) = (min(labels[a], labels[b]), max(labels[a], labels[b]))
       labels = labels.map(label => if label == dropped { kept } else { label })

@@ -111,6 +111,36 @@ fn differences(design: Design, test: [Amount?], observed: [Amount?]) -> Months {
   )
 }
 
+// What a model's `errors` would be if it also lacked the months that another's do.
+pub fn with_gaps_of(design: Design, errors: [Amount?], other: [Amount?]) -> Months {
+  spec months = design.test_period.months()
+  require errors.size == other.size == design.regions.size * design.test_period.months()
+  claim result.size == errors.size and every region in 0..design.regions.size {
+    kept = in_common(design, errors, other, region)
+    every at in 0..months {
+      result[region * months + at]?.units == anomaly(kept, biases(design, kept), at)
+    }
+  }
+
+  on_common_baseline(
+    design,
+    List.filled_by(design.regions.size, region => in_common(design, errors, other, region)),
+  )
+}
+
+// One region's errors, in the months that `other` has too.
+fn in_common(design: Design, errors: [Amount?], other: [Amount?], region: Int) -> Months {
+  spec start = region * design.test_period.months()
+  claim result.size == design.test_period.months() and every at, error in result {
+    error == if other[start + at] is none { none } else { errors[start + at] }
+  }
+
+  months = design.test_period.months()
+  List.filled_by(months, at => {
+    if other[region * months + at] is none { none } else { errors[region * months + at] }
+  })
+}
+
 // Two series with different gaps get their normals from different years, so they'd seem to differ
 // even where they agree. This gives their differences as if both normals came from the same years.
 fn on_common_baseline(design: Design, apart: Series) -> Months {

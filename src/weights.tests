@@ -29,8 +29,11 @@ test "a copy is rated like its original, and has no weight" {
 }
 
 test "a missing month is neither a hit nor a miss" {
-  ratings = rate(small_design(), [errors_of([2, none, -2, 2]), errors_of([2, 2, -2, -2])])
-  expect ratings.map(rating => (rating.error, rating.months_compared)) == [(2, 3), (2, 4)]
+  gappy = List.filled_by(36, at => if at == 25 { none } else { some([2, -2, 2][at / 12]) })
+  whole = List.filled_by(36, at => some([2, -2, 2][at / 12] * (1 - 2 * (at % 2))))
+  ratings = rate(small_design(), [errors_of(gappy), errors_of(whole)])
+  expect ratings.map(rating => (rating.error, rating.months_compared)) == [(2, 35), (2, 36)]
+  expect ratings.map(rating => rating.family) == [1, 2]
   expect ratings.map(rating => rating.weight) == [0.5, 0.5]
 }
 

@@ -29,12 +29,14 @@ fn design() -> Text {
     + "]}"
 }
 
-// Noise that no other seed's is related to, so that closing has to compare every pair.
-fn noise(seed: Int, months: Int) -> Map<Text, List<Kelvin>> {
-  var rng = random.new(u64(seed)), regions = Map<Text, List<Kelvin>>()
+// Noise that no other seed's is related to, so that closing has to compare every pair. Every tenth
+// has gaps of its own, so that some pairs have to be put on a common baseline too.
+fn noise(seed: Int, months: Int) -> Map<Text, List<Kelvin?>> {
+  var rng = random.new(u64(seed)), regions = Map<Text, List<Kelvin?>>()
   for number in 0..region_count {
-    regions[region_name(number)] =
-      List.filled_by(months, _ => Kelvin.units(280_000 + rng.below(4_000)))
+    var values = List.filled_by(months, _ => some(Kelvin.units(280_000 + rng.below(4_000))))
+    if seed % 10 == 0 { values[rng.below(months)] = none }
+    regions[region_name(number)] = values
   }
 
   regions
