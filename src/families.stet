@@ -102,7 +102,7 @@ fn reaches(left: [Amount?], right: [Amount?], design: Design) -> Bool {
 }
 
 // A gap moves a model's baseline, and with it the errors in its other years. So two models are
-// compared as if each had the other's gaps too.
+// compared as if each had the other's gaps too. That's slow, so it's skipped if they already do.
 fn likeness(left: [Amount?], right: [Amount?], design: Design) -> F64 {
   if have_same_gaps(left, right) { return correlation(left, right) }
   correlation(series.with_gaps_of(design, left, right), series.with_gaps_of(design, right, left))
