@@ -4,7 +4,26 @@
 - **What should a later submission get if its test period is identical to an earlier one's, but its
   future differs?** Weights may not look at the future, so it can't be told from an exact copy. If
   the two shared a weight, either could then gain by submitting itself again. So the first one sealed
-  keeps the weight, and the later one gets 0, is marked as a copy and goes into no range.
+  keeps the weight, and the later one gets 0, is marked as a copy and goes into no range. That also
+  goes for one that differs only by a bias, or in months that weren't observed. So a center that has
+  a rival's test series can seal it first, and replace the rival's future with any other, or none.
+- **Does the method have to withstand a center that games it?** Today only the invitations and the
+  public names stand in the way. Each of these was tried:
+  - 19 copies with enough noise to fall under `family_correlation` took a model from 49% to 94%.
+  - 19 copies that differed by 0.001 took a model from 49% of its family's weight to 95%.
+  - Three blends of two unrelated models chained them into one family, with one model's weight.
+  - A coordinator's second account, which knew the observations, took 95%.
+
+  A cap on each center's weight would limit all but the third, but would also hold down a center
+  that has several independent models.
+- **Should a design say which values are plausible?** A fill value inside the allowed range, such as
+  -999, is read as a real value, since it may be one in some unit. One of those in a window took a
+  range's mean from 3.5 K to -37.6 K, with no warning.
+- **Should a change need more of the baseline than half its years?** A change is measured from the
+  baseline months that its model has. In a climate that warms 0.2 K a decade, lacking the first 12 of
+  30 years lowers it by 0.12 K. A `min_coverage_percent` of 100 rules that out.
+- **Should signing up be open?** Anyone may sign up, and can take a center's name first, or one that
+  looks the same. Nothing can be deleted, and a coordinator with five centers can store about 11 GB.
 - **Should the series be published after closing?** The spec doesn't list them, and they may be under
   license, so they stay private. Outsiders can recompute the ranges, but not the weights.
 
@@ -24,7 +43,8 @@
   Its baseline is two years or more inside the test period, and its future comes after that period.
 - A coordinator has up to 100 studies. A study has up to 100 centers and 100 submissions, of which
   one center may have 20. Copies count toward those.
-- Anyone may sign up. Accounts and studies can't be deleted, and an invitation can't be taken back.
+- Titles, units, regions' names and models' names have up to 200 bytes. A token lasts 30 days.
+- Accounts and studies can't be deleted, and an invitation can't be taken back.
 - A coordinator can't be one of their own study's centers. Nothing can tell if they use a second
   account, which is why centers' names are public.
 - Observations can be replaced until closing. Closing needs them and one submission, and has no
@@ -37,14 +57,15 @@
   that do stand in for that month's baseline.
 - A test series, observed or modeled, is refused unless each region has `min_coverage_percent` (75
   to 100) of its months. A future series may be all null.
-- A fill value inside the allowed range, such as -999, is read as a real value.
 - Regions count alike, month for month, whatever their area. A model has one weight for all of them.
-- Errors that never vary have no correlation, so such models are related only to each other.
+- Errors that never vary in the months that two models share have no correlation. The two are then
+  related only if that's so of both.
 - A copy is listed in its original's family. Families are numbered in the order of first sealing.
 - A range treats its submissions' weights as relative to each other. The weight of one that's left out
   goes to all the rest, and not just to its family. A range with no submissions has a null `spread`.
 - A percentile is always one submission's change: the smallest with that share of the weight at or
-  below it.
+  below it. Where equal models would split just there, the rounding of their weights decides, and
+  that favors those sealed first.
 - Means are rounded to three decimals, with halves going up, and skills up to fifteen. Weights have
   nine: each family's is rounded first, and then its members' shares of that. A model whose weight
-  rounds to 0 goes into no range.
+  rounds to 0 goes into no range. Errors of over about 30 million times `half_skill_error` all tie.

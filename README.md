@@ -91,8 +91,9 @@ The numbers are those of the rules in NOTES.md. Proofs cover calls that return, 
 3. **Missing months.** Proved: a null is accepted as a gap, and stays one when a baseline or the
    observations are subtracted. Baseline means, errors' sizes, correlations and changes count only the
    months that are given. A window has a change just when it has `min_coverage_percent` of its months.
-   Only tested: the last step of an error's size or a correlation, which is in floats, and refusing a
-   test series with too few months.
+   Only tested: the last step of an error's size or a correlation, which is in floats; refusing a test
+   series with too few months; and that no gaps give a right model an error, or part a model from
+   itself or a near copy.
 4. **Ranges.** Proved of what both results routes return: there's one range for each region and
    window. It lists exactly the saved outcome's submissions that have a weight and a change there and
    aren't in the family left out, and its percentiles and mean are theirs. Only tested: the shifts, the
@@ -115,6 +116,8 @@ The numbers are those of the rules in NOTES.md. Proofs cover calls that return, 
    the chains of pairs that pass the test against the design's `family_correlation`, and skills follow
    the formula with its `half_skill_error`. Only tested: that test, which is in floats; how members
    share their family's weight; and shrinking one family to its best while the others stay whole.
+   Nothing limits copies that are blurred enough to fail that test, or what many near copies take from
+   the rest of their own family (see NOTES.md).
 
 Drawn studies, with every setting varied, are compared with a plain version in floats, both directly
 and through the server's JSON. Also only tested: quotas, races with closing, crashes and disk faults,
