@@ -24,6 +24,7 @@ pub fn group(errors: [Frozen<Months>], design: Design) -> List<Int> {
 
   var linked = graph.UnionFind.new()
   for later in 0..errors.size {
+    // Every related pair so far is linked, and nothing is linked that needn't be.
     invariant has_every_link(linked, errors[..later], design)
     invariant is_forced(linked, errors, design)
 
