@@ -1,0 +1,70 @@
+// Starts the built server on data that an earlier version wrote, and expects the results that that
+// version gave. It's a script because a scene can't check a real password hash.
+//
+// It runs in an empty folder, with the program's path in PROGRAM and its address in URL.
+import exec
+import io
+import json
+import settings
+import tasks
+import web
+
+// This is from before designs had bounds, or baselines needed their own coverage. Cora has two
+// studies, and each has a future with -999 in it. One is published. The other is open, and also has
+// a model that lacks the first 12 of its 30 baseline years.
+const old_data = embed "stored-before-bounds/"
+const published = "066495e57b6570bee2b30d7c88aee24d"
+const open = "066495e58ad6904dab926701b1e2a2c7"
+
+fn start() -> exec.Child {
+  program = settings.program("PROGRAM") else panic("PROGRAM isn't set")
+  options = exec.Start { output: :pipe, error: :inherit, overrides: exec.any_environment() }
+  :started(server) = exec.start(program, options) else panic("the server didn't start")
+  if Exec.stream(server, :output)?.next() is none { panic("the server didn't start") }
+  server
+}
+
+fn anonymous() -> web.Client {
+  web.Client { site: web.site(settings.url("URL") else panic("URL isn't set")) }
+}
+
+fn coordinator() -> web.Client {
+  login = `{"name":"cora","password":"cora password"}`
+  token = json.parse(anonymous().post("/login", :json(login)).body).at("token").text()
+  url = settings.url("URL") else panic("URL isn't set")
+  web.Client { ..anonymous(), auth: web.bearer_from_secret(copy token, url) }
+}
+
+fn check_results(id: Str, parts: [Str]) {
+  for _ in 0..120 {
+    if anonymous().send("/studies/{id}/results", web.Request {}).status() != some(409) { break }
+    _ = tasks.sleep(250ms)
+  }
+
+  body = anonymous().get("/studies/{id}/results").body
+  for part in parts {
+    if not body.contains(part) { panic("the results lack {part}") }
+  }
+}
+
+fn main() {
+  io.make_folders("data")
+  for (name, contents) in old_data { io.save("data/{name}", contents) }
+  server = start()
+
+  check_results(published, [
+    `"spread":{"low":-79.250,"median":2.455,"high":2.455,"mean":-28.970}`,
+    `"weight":0.615384615,"change":2.455}`,
+    `"weight":0.384615385,"change":-79.250}`,
+  ])
+
+  _ = coordinator().post("/studies/{open}/close", :empty)
+  check_results(open, [
+    `"model":"late","family":1,"weight":0.554677202,"error":0.204,"months_compared":576`,
+    `"model":"filled","family":2,"weight":0.445322798,"error":0.545,"months_compared":720`,
+    `"weight":0.554677202,"change":1.370}`,
+    `"weight":0.445322798,"change":-78.250}`,
+  ])
+
+  if exec.stop(server, :term, 10s) is not :exited(0) { panic("the server didn't stop cleanly") }
+}
