@@ -5,6 +5,9 @@ import json { Json }
 // A number in the study's unit, such as a temperature or an error.
 pub type Amount = Decimal(3)
 
+// A value that may be sent. The range refuses huge fill values, such as 1e20.
+pub type Reading = Amount where -1_000_000 <= it <= 1_000_000
+
 // The most monthly values in one submission. It allows 60 regions from 1850 to 2100.
 pub const max_values = 200_000
 
@@ -27,6 +30,10 @@ pub fn Years.count(self) -> Int { @last - @first + 1 }
 pub fn Years.months(self) -> Int { 12 * @count() }
 pub fn Years.covers(self, inner: Years) -> Bool { @first <= inner.first and inner.last <= @last }
 
+// Both ends are inside the bounds.
+pub data Bounds { min: Reading, max: Reading } where min < max, "must have its min below its max"
+pub Bounds is Json
+
 pub data Design {
   title: Label,
   unit: Label,
@@ -38,6 +45,7 @@ pub data Design {
   half_skill_error: ErrorScale,  // The error at which a model has half the skill of a perfect one.
   family_correlation: Correlation = 0.9,
   min_coverage_percent: Coverage = 80,
+  plausible: Bounds? = none,
 }
   where Set.of(regions).size == regions.size, "must not name a region twice",
     test_period.covers(baseline), "must have its baseline inside the test period",
@@ -49,4 +57,4 @@ pub data Design {
     regions.size * (test_period.months() + future_period.months()) <= max_values,
     "must ask for at most 200,000 values in a submission"
 
-pub Design is Json
+pub Design is Json { writes_null = true }

@@ -96,6 +96,35 @@ test "a design that makes no sense is refused with the reason" with scenarios {
   })
 }
 
+test "a design may give plausible bounds, with both ends and in order" with scenarios {
+  with_server(() => {
+    cora = sign_up("cora")
+    good = json.encode(small_design())
+    for (given, shown) in [
+      ("", `null`),
+      (`,"plausible":null`, `null`),
+      (`,"plausible":{"min":-50,"max":50}`, `{"min":-50.000,"max":50.000}`),
+      (`,"plausible":{"min":-1000000,"max":1000000}`, `{"min":-1000000.000,"max":1000000.000}`),
+    ] {
+      id = cora.post("/studies", good.replace(`,"plausible":null`, given)).text_at("id")
+      expect anonymous().get("/studies/{id}").json_at("design.plausible") == shown
+    }
+
+    for bounds in [
+      `{"min":5,"max":5}`,
+      `{"min":6,"max":5}`,
+      `{"min":5}`,
+      `{"max":5}`,
+      `{"min":null,"max":5}`,
+      `{"min":0,"max":1000000.001}`,
+      `{"min":0.0001,"max":5}`,
+    ] {
+      refused = cora.post("/studies", good.replace("null", bounds))
+      expect refused.status() == 400 and refused.contains("plausible")
+    }
+  })
+}
+
 test "a coordinator has at most 100 studies" with scenarios {
   with_server(() => {
     cora = sign_up("cora")

@@ -1,9 +1,6 @@
 // Regional series: checking that one fits a study, and putting it on the study's baseline.
-import ./design { Amount, Design, Years }
+import ./design { Amount, Design, Reading, Years }
 import ./monthly { Months, Normals }
-
-// A value that may be sent. The range refuses the usual fill values, such as 1e20.
-pub type Reading = Amount where -1_000_000 <= it <= 1_000_000
 
 // One period's readings as they're sent, by region. A null is a missing month.
 pub type Sent = Map<Text, List<Reading?>>

@@ -52,6 +52,11 @@ fn main() {
   for (name, contents) in old_data { io.save("data/{name}", contents) }
   server = start()
 
+  for id in [published, open] {
+    shown = anonymous().get("/studies/{id}").body
+    if not shown.contains(`"plausible":null`) { panic("an old design isn't shown as unbounded") }
+  }
+
   check_results(published, [
     `"spread":{"low":-79.250,"median":2.455,"high":2.455,"mean":-28.970}`,
     `"weight":0.615384615,"change":2.455}`,
