@@ -7,7 +7,7 @@ import server/scenarios {
   Reply, TestClient, anonymous, as_user, becomes_true, power_loss, start, wait,
 }
 import server/two_worlds
-import ./design { Design }
+import ./design { Amount, Bounds, Design, Years }
 import ./monthly { Months }
 import ./plain { Entries }
 import ./published
@@ -26,8 +26,8 @@ fn log_in(name: Str) -> TestClient {
 }
 
 // Returns the new study's path.
-fn create_study(coordinator: TestClient) -> Text {
-  "/studies/{coordinator.post("/studies", json.encode(small_design())).text_at("id")}"
+fn create_study(coordinator: TestClient, design: Design = small_design()) -> Text {
+  "/studies/{coordinator.post("/studies", json.encode(design)).text_at("id")}"
 }
 
 fn invite(coordinator: TestClient, study: Str, name: Str) -> Reply {
@@ -441,19 +441,18 @@ fn by_region(design: Design, series: Series) -> Map<Text, Months> {
   regions
 }
 
-// Returns the submission's id.
 fn seal_projection(
   center: TestClient,
   study: Str,
   design: Design,
   model: Str,
   sent: Projection,
-) -> Text {
+) -> Reply {
   body = json.object()
     .put("model", model)
     .put("test", by_region(design, sent.test))
     .put("future", by_region(design, sent.future))
-  center.post("{study}/submissions", body.finish()).text_at("id")
+  center.post("{study}/submissions", body.finish())
 }
 
 // Returns the study's path and its submissions' ids. The observations are replaced and a submission
@@ -467,14 +466,17 @@ fn enter(cora: TestClient, centers: [TestClient], drawn: Entries) -> (Text, List
     expect cora.put("{study}/observations", body).status() == 204
   }
 
-  mistake =
-    seal_projection(centers[0], study, design, "m0", Projection { ..models[0], test: observed })
+  mistake = seal_projection(centers[0], study, design, "m0", Projection {
+    ..models[0],
+    test: observed,
+  }).text_at("id")
+
   expect centers[0].delete("{study}/submissions/{mistake}").status() == 204
   (
     study,
     List.filled_by(
       models.size,
-      at => seal_projection(centers[at % 2], study, design, "m{at}", models[at]),
+      at => seal_projection(centers[at % 2], study, design, "m{at}", models[at]).text_at("id"),
     ),
   )
 }
@@ -490,6 +492,116 @@ test "two drawn studies each publish what a plain version finds" (seed: u64) wit
       _ = await_results(study)
       published.check(drawn[at], ids, path => anonymous().get("{study}{path}").body)
     }
+  })
+}
+
+// README.md's study.
+fn bounded_design() -> Design {
+  Design {
+    ..small_design(),
+    test_period: Years { first: 2000, last: 2001 },
+    future_period: Years { first: 2050, last: 2050 },
+    windows: [Years { first: 2050, last: 2050 }],
+    plausible: Bounds { min: -50, max: 50 },
+  }
+}
+
+// Each year has one value in all of its months.
+fn yearly(values: [Amount]) -> Months { values.flat_map(value => List.filled(12, some(value))) }
+
+fn with_value(take months: Months, at: Int, value: Amount?) -> Months {
+  months[at] = value
+  months
+}
+
+// Cora has invited Ann, and holds no observations.
+fn empty_study(design: Design) -> (TestClient, TestClient, Text) {
+  (cora, ann) = (sign_up("cora"), sign_up("ann"))
+  study = create_study(cora, design)
+  _ = invite(cora, study, "ann")
+  (cora, ann, study)
+}
+
+// README.md's study as far as A and its copy.
+fn study_without_b(design: Design) -> (TestClient, TestClient, Text) {
+  (cora, ann, study) = empty_study(design)
+  _ = observe(cora, study, yearly([0, 1]))
+  test = yearly([0]) + List.filled_by(12, at => some(Amount.units(2_000 * (1 - at % 2))))
+  for model in ["A", "A-copy"] {
+    _ = ann.post("{study}/submissions", submission_body(model, test, with_gaps(yearly([3]), [11])))
+  }
+
+  (cora, ann, study)
+}
+
+fn seal_b(center: TestClient, study: Str, last_month: Amount?) -> Reply {
+  future = with_value(yearly([6]), 11, last_month)
+  center.post("{study}/submissions", submission_body("B", yearly([0, 3]), future))
+}
+
+fn expect_refusal(reply: Reply, code: Str, named: [Str]) {
+  expect reply.status() == 422
+  expect reply.text_at("error") == code
+  for words in named { expect reply.text_at("message").contains(words) }
+}
+
+test "a fill value in a future is refused, and a null in its place is a gap" with scenarios {
+  with_server(() => {
+    (cora, ann, study) = study_without_b(bounded_design())
+    expect_refusal(seal_b(ann, study, -999), "implausible", ["future", "regions[0]", "2050-12"])
+    expect column(ann.get("{study}/submissions"), "submissions", "model") == ["A", "A-copy"]
+
+    expect seal_b(ann, study, none).status() == 201 and close(cora, study).status() == 202
+    results = await_results(study)
+    expect column(results, "models", "weight") == ["0.615384615", "0.000000000", "0.384615385"]
+    expect results.json_at("ranges.0.spread.mean") == "3.242"
+  })
+}
+
+test "a study with no bounds reads a fill value as data" with scenarios {
+  with_server(() => {
+    (cora, ann, study) = study_without_b(Design { ..bounded_design(), plausible: none })
+    expect seal_b(ann, study, -999).status() == 201 and close(cora, study).status() == 202
+    expect await_results(study).json_at("ranges.0.submissions.1.change") == "-79.250"
+  })
+}
+
+test "both ends of the bounds are allowed, and nothing past them" with scenarios {
+  with_server(() => {
+    (_, ann, study) = empty_study(bounded_design())
+    expect_refusal(seal_b(ann, study, 50.001), "implausible", [])
+    expect_refusal(seal_b(ann, study, -50.001), "implausible", [])
+    ends = submission_body("B", yearly([-50, 50]), with_value(yearly([50]), 0, -50))
+    expect ann.post("{study}/submissions", ends).status() == 201
+  })
+}
+
+test "observations with a fill value are refused, and the earlier ones stay" with scenarios {
+  with_server(() => {
+    (cora, _, study) = study_without_b(bounded_design())
+    refused = observe(cora, study, with_value(yearly([0, 2]), 14, -999))
+    expect_refusal(refused, "implausible", ["test", "regions[0]", "2001-03"])
+    expect cora.get("{study}/observations").body == observations_body(yearly([0, 1]))
+  })
+}
+
+test "the first implausible value is named: by part, then region, then month" with scenarios {
+  with_server(() => {
+    future_period = Years { first: 2050, last: 2051 }
+    design = Design { ..bounded_design(), regions: ["b", "a"], future_period }
+    (_, ann, study) = empty_study(design)
+    flat = yearly([0, 0])
+    var sent = Projection {
+      test: [with_value(with_value(flat, 17, 99), 20, 99), with_value(flat, 0, 99)],
+      future: [with_value(flat, 13, 99), flat],
+    }
+
+    refused = seal_projection(ann, study, design, "m", sent)
+    expect_refusal(refused, "implausible", ["test", "regions[0]", "2001-06"])
+
+    sent.test = [flat, flat]
+    refused_again = seal_projection(ann, study, design, "m", sent)
+    expect_refusal(refused_again, "implausible", ["future", "regions[0]", "2051-02"])
   })
 }
 
