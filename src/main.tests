@@ -1,5 +1,6 @@
 // These tests run the real server on a simulated network, disk and clock.
 import json
+import random
 import tasks
 import server/access_test { Customer }
 import server/request_search
@@ -8,6 +9,7 @@ import server/scenarios {
 }
 import server/two_worlds
 import ./design { Amount, Bounds, Design, Years }
+import ./faulty
 import ./monthly { Months }
 import ./plain { Entries }
 import ./published
@@ -539,7 +541,7 @@ fn seal_b(center: TestClient, study: Str, last_month: Amount?) -> Reply {
   center.post("{study}/submissions", submission_body("B", yearly([0, 3]), future))
 }
 
-fn expect_refusal(reply: Reply, code: Str, named: [Str]) {
+fn expect_refusal(reply: Reply, code: Str, named: [Text]) {
   expect reply.status() == 422
   expect reply.text_at("error") == code
   for words in named { expect reply.text_at("message").contains(words) }
@@ -602,6 +604,62 @@ test "the first implausible value is named: by part, then region, then month" wi
     sent.test = [flat, flat]
     refused_again = seal_projection(ann, study, design, "m", sent)
     expect_refusal(refused_again, "implausible", ["future", "regions[0]", "2051-02"])
+  })
+}
+
+fn try_drawn_observations(edit rng: random.Rng, cora: TestClient, study: Str, design: Design) {
+  path = "{study}/observations"
+  sound = plain.any_test(edit rng, design)
+  test = faulty.spoiled(edit rng, design, sound)
+  body = json.object().put("test", by_region(design, test)).finish()
+  before = cora.get(path).body
+  reply = cora.put(path, body)
+  if faulty.refusal(design, test, none) is some(refusal) {
+    expect_refusal(reply, refusal.code, refusal.named)
+    expect cora.get(path).body == before
+  } else {
+    expect reply.status() == 204
+    expect stored_series(design, cora.get(path), "test") == test
+  }
+}
+
+fn try_drawn_submission(edit rng: random.Rng, ann: TestClient, study: Str, design: Design) {
+  (test, future) = (plain.any_test(edit rng, design), plain.any_future(edit rng, design))
+  sent = Projection {
+    test: faulty.spoiled(edit rng, design, test),
+    future: faulty.spoiled(edit rng, design, future),
+  }
+
+  reply = seal_projection(ann, study, design, "m", sent)
+  if faulty.refusal(design, sent.test, sent.future) is some(refusal) {
+    expect_refusal(reply, refusal.code, refusal.named)
+  } else {
+    expect reply.status() == 201
+    path = "{study}/submissions/{reply.text_at("id")}"
+    expect stored_series(design, ann.get(path), "test") == sent.test
+    expect stored_series(design, ann.get(path), "future") == sent.future
+    expect ann.delete(path).status() == 204
+  }
+
+  expect ann.get("{study}/submissions").int_at("submissions.size") == 0
+}
+
+fn stored_series(design: Design, reply: Reply, part: Str) -> Series {
+  design.regions.map(name => json.decode<Months>(reply.json_at("{part}.{name}")))
+}
+
+test "a drawn series is stored as it was sent, or else refused for its first fault and not stored" (
+  seed: u64,
+) with scenarios {
+  set_time_limit(120s)
+  with_server(() => {
+    var rng = random.new(seed)
+    design = plain.any_design(edit rng)
+    (cora, ann, study) = empty_study(design)
+    for _ in 0..10 {
+      try_drawn_observations(edit rng, cora, study, design)
+      try_drawn_submission(edit rng, ann, study, design)
+    }
   })
 }
 

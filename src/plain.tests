@@ -1,7 +1,7 @@
 // Random studies, and a plain version of README.md's method in floats to compare their results
 // with. It calls none of the code that it checks.
 import random
-import ./design { Amount, Correlation, Design, Years }
+import ./design { Amount, Bounds, Correlation, Design, Reading, Years }
 import ./monthly { Months }
 import ./series { Projection, Series }
 
@@ -43,6 +43,15 @@ pub fn any_design(edit rng: random.Rng) -> Design {
     half_skill_error: Amount.units(100 + rng.below(5_000)),
     family_correlation: Correlation.units(500 + rng.below(501)),
     min_coverage_percent: 75 + rng.below(26),
+    plausible: if rng.below(4) == 0 { none } else { any_bounds(edit rng) },
+  }
+}
+
+// They have room for every value that `entries` draws.
+fn any_bounds(edit rng: random.Rng) -> Bounds {
+  Bounds {
+    min: Reading.units(280_000 - rng.below(400_000)),
+    max: Reading.units(320_000 + rng.below(10_000)),
   }
 }
 
@@ -52,7 +61,7 @@ fn any_part(edit rng: random.Rng, whole: Years, least: Int) -> Years {
   Years { first, last: first + count - 1 }
 }
 
-fn any_test(edit rng: random.Rng, design: Design) -> Series {
+pub fn any_test(edit rng: random.Rng, design: Design) -> Series {
   whole = any_whole_test(edit rng, design)
   thinned(edit rng, design, whole)
 }
@@ -69,7 +78,7 @@ pub fn thinned(edit rng: random.Rng, design: Design, test: Series) -> Series {
     for _ in 0..rng.below(16) {
       var thinner = copy months
       thinner[rng.below(months.size)] = none
-      if is_covered(design, anomalies(design, thinner, thinner)) { months = thinner }
+      if covers_test_period(design, thinner) { months = thinner }
     }
 
     months
@@ -100,6 +109,10 @@ fn average(values: [F64]) -> F64 { values.sum() / F64(values.size) }
 
 fn is_covered(design: Design, months: [F64?]) -> Bool {
   100 * months.count(month => month is not none) >= design.min_coverage_percent * months.size
+}
+
+pub fn covers_test_period(design: Design, test: Months) -> Bool {
+  is_covered(design, anomalies(design, test, test))
 }
 
 fn anomalies(design: Design, test: Months, months: Months) -> List<F64?> {

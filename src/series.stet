@@ -48,6 +48,17 @@ pub spec fn fits(design: Design, period: Years, series: Series) -> Bool {
   series.size == design.regions.size and every months in series { months.size == period.months() }
 }
 
+// No value is outside the design's bounds, if it has any.
+pub spec fn is_plausible(design: Design, series: Series) -> Bool {
+  every months in series {
+    every month in months {
+      if design.plausible is some(bounds) and month is some(value) {
+        bounds.min.units <= value.units <= bounds.max.units
+      }
+    }
+  }
+}
+
 // The reverse of `arrange`.
 pub fn as_sent(design: Design, series: Series) -> Sent {
   var sent = Sent()

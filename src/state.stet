@@ -3,6 +3,7 @@ import error
 import server/private_rows { Private }
 import server/saved_state { Tx }
 import server/store
+import ./access
 import ./design { Design, Label }
 import ./outcome { Outcome }
 import ./series { Projection, Series }
@@ -154,5 +155,31 @@ pub State is saved_state.Stored {
       "an outcome is saved once, and has just its closed study's submissions",
       published_once,
     )
+
+    // Only a proof may look inside anyone's series, so these aren't checked as the server runs.
+    if not tx.skips_proof {
+      proved require new_observations_are_sound(before, after)
+      proved require new_projections_are_sound(before, after)
+    }
+  }
+}
+
+spec fn new_observations_are_sound(before: State, after: State) -> Bool {
+  every id: Text {
+    row = after.observations.row(id)
+    if row != before.observations.row(id) and access.contents(row) is some(observed) {
+      after.studies.row(id) is some(study) and series.is_plausible(study.design, observed)
+    }
+  }
+}
+
+spec fn new_projections_are_sound(before: State, after: State) -> Bool {
+  every key: (Text, Text) {
+    row = after.projections.row(key)
+    if row != before.projections.row(key) and access.contents(row) is some(sealed) {
+      after.studies.row(key.0) is some(study)
+        and series.is_plausible(study.design, sealed.test)
+        and series.is_plausible(study.design, sealed.future)
+    }
   }
 }

@@ -1,0 +1,82 @@
+// Random series with faults, and a plain version of which refusal each should get. It calls none of
+// the code that it checks.
+import random
+import ./design { Amount, Bounds, Design, Years }
+import ./plain
+import ./series { Series }
+
+// Makes up to three changes, of which some are allowed.
+pub fn spoiled(edit rng: random.Rng, design: Design, take series: Series) -> Series {
+  bounds = design.plausible else Bounds { min: 0, max: 1 }
+  (low, high) = (bounds.min.units, bounds.max.units)
+  values = [low, high, low - 1, high + 1, -999_000, 0].map(units => Amount.units(units))
+  for _ in 0..rng.below(4) {
+    edit months = series[rng.below(series.size)]
+    at = rng.below(months.size)
+    match rng.below(12) {
+      0 => months.truncate(months.size - 1)
+      1..=4 => for gap in at..months.size.clamp(at, at + 1 + rng.below(10)) { months[gap] = none }
+      else => months[at] = values[rng.below(values.size)]
+    }
+  }
+
+  series
+}
+
+// `named` is what the message has to mention.
+pub data Refusal { code: Text, named: List<Text> }
+
+// Observations have no future.
+pub fn refusal(design: Design, test: Series, future: Series?) -> Refusal? {
+  var found = wrong_lengths("test", design.test_period, test)
+  if found.is_empty() { found += too_sparse(design, test) }
+  if future is some(series) {
+    found += wrong_lengths("future", design.future_period, series)
+  }
+
+  if design.plausible is some(bounds) {
+    found += implausible("test", design.test_period, bounds, test)
+    if future is some(series) {
+      found += implausible("future", design.future_period, bounds, series)
+    }
+  }
+
+  try found.first()
+}
+
+fn wrong_lengths(part: Str, period: Years, series: Series) -> List<Refusal> {
+  var found = List<Refusal>()
+  for region, months in series {
+    if months.size == period.months() { continue }
+    found.push(Refusal { code: "wrong_length", named: [part, "regions[{region}]"] })
+  }
+
+  found
+}
+
+fn too_sparse(design: Design, test: Series) -> List<Refusal> {
+  var found = List<Refusal>()
+  for region, months in test {
+    if plain.covers_test_period(design, months) { continue }
+    found.push(Refusal { code: "too_sparse", named: ["test", "regions[{region}]"] })
+  }
+
+  found
+}
+
+fn implausible(part: Str, period: Years, bounds: Bounds, series: Series) -> List<Refusal> {
+  var dates = List<Text>(), found = List<Refusal>()
+  for year in period.first..=period.last {
+    for month in "01 02 03 04 05 06 07 08 09 10 11 12".words() { dates.push("{year}-{month}") }
+  }
+
+  for region, months in series {
+    for at, month in months {
+      if month is some(value) and (value < bounds.min or value > bounds.max) {
+        found.push(Refusal { code: "implausible", named: [part, "regions[{region}]", dates[at]] })
+      }
+    }
+  }
+
+  found
+}
