@@ -16,9 +16,6 @@
 
   A cap on each center's weight would limit all but the third, but would also hold down a center
   that has several independent models.
-- **Should a design say which values are plausible?** A fill value inside the allowed range, such as
-  -999, is read as a real value, since it may be one in some unit. One of those in a window took a
-  range's mean from 3.5 K to -37.6 K, with no warning.
 - **Should a change need more of the baseline than half its years?** A change is measured from the
   baseline months that its model has. In a climate that warms 0.2 K a decade, lacking the first 12 of
   30 years lowers it by 0.12 K. A `min_coverage_percent` of 100 rules that out.
@@ -37,10 +34,19 @@
 6. What I sealed is what's weighed. Nobody else can change or withdraw it, and once a study has
    closed, neither its inputs nor its results change.
 7. A family of near copies counts for no more than its best member would alone.
+8. Where a design has bounds, no value outside them is ever stored or weighed, nor turned into a gap
+   or another number.
+9. A refused request changes nothing.
+10. Studies that an earlier version stored still open. What was sealed in them is weighed as before,
+    and published results stay as they are.
 
 ## Other rules
 - A design has up to 60 regions and 10 windows, and asks for at most 200,000 values in a submission.
   Its baseline is two years or more inside the test period, and its future comes after that period.
+- A design's `plausible` needs both ends. Each is a number that a series could hold, and `min` is
+  below `max`. It's shown as null if none was given.
+- A request gets `implausible` only if it has none of the other faults. The value that's named is the
+  first: test before future, then regions in the design's order, then the earliest month.
 - A coordinator has up to 100 studies. A study has up to 100 centers and 100 submissions, of which
   one center may have 20. Copies count toward those.
 - Titles, units, regions' names and models' names have up to 200 bytes. A token lasts 30 days.

@@ -21,6 +21,7 @@ ann=$(join ann)
 
 study=$url/studies/$(as $cora $url/studies --json '{
   "title": "Arctic warming", "unit": "K", "regions": ["arctic"], "half_skill_error": 1,
+  "plausible": {"min": -50, "max": 50},
   "test_period": {"first": 2000, "last": 2001}, "baseline": {"first": 2000, "last": 2001},
   "future_period": {"first": 2050, "last": 2050}, "windows": [{"first": 2050, "last": 2050}]
 }' | field id)
@@ -61,6 +62,12 @@ family its median rises by 2.045.
 
 Periods are whole years. A series is a list with one entry for each month of its period, from
 January: a number within ±1,000,000 with at most three decimals, or `null` if the month is missing.
+
+A design may give `plausible` bounds, which catch a fill value such as -999. They hold for every
+month of the observations and of a submission's test and future series, and both ends are allowed. A
+request with a value outside them gets 422 `implausible`, which names the first one's part, region
+and month. **A fill value inside the bounds is still read as data,** and so is one in a study that
+has none, so send `null` in its place.
 
 ## The method
 
@@ -118,6 +125,11 @@ The numbers are those of the rules in NOTES.md. Proofs cover calls that return, 
    share their family's weight; and shrinking one family to its best while the others stay whole.
    Nothing limits copies that are blurred enough to fail that test, or what many near copies take from
    the rest of their own family (see NOTES.md).
+8. **Bounds.** Proved: no route or job stores a series with a value outside its study's bounds, and
+   the check against them passes every other series. By 6, an accepted submission's values aren't
+   altered. Only tested: that the observations' aren't, and which value a refusal names.
+9. **Refusals.** Only tested: a refused series leaves the receipts and observations as they were.
+10. **Old studies.** Only tested, on one open and one published study that an earlier version stored.
 
 Drawn studies, with every setting varied, are compared with a plain version in floats, both directly
 and through the server's JSON. Also only tested: quotas, races with closing, crashes and disk faults,

@@ -30,9 +30,10 @@ pub fn Years.count(self) -> Int { @last - @first + 1 }
 pub fn Years.months(self) -> Int { 12 * @count() }
 pub fn Years.covers(self, inner: Years) -> Bool { @first <= inner.first and inner.last <= @last }
 
-// Both ends are inside the bounds.
 pub data Bounds { min: Reading, max: Reading } where min < max, "must have its min below its max"
 pub Bounds is Json
+
+pub fn Bounds.has(self, value: Amount) -> Bool { @min <= value <= @max }
 
 pub data Design {
   title: Label,

@@ -1,20 +1,31 @@
 // Takes series from a request, and tells the sender what's wrong with one that doesn't fit.
-import error
+import error { Sentence }
 import server/http
 import ./design { Design }
-import ./series { Misfit, Sent, Series }
+import ./series { Misfit, Projection, Sent, Series }
 
 // Room for the most values that a design can ask for, even in indented JSON.
 pub const large_body = http.Options { max_body: 8 << 20, cpu: 2s }
 
 type Part = test | future
 
-pub fn test_series(design: Design, sent: Sent) -> Series {
-  series.arrange_test(design, sent) catch misfit { fail refusal(:test, misfit) }
+pub fn observations(design: Design, sent: Sent) -> Series {
+  observed = in_part(:test, () => series.arrange_test(design, sent))
+  in_part(:test, () => series.check_plausible(design, design.test_period, observed))
+  observed
 }
 
-pub fn future_series(design: Design, sent: Sent) -> Series {
-  series.arrange(design, design.future_period, sent) catch misfit { fail refusal(:future, misfit) }
+// The order of these steps decides which of several faults is reported (see NOTES.md).
+pub fn projection(design: Design, sent_test: Sent, sent_future: Sent) -> Projection {
+  test = in_part(:test, () => series.arrange_test(design, sent_test))
+  future = in_part(:future, () => series.arrange(design, design.future_period, sent_future))
+  in_part(:test, () => series.check_plausible(design, design.test_period, test))
+  in_part(:future, () => series.check_plausible(design, design.future_period, future))
+  Projection { test, future }
+}
+
+fn in_part<T>(part: Part, step: fn() -> T fails Misfit) -> T {
+  step() catch misfit { fail refusal(part, misfit) }
 }
 
 fn refusal(part: Part, misfit: Misfit) -> error.Error {
@@ -36,5 +47,17 @@ fn refusal(part: Part, misfit: Misfit) -> error.Error {
       "The {part} series for regions[{region}] needs {needed} months with a value and a baseline.",
       code: "too_sparse",
     )
+    // The message is logged, so it leaves out the value.
+    :implausible(region, year, month) => {
+      date: Sentence = "{two_digits(year / 100)}{two_digits(year % 100)}-{two_digits(month)}"
+      error.new(
+        422,
+        "The {part} series for regions[{region}] is outside the plausible bounds in {date}.",
+        code: "implausible",
+      )
+    }
   }
 }
+
+// A Sentence takes numbers, but not the text that `zero_pad` returns.
+fn two_digits(number: Int) -> Sentence { "{number / 10}{number % 10}" }

@@ -587,6 +587,15 @@ test "observations with a fill value are refused, and the earlier ones stay" wit
   })
 }
 
+test "a month before the year 1000 is named with four digits too" with scenarios {
+  with_server(() => {
+    early = Years { first: 1, last: 2 }
+    (cora, _, study) =
+      empty_study(Design { ..bounded_design(), test_period: early, baseline: early })
+    expect_refusal(observe(cora, study, yearly([0, 99])), "implausible", [" 0002-01"])
+  })
+}
+
 test "the first implausible value is named: by part, then region, then month" with scenarios {
   with_server(() => {
     future_period = Years { first: 2050, last: 2051 }

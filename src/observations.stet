@@ -21,7 +21,7 @@ fn hold(caller: SignedIn<Text>, request: Request, id: Str, sent: Observations) -
   database.write(request, caller, (state, tx) => {
     study = access.study_to_manage(state, tx, id)
     study.check_open()
-    state.observations.put(id, Private(tx.user_id, intake.test_series(study.design, sent.test)))
+    state.observations.put(id, Private(tx.user_id, intake.observations(study.design, sent.test)))
     http.empty(204)
   })
 }

@@ -10,12 +10,13 @@ pub type Series = List<Months>
 
 pub data Projection { test: Series, future: Series }
 
-// `region` is a position in the design's list.
+// `region` is a position in the design's list, and January is `month` 1.
 pub type Misfit =
   | unknown_region
   | missing_region(region: Int)
   | wrong_length(region: Int, months: Int)
   | too_sparse(region: Int, needed: Int)
+  | implausible(region: Int, year: Int, month: Int)
 
 // Fails unless every region is there, with a value or a null for every month of the period.
 pub fn arrange(design: Design, period: Years, sent: Sent) -> Series {
@@ -46,6 +47,17 @@ pub spec fn holds(design: Design, series: Series, sent: Sent) -> Bool {
 
 pub spec fn fits(design: Design, period: Years, series: Series) -> Bool {
   series.size == design.regions.size and every months in series { months.size == period.months() }
+}
+
+// Fails with the earliest month that's out of bounds, in the first region that has one.
+pub fn check_plausible(design: Design, period: Years, series: Series) {
+  claim succeeds == is_plausible(design, series)
+
+  bounds = design.plausible else return
+  for region, months in series {
+    at = months.find_where(month => month is some(value) and not bounds.has(value)) else continue
+    fail Misfit.implausible(region, period.first + at / 12, 1 + at % 12)
+  }
 }
 
 // No value is outside the design's bounds, if it has any.

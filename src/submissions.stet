@@ -54,12 +54,7 @@ pub fn accept(state: State, tx: Tx, id: Str, sent: Submission) -> (Receipt, Proj
   receipt = Receipt { center: access.center(study, tx), model: sent.model, sealed_at: tx.now }
   study.check_open()
   check_room(state.receipts.all().under(id).values(), receipt)
-  projection = Projection {
-    test: intake.test_series(study.design, sent.test),
-    future: intake.future_series(study.design, sent.future),
-  }
-
-  (receipt, projection)
+  (receipt, intake.projection(study.design, sent.test, sent.future))
 }
 
 fn check_room(sealed: [Receipt], new: Receipt) {
