@@ -616,6 +616,60 @@ test "the first implausible value is named: by part, then region, then month" wi
   })
 }
 
+// It warms by 0.02 K a year, and its first `missing` months are null.
+fn starting_late(period: Years, missing: Int) -> Months {
+  with_gaps(climate(period.count(), at => 20 * (at / 12)), List.filled_by(missing, at => at))
+}
+
+fn seal_late(center: TestClient, study: Str, design: Design, missing: Int) -> Reply {
+  test = starting_late(design.test_period, missing)
+  center.post("{study}/submissions", submission_body("from {missing}", test, climate(2, _ => 0)))
+}
+
+test "a submission needs 80% of the baseline's months, and the observations don't" with scenarios {
+  with_server(() => {
+    design = Design {
+      ..small_design(),
+      test_period: Years { first: 1961, last: 2020 },
+      baseline: Years { first: 1961, last: 1990 },
+    }
+
+    (cora, ann, study) = empty_study(design)
+    expect seal_late(ann, study, design, 72).status() == 201
+    for missing in [73, 144] {
+      refused = seal_late(ann, study, design, missing)
+      expect_refusal(refused, "sparse_baseline", ["regions[0]", " 288 "])
+    }
+
+    expect_refusal(seal_late(ann, study, design, 145), "too_sparse", [])
+    expect column(ann.get("{study}/submissions"), "submissions", "model") == ["from 72"]
+    expect observe(cora, study, starting_late(design.test_period, 144)).status() == 204
+  })
+}
+
+test "a design sets how many of the baseline's months are needed, rounded up" with scenarios {
+  (percent, allowed, needed) = each((80, 4, 20), (75, 6, 18))
+  with_server(() => {
+    test_period = Years { first: 2000, last: 2004 }
+    design = Design { ..small_design(), test_period, min_coverage_percent: percent }
+    (_, ann, study) = empty_study(design)
+    expect seal_late(ann, study, design, allowed).status() == 201
+    expect_refusal(seal_late(ann, study, design, allowed + 1), "sparse_baseline", [" {needed} "])
+  })
+}
+
+test "a submission with a fill value and a thin baseline is refused for the value" with scenarios {
+  with_server(() => {
+    (_, ann, study) =
+      empty_study(Design { ..small_design(), plausible: Bounds { min: 0, max: 400 } })
+    thin = with_gaps(steady(), [0, 1, 2, 3, 4])
+    for (value, code) in [(-999_000, "implausible"), (300_000, "sparse_baseline")] {
+      future = with_value(climate(2, _ => 0), 23, Amount.units(value))
+      expect_refusal(ann.post("{study}/submissions", submission_body("m", thin, future)), code, [])
+    }
+  })
+}
+
 fn try_drawn_observations(edit rng: random.Rng, cora: TestClient, study: Str, design: Design) {
   path = "{study}/observations"
   sound = plain.any_test(edit rng, design)
