@@ -41,6 +41,7 @@ pub fn refusal(design: Design, test: Series, future: Series?) -> Refusal? {
     }
   }
 
+  if future is not none and found.is_empty() { found += sparse_baselines(design, test) }
   try found.first()
 }
 
@@ -76,6 +77,17 @@ fn implausible(part: Str, period: Years, bounds: Bounds, series: Series) -> List
         found.push(Refusal { code: "implausible", named: [part, "regions[{region}]", dates[at]] })
       }
     }
+  }
+
+  found
+}
+
+fn sparse_baselines(design: Design, test: Series) -> List<Refusal> {
+  var needed = 0, found = List<Refusal>()
+  while 100 * needed < design.min_coverage_percent * design.baseline.months() { needed += 1 }
+  for region, months in test {
+    if plain.covers_baseline(design, months) { continue }
+    found.push(Refusal { code: "sparse_baseline", named: ["regions[{region}]", " {needed} "] })
   }
 
   found

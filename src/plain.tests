@@ -115,6 +115,16 @@ pub fn covers_test_period(design: Design, test: Months) -> Bool {
   is_covered(design, anomalies(design, test, test))
 }
 
+fn baseline_positions(design: Design) -> List<Int> {
+  List.filled_by(design.test_period.months(), at => at).filter(at => {
+    design.baseline.first <= design.test_period.first + at / 12 <= design.baseline.last
+  })
+}
+
+pub fn covers_baseline(design: Design, test: Months) -> Bool {
+  is_covered(design, baseline_positions(design).map(at => test[at].map(value => F64(value.units))))
+}
+
 fn anomalies(design: Design, test: Months, months: Months) -> List<F64?> {
   List.filled_by(months.size, at => {
     var baseline = List<F64>()

@@ -71,6 +71,17 @@ pub spec fn is_plausible(design: Design, series: Series) -> Bool {
   }
 }
 
+// In each region, at least the design's percentage of the baseline's months are given.
+pub spec fn covers_baseline(design: Design, test: Series) -> Bool {
+  start = 12 * (design.baseline.first - design.test_period.first)
+  end = 12 * (design.baseline.last + 1 - design.test_period.first)
+  every months in test {
+    0 <= start <= end <= months.size
+      and 100 * monthly.given(months[start..end]).size
+        >= design.min_coverage_percent * (end - start)
+  }
+}
+
 // The reverse of `arrange`.
 pub fn as_sent(design: Design, series: Series) -> Sent {
   var sent = Sent()

@@ -180,6 +180,7 @@ spec fn new_projections_are_sound(before: State, after: State) -> Bool {
       after.studies.row(key.0) is some(study)
         and series.is_plausible(study.design, sealed.test)
         and series.is_plausible(study.design, sealed.future)
+        and series.covers_baseline(study.design, sealed.test)
     }
   }
 }

@@ -1,0 +1,45 @@
+import json
+import random
+import ./design { Years }
+import ./monthly { Months }
+import ./plain
+import ./samples { climate, with_gaps }
+
+fn sent(months: Months) -> Sent {
+  json.decode<Sent>(json.encode(Map.of_pairs([("arctic", months)])))
+}
+
+// Returns none if the submission is refused.
+fn change_of(design: Design, test: Months) -> Int? {
+  future = climate(design.future_period.count(), _ => 5_000)
+  accepted = projection(design, sent(test), sent(future)) catch _ { return none }
+  change = series.changes(design, accepted.test, accepted.future)[0][0] else panic("it's whole")
+  change.units
+}
+
+// Under steady warming, each year that's cut from an end of the baseline moves its mean by half a
+// year's warming. The design says what share may be missing, and at 100% that's nothing.
+test "no gap that's accepted moves a change by more than the design's coverage allows" (seed: u64) {
+  var rng = random.new(seed)
+  (first, years) = (1961 + rng.below(31), 10 + rng.below(21))
+  design = Design {
+    ..plain.any_design(edit rng),
+    regions: ["arctic"],
+    test_period: Years { first: 1961, last: 2020 },
+    baseline: Years { first, last: first + years - 1 },
+    plausible: none,
+  }
+
+  per_year = 10 + rng.below(90)
+  whole = climate(60, at => per_year * (at / 12))
+  true_change = change_of(design, whole) else panic("a whole series is accepted")
+  allowed = (per_year * years * (100 - design.min_coverage_percent)).ceil_div(200)
+
+  length = rng.below(4 * years)
+  slack = 12 * years - length
+  for offset in [0, rng.below(slack), slack] {
+    gaps = List.filled_by(length, at => 12 * (first - 1961) + offset + at)
+    change = change_of(design, with_gaps(whole, gaps)) else continue
+    expect (change - true_change).abs() <= allowed + 1  // The means are rounded.
+  }
+}
