@@ -16,9 +16,6 @@
 
   A cap on each center's weight would limit all but the third, but would also hold down a center
   that has several independent models.
-- **Should a change need more of the baseline than half its years?** A change is measured from the
-  baseline months that its model has. In a climate that warms 0.2 K a decade, lacking the first 12 of
-  30 years lowers it by 0.12 K. A `min_coverage_percent` of 100 rules that out.
 - **Should signing up be open?** Anyone may sign up, and can take a center's name first, or one that
   looks the same. Nothing can be deleted, and a coordinator with five centers can store about 11 GB.
 - **Should the series be published after closing?** The spec doesn't list them, and they may be under
@@ -45,8 +42,9 @@
   Its baseline is two years or more inside the test period, and its future comes after that period.
 - A design's `plausible` needs both ends. Each is a number that a series could hold, and `min` is
   below `max`. It's shown as null if none was given.
-- A request gets `implausible` only if it has none of the other faults. The value that's named is the
-  first: test before future, then regions in the design's order, then the earliest month.
+- Every other refusal comes before `implausible`, and that comes before `sparse_baseline`.
+- `implausible` names the first value that's out of bounds: test before future, then regions in the
+  design's order, then the earliest month. Its year has four digits.
 - A coordinator has up to 100 studies. A study has up to 100 centers and 100 submissions, of which
   one center may have 20. Copies count toward those.
 - Titles, units, regions' names and models' names have up to 200 bytes. A token lasts 30 days.
@@ -63,6 +61,8 @@
   that do stand in for that month's baseline.
 - A test series, observed or modeled, is refused unless each region has `min_coverage_percent` (75
   to 100) of its months. A future series may be all null.
+- `sparse_baseline` names the first region that falls short, and the months needed, rounded up. A
+  thinner baseline that an earlier version accepted is still weighed, but couldn't be sealed again.
 - Regions count alike, month for month, whatever their area. A model has one weight for all of them.
 - Errors that never vary in the months that two models share have no correlation. The two are then
   related only if that's so of both.

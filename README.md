@@ -69,6 +69,11 @@ request with a value outside them gets 422 `implausible`, which names the first 
 and month. **A fill value inside the bounds is still read as data,** and so is one in a study that
 has none, so send `null` in its place.
 
+A submission gets 422 `sparse_baseline` unless each region has `min_coverage_percent` (80 by default)
+of the baseline's months. That isn't asked of the observations. **The gaps that are still allowed can
+move a change:** a model that warms 0.02 K a year, and lacks the first 6 of 30 baseline years, seems
+to warm by 0.06 K less. A coverage of 100 rules that out.
+
 ## The method
 
 1. **Baseline.** Each series, in each region, has its own baseline mean for each calendar month
@@ -84,7 +89,7 @@ has none, so send `null` in its place.
    The weights add up to 1.
 5. **Ranges.** For each region and window, a range has the weighted 5th, 50th and 95th percentiles
    and mean of the models' changes from the baseline, and lists the submissions in it. One with under
-   `min_coverage_percent` (80 by default) of the window's months is left out of that range.
+   `min_coverage_percent` of the window's months is left out of that range.
 
 ## What's proved, and what's tested
 
@@ -98,9 +103,11 @@ The numbers are those of the rules in NOTES.md. Proofs cover calls that return, 
 3. **Missing months.** Proved: a null is accepted as a gap, and stays one when a baseline or the
    observations are subtracted. Baseline means, errors' sizes, correlations and changes count only the
    months that are given. A window has a change just when it has `min_coverage_percent` of its months.
-   Only tested: the last step of an error's size or a correlation, which is in floats; refusing a test
-   series with too few months; and that no gaps give a right model an error, or part a model from
-   itself or a near copy.
+   No route or job stores a new submission with less than that share of the baseline in a region, and
+   the check for that passes every other. Only tested: the last step of an error's size or a
+   correlation, which is in floats; refusing a series with too few of the test period's months; how
+   far the gaps that are allowed move a change; and that no gaps give a right model an error, or part
+   a model from itself or a near copy.
 4. **Ranges.** Proved of what both results routes return: there's one range for each region and
    window. It lists exactly the saved outcome's submissions that have a weight and a change there and
    aren't in the family left out, and its percentiles and mean are theirs. Only tested: the shifts, the

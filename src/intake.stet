@@ -21,6 +21,7 @@ pub fn projection(design: Design, sent_test: Sent, sent_future: Sent) -> Project
   future = in_part(:future, () => series.arrange(design, design.future_period, sent_future))
   in_part(:test, () => series.check_plausible(design, design.test_period, test))
   in_part(:future, () => series.check_plausible(design, design.future_period, future))
+  in_part(:test, () => series.check_baseline(design, test))
   Projection { test, future }
 }
 
@@ -56,6 +57,11 @@ fn refusal(part: Part, misfit: Misfit) -> error.Error {
         code: "implausible",
       )
     }
+    :sparse_baseline(region, needed) => error.new(
+      422,
+      "The {part} series for regions[{region}] needs {needed} months with a value in the baseline.",
+      code: "sparse_baseline",
+    )
   }
 }
 

@@ -298,8 +298,9 @@ test "until closing, no center can tell what's observed, even by sealing the sam
 
     // In one world A1 is perfect, and in the other B1 has few months to be compared in.
     _ = seal(ann, study, "A1", 1, 2)
-    gappy = with_gaps(steady(), [0, 1, 2, 3, 4, 5, 6])
-    _ = bo.post("{study}/submissions", submission_body("B1", gappy, climate(2, _ => 0)))
+    gappy = with_gaps(steady(), [0, 1, 2, 3, 33, 34, 35])
+    body = submission_body("B1", gappy, climate(2, _ => 0))
+    expect bo.post("{study}/submissions", body).status() == 201
   })
 }
 
@@ -468,11 +469,8 @@ fn enter(cora: TestClient, centers: [TestClient], drawn: Entries) -> (Text, List
     expect cora.put("{study}/observations", body).status() == 204
   }
 
-  mistake = seal_projection(centers[0], study, design, "m0", Projection {
-    ..models[0],
-    test: observed,
-  }).text_at("id")
-
+  perfect = Projection { ..models[0], test: plain.sealable(design, observed) }
+  mistake = seal_projection(centers[0], study, design, "m0", perfect).text_at("id")
   expect centers[0].delete("{study}/submissions/{mistake}").status() == 204
   (
     study,
@@ -487,7 +485,7 @@ test "two drawn studies each publish what a plain version finds" (seed: u64) wit
   set_time_limit(120s)
   with_server(() => {
     (cora, centers) = (sign_up("cora"), [sign_up("ann"), sign_up("bo")])
-    drawn = [plain.entries(seed), plain.entries(~seed)]
+    drawn = [plain.sealable_entries(seed), plain.sealable_entries(~seed)]
     entered = drawn.map(entries => enter(cora, centers, entries))
     for (study, _) in entered { expect close(cora, study).status() == 202 }
     for at, (study, ids) in entered {

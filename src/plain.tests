@@ -85,6 +85,25 @@ pub fn thinned(edit rng: random.Rng, design: Design, test: Series) -> Series {
   })
 }
 
+// Fills just enough gaps for a submission to be accepted. Drawn baselines are otherwise left as
+// thin as those that an earlier version stored, since they still have to be weighed.
+pub fn sealable(design: Design, take test: Series) -> Series {
+  for edit months in test {
+    for at in baseline_positions(design) {
+      if covers_baseline(design, months) { break }
+      if months[at] is none { months[at] = Amount.units(282_000 + 900 * (at % 12)) }
+    }
+  }
+
+  test
+}
+
+pub fn sealable_entries(seed: u64) -> Entries {
+  var drawn = entries(seed)
+  for edit model in drawn.models { model.test = sealable(drawn.design, model.test) }
+  drawn
+}
+
 pub fn any_future(edit rng: random.Rng, design: Design) -> Series {
   design.regions.map(_ => {
     var months = noise(edit rng, design.future_period)

@@ -17,6 +17,7 @@ pub type Misfit =
   | wrong_length(region: Int, months: Int)
   | too_sparse(region: Int, needed: Int)
   | implausible(region: Int, year: Int, month: Int)
+  | sparse_baseline(region: Int, needed: Int)
 
 // Fails unless every region is there, with a value or a null for every month of the period.
 pub fn arrange(design: Design, period: Years, sent: Sent) -> Series {
@@ -67,6 +68,19 @@ pub spec fn is_plausible(design: Design, series: Series) -> Bool {
       if design.plausible is some(bounds) and month is some(value) {
         bounds.min.units <= value.units <= bounds.max.units
       }
+    }
+  }
+}
+
+// A change is measured from the baseline months that its model has, so gaps there move it.
+pub fn check_baseline(design: Design, test: Series) {
+  claim succeeds == covers_baseline(design, test)
+
+  needed = months_needed(design, design.baseline)
+  for region, months in test {
+    baseline = within(months, design.test_period, design.baseline)
+    if baseline.filter_map(month => month).size < needed {
+      fail Misfit.sparse_baseline(region, needed)
     }
   }
 }
