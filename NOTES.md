@@ -1,25 +1,7 @@
 # Notes
 
 ## Open questions
-- **What should a later submission get if its test period is identical to an earlier one's, but its
-  future differs?** Weights may not look at the future, so it can't be told from an exact copy. If
-  the two shared a weight, either could then gain by submitting itself again. So the first one sealed
-  keeps the weight, and the later one gets 0, is marked as a copy and goes into no range. That also
-  goes for one that differs only by a bias, or in months that weren't observed. So a center that has
-  a rival's test series can seal it first, and replace the rival's future with any other, or none.
-- **Does the method have to withstand a center that games it?** Today only the invitations and the
-  public names stand in the way. Each of these was tried:
-  - 19 copies with enough noise to fall under `family_correlation` took a model from 49% to 94%.
-  - 19 copies that differed by 0.001 took a model from 49% of its family's weight to 95%.
-  - Three blends of two unrelated models chained them into one family, with one model's weight.
-  - A coordinator's second account, which knew the observations, took 95%.
-
-  A cap on each center's weight would limit all but the third, but would also hold down a center
-  that has several independent models.
-- **Should signing up be open?** Anyone may sign up, and can take a center's name first, or one that
-  looks the same. Nothing can be deleted, and a coordinator with five centers can store about 11 GB.
-- **Should the series be published after closing?** The spec doesn't list them, and they may be under
-  license, so they stay private. Outsiders can recompute the ranges, but not the weights.
+None.
 
 ## Rules that must always hold
 1. Submitting an exact copy of a model never increases that model's combined weight.
@@ -48,9 +30,13 @@
 - A coordinator has up to 100 studies. A study has up to 100 centers and 100 submissions, of which
   one center may have 20. Copies count toward those.
 - Titles, units, regions' names and models' names have up to 200 bytes. A token lasts 30 days.
+- Signing up is open to anyone, under any name that's free.
 - Accounts and studies can't be deleted, and an invitation can't be taken back.
 - A coordinator can't be one of their own study's centers. Nothing can tell if they use a second
   account, which is why centers' names are public.
+- Centers are invited and named in public, so the method needn't withstand one that games it, as with
+  noisy copies, many near copies, or blends that chain two families into one.
+- Series stay private after closing. Outsiders can recompute the ranges, but not the weights.
 - Observations can be replaced until closing. Closing needs them and one submission, and has no
   deadline.
 - A center can't have two submissions with one model name. To correct one, it withdraws it and seals
@@ -66,6 +52,8 @@
 - Regions count alike, month for month, whatever their area. A model has one weight for all of them.
 - Errors that never vary in the months that two models share have no correlation. The two are then
   related only if that's so of both.
+- A later submission with an earlier one's test period is a copy with weight 0, whatever its future.
+  So is one that differs only by a bias, or in months that weren't observed.
 - A copy is listed in its original's family. Families are numbered in the order of first sealing.
 - A range treats its submissions' weights as relative to each other. The weight of one that's left out
   goes to all the rest, and not just to its family. A range with no submissions has a null `spread`.

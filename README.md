@@ -9,6 +9,9 @@ It listens on `HOST` and `PORT` (127.0.0.1:8080), and keeps its data in the fold
 The largest study needs about 400 MB of memory while it's weighed. That takes under 10 seconds, or up
 to a minute if every model has gaps of its own.
 
+Anyone who can reach the service can sign up and store studies, so **whoever runs it has to limit who
+can reach it.**
+
 ## A whole study
 
 ```sh
