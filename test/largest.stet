@@ -21,7 +21,7 @@ fn region_name(number: Int) -> Text { "region {number}" }
 fn design() -> Text {
   regions = json.encode(List.filled_by(region_count, number => region_name(number)))
   windows = List.filled_by(10, at => "\{\"first\":{2090 + at},\"last\":{2090 + at}}").join(",")
-  `{"title":"Largest","unit":"K","half_skill_error":1,"regions":`
+  `{"title":"Largest","unit":"K","half_skill_error":1,"plausible":{"min":200,"max":350},"regions":`
     + regions
     + `,"test_period":{"first":1750,"last":2016},"baseline":{"first":1981,"last":2010}`
     + `,"future_period":{"first":2090,"last":2099},"windows":[`
@@ -81,6 +81,22 @@ fn check_ranges(reply: web.Response, members: Int) {
   if count != 10 * region_count { panic("a range is missing") }
 }
 
+// The fill value comes last, so that every other value is checked first.
+fn check_fill_value(center: web.Client, id: Str) {
+  var future = noise(0, future_months)
+  edit last_region = future.get(region_name(region_count - 1)) else panic("it has every region")
+  last_region[future_months - 1] = -999
+  body = json.object()
+    .put("model", "filled")
+    .put("test", noise(0, test_months))
+    .put("future", future)
+    .finish()
+  request = web.Request { method: "POST", body: :json(body) }
+  :response(reply) =
+    center.send("/studies/{id}/submissions", request) else panic("there was no reply")
+  if reply.status != 422 or not reply.body.contains("2099-12") { panic("-999 wasn't refused") }
+}
+
 fn main() {
   var server = start()
   coordinator = sign_up("cora")
@@ -101,6 +117,7 @@ fn main() {
       "/studies/{id}/centers",
       :json(json.object().put("name", "center{number}").finish()),
     )
+    if number == 0 { check_fill_value(center, id) }
     for model in 20 * number..20 * (number + 1) {
       body = json.object()
         .put("model", "model {model}")
