@@ -136,8 +136,9 @@ The numbers are those of the rules in NOTES.md. Proofs cover calls that return, 
    Nothing limits copies that are blurred enough to fail that test, or what many near copies take from
    the rest of their own family (see NOTES.md).
 8. **Bounds.** Proved: no route or job stores a series with a value outside its study's bounds, and
-   the check against them passes every other series. By 6, an accepted submission's values aren't
-   altered. Only tested: that the observations' aren't, and which value a refusal names.
+   the check against them passes every other series. Accepted observations, like a submission, have
+   just the values that were sent. Only tested: that the routes store what they accept, and which
+   value a refusal names.
 9. **Refusals.** Only tested: a refused series leaves the receipts and observations as they were.
 10. **Old studies.** Only tested, on one open and one published study that an earlier version stored.
 

@@ -10,6 +10,8 @@ pub const large_body = http.Options { max_body: 8 << 20, cpu: 2s }
 type Part = test | future
 
 pub fn observations(design: Design, sent: Sent) -> Series {
+  claim if succeeds { series.holds(design, result, sent) }
+
   observed = in_part(:test, () => series.arrange_test(design, sent))
   in_part(:test, () => series.check_plausible(design, design.test_period, observed))
   observed

@@ -66,7 +66,7 @@ pub State is saved_state.Stored {
   keeps_members = true
   keeps_jobs = true
 
-  // Each rule is checked at every change. Those that use `keeps_rule` are proved too.
+  // Each named rule is checked at every change. Those that use `keeps_rule` are proved too.
   fn rules(before: State, after: State, edit tx: Tx) {
     // A new table won't compile until it's listed here.
     State { studies, observations, receipts, projections, outcomes } = after
