@@ -4,6 +4,8 @@
 None.
 
 ## Rules that must always hold
+Each holds with a design's `climate` or without, and of the pairs as of the other results.
+
 1. Submitting an exact copy of a model never increases that model's combined weight.
 2. Weights depend only on the test period.
 3. A missing month is never read as zero.
@@ -18,12 +20,18 @@ None.
 9. A refused request changes nothing.
 10. Studies that an earlier version stored still open. What was sealed in them is weighed as before,
     and published results stay as they are.
+11. The published families are exactly the chains of the published related pairs, with each copy in
+    its original's family.
+12. Giving `climate` never parts two models that would be one family without it.
 
 ## Other rules
 - A design has up to 60 regions and 10 windows, and asks for at most 200,000 values in a submission.
   Its baseline is two years or more inside the test period, and its future comes after that period.
 - A design's `plausible` needs both ends. Each is a number that a series could hold, and `min` is
   below `max`. It's shown as null if none was given.
+- A design's `climate` needs `block_years`, a whole number from 1 to half of the test period's years.
+  Its `bias_correlation`, like `family_correlation`, is above 0 and at most 1, with up to three
+  decimals. It's shown as null if none was given.
 - Every other refusal comes before `implausible`, and that comes before `sparse_baseline`.
 - `implausible` names the first value that's out of bounds: test before future, then regions in the
   design's order, then the earliest month. Its year has four digits.
@@ -50,16 +58,26 @@ None.
 - `sparse_baseline` names the first region that falls short, and the months needed, rounded up. A
   thinner baseline that an earlier version accepted is still weighed, but couldn't be sealed again.
 - Regions count alike, month for month, whatever their area. A model has one weight for all of them.
-- Errors that never vary in the months that two models share have no correlation. The two are then
-  related only if that's so of both.
+- Errors that never vary in the months that two models share have no correlation, so their pair shows
+  null. Their errors then relate the two only if that's so of both.
+- A bias comes from the values as they were sent, in just the test years in which its month has an
+  error. With no such year it's missing. Two models are compared over the biases that both have. If
+  either's never vary there, they have no bias correlation, and their biases don't relate them.
+- A correlation is shown to the nearest thousandth, with halves going away from 0. Whether a pair is
+  related is decided before that, and a correlation within a billionth of its threshold reaches it.
+- Pairs are in the order of sealing, by `a` and then `b`, and `a` was sealed first. Their refusals
+  are those of the results, and then 409 `no_pairs` for a study that was published before pairs were.
 - A later submission with an earlier one's test period is a copy with weight 0, whatever its future.
   So is one that differs only by a bias, or in months that weren't observed.
+- Copies are found from the monthly errors, even with `climate`. A copy is in no pair, and its own
+  bias relates it to nothing.
 - A copy is listed in its original's family. Families are numbered in the order of first sealing.
 - A range treats its submissions' weights as relative to each other. The weight of one that's left out
   goes to all the rest, and not just to its family. A range with no submissions has a null `spread`.
 - A percentile is always one submission's change: the smallest with that share of the weight at or
   below it. Where equal models would split just there, the rounding of their weights decides, and
   that favors those sealed first.
-- Means are rounded to three decimals, with halves going up, and skills up to fifteen. Weights have
-  nine: each family's is rounded first, and then its members' shares of that. A model whose weight
-  rounds to 0 goes into no range. Errors of over about 30 million times `half_skill_error` all tie.
+- Means, including blocks' and biases, are rounded to three decimals, with halves going up, and
+  skills up to fifteen. Weights have nine: each family's is rounded first, and then its members'
+  shares of that. A model whose weight rounds to 0 goes into no range. Errors of over about 30
+  million times `half_skill_error` all tie.
