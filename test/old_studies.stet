@@ -1,5 +1,5 @@
-// Starts the built server on data that an earlier version wrote, and expects the results that that
-// version gave. It's a script because a scene can't check a real password hash.
+// Starts the built server on data that earlier versions wrote, and expects the results that those
+// versions gave. It's a script because a scene can't check a real password hash.
 //
 // It runs in an empty folder, with the program's path in PROGRAM and its address in URL.
 import exec
@@ -8,13 +8,6 @@ import json
 import settings
 import tasks
 import web
-
-// This is from before designs had bounds, or baselines needed their own coverage. Cora has two
-// studies, and each has a future with -999 in it. One is published. The other is open, and also has
-// a model that lacks the first 12 of its 30 baseline years.
-const old_data = embed "stored-before-bounds/"
-const published = "066495e57b6570bee2b30d7c88aee24d"
-const open = "066495e58ad6904dab926701b1e2a2c7"
 
 fn start() -> exec.Child {
   program = settings.program("PROGRAM") else panic("PROGRAM isn't set")
@@ -28,8 +21,8 @@ fn anonymous() -> web.Client {
   web.Client { site: web.site(settings.url("URL") else panic("URL isn't set")) }
 }
 
-fn coordinator() -> web.Client {
-  login = `{"name":"cora","password":"cora password"}`
+fn coordinator(password: Str) -> web.Client {
+  login = json.object().put("name", "cora").put("password", password).finish()
   token = json.parse(anonymous().post("/login", :json(login)).body).at("token").text()
   url = settings.url("URL") else panic("URL isn't set")
   web.Client { ..anonymous(), auth: web.bearer_from_secret(copy token, url) }
@@ -47,9 +40,20 @@ fn check_results(id: Str, parts: [Str]) {
   }
 }
 
-fn main() {
+fn stop(take server: exec.Child) {
+  if exec.stop(server, :term, 10s) is not :exited(0) { panic("the server didn't stop cleanly") }
+  io.remove_tree("data")
+}
+
+// This is from before designs had bounds, or baselines needed their own coverage. Cora has two
+// studies, and each has a future with -999 in it. One is published. The other is open, and also has
+// a model that lacks the first 12 of its 30 baseline years.
+const before_bounds = embed "stored-before-bounds/"
+
+fn check_before_bounds() {
+  (published, open) = ("066495e57b6570bee2b30d7c88aee24d", "066495e58ad6904dab926701b1e2a2c7")
   io.make_folders("data")
-  for (name, contents) in old_data { io.save("data/{name}", contents) }
+  for (name, contents) in before_bounds { io.save("data/{name}", contents) }
   server = start()
 
   for id in [published, open] {
@@ -63,7 +67,7 @@ fn main() {
     `"weight":0.384615385,"change":-79.250}`,
   ])
 
-  _ = coordinator().post("/studies/{open}/close", :empty)
+  _ = coordinator("cora password").post("/studies/{open}/close", :empty)
   check_results(open, [
     `"model":"late","family":1,"weight":0.554677202,"error":0.204,"months_compared":576`,
     `"model":"filled","family":2,"weight":0.445322798,"error":0.545,"months_compared":720`,
@@ -71,5 +75,33 @@ fn main() {
     `"weight":0.445322798,"change":-78.250}`,
   ])
 
-  if exec.stop(server, :term, 10s) is not :exited(0) { panic("the server didn't stop cleanly") }
+  stop(server)
+}
+
+// This is from before designs had a climate, or pairs were published. It has README.md's first
+// study twice, once published and once open.
+const before_pairs = embed "stored-before-pairs/"
+
+fn check_before_pairs() {
+  (published, open) = ("066497ed3a3c80abbe70012f2afd6d5a", "066497ed4b3440a66e13397d0ef704ec")
+  io.make_folders("data")
+  for (name, contents) in before_pairs { io.save("data/{name}", contents) }
+  server = start()
+
+  _ = coordinator("a long password").post("/studies/{open}/close", :empty)
+  for id in [published, open] {
+    check_results(id, [
+      `"model":"A","family":1,"weight":0.615384615,"error":0.500,"months_compared":24`,
+      `"model":"A-copy","family":1,"weight":0.000000000,"error":0.500,"months_compared":24`,
+      `"model":"B","family":2,"weight":0.384615385,"error":1.000,"months_compared":24`,
+      `"spread":{"low":2.455,"median":2.455,"high":4.500,"mean":3.242}`,
+    ])
+  }
+
+  stop(server)
+}
+
+fn main() {
+  check_before_bounds()
+  check_before_pairs()
 }
