@@ -35,6 +35,12 @@ pub Bounds is Json
 
 pub fn Bounds.has(self, value: Amount) -> Bool { @min <= value <= @max }
 
+pub type BlockYears = Int where it >= 1
+
+// Asks for models to be judged by their climates, since weather can swamp their monthly errors.
+pub data Climate { block_years: BlockYears, bias_correlation: Correlation = 0.9 }
+pub Climate is Json
+
 pub data Design {
   title: Label,
   unit: Label,
@@ -47,6 +53,7 @@ pub data Design {
   family_correlation: Correlation = 0.9,
   min_coverage_percent: Coverage = 80,
   plausible: Bounds? = none,
+  climate: Climate? = none,
 }
   where Set.of(regions).size == regions.size, "must not name a region twice",
     test_period.covers(baseline), "must have its baseline inside the test period",
@@ -56,6 +63,8 @@ pub data Design {
     windows.all(window => future_period.covers(window)),
     "must have its windows inside the future period",
     regions.size * (test_period.months() + future_period.months()) <= max_values,
-    "must ask for at most 200,000 values in a submission"
+    "must ask for at most 200,000 values in a submission",
+    climate.map(given => given.block_years <= test_period.count() / 2) else true,
+    "must have its climate's block_years at most half of the test period's years"
 
 pub Design is Json { writes_null = true }

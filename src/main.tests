@@ -121,8 +121,45 @@ test "a design may give plausible bounds, with both ends and in order" with scen
       `{"min":0,"max":1000000.001}`,
       `{"min":0.0001,"max":5}`,
     ] {
-      refused = cora.post("/studies", good.replace("null", bounds))
+      refused = cora.post("/studies", good.replace(`"plausible":null`, `"plausible":` + bounds))
       expect refused.status() == 400 and refused.contains("plausible")
+    }
+  })
+}
+
+test "a design may give a climate, with blocks of at most half its test period" with scenarios {
+  test_period = Years { first: 2000, last: each(2003, 2004) }
+  with_server(() => {
+    cora = sign_up("cora")
+    good = json.encode(Design { ..small_design(), test_period })
+    for (given, shown) in [
+      ("", `null`),
+      (`,"climate":null`, `null`),
+      (`,"climate":{"block_years":2}`, `{"block_years":2,"bias_correlation":0.900}`),
+      (
+        `,"climate":{"block_years":1,"bias_correlation":1}`,
+        `{"block_years":1,"bias_correlation":1.000}`,
+      ),
+    ] {
+      id = cora.post("/studies", good.replace(`,"climate":null`, given)).text_at("id")
+      expect anonymous().get("/studies/{id}").json_at("design.climate") == shown
+    }
+
+    for (given, named) in [
+      (`{}`, "block_years"),
+      (`{"block_years":0}`, "block_years"),
+      (`{"block_years":3}`, "block_years"),
+      (`{"block_years":1.5}`, "block_years"),
+      (`{"block_years":9223372036854775807}`, "block_years"),
+      (`{"block_years":2,"bias_correlation":0}`, "bias_correlation"),
+      (`{"block_years":2,"bias_correlation":1.001}`, "bias_correlation"),
+      (`{"block_years":2,"bias_correlation":0.9001}`, "bias_correlation"),
+      (`{"block_years":2,"bias_correlation":null}`, "bias_correlation"),
+      (`{"block_years":2,"weather":1}`, "climate"),
+      (`true`, "climate"),
+    ] {
+      refused = cora.post("/studies", good.replace(`"climate":null`, `"climate":` + given))
+      expect refused.status() == 400 and refused.contains(named)
     }
   })
 }

@@ -90,6 +90,8 @@ fn check_before_pairs() {
 
   _ = coordinator("a long password").post("/studies/{open}/close", :empty)
   for id in [published, open] {
+    shown = anonymous().get("/studies/{id}").body
+    if not shown.contains(`"climate":null`) { panic("an old design isn't shown without a climate") }
     check_results(id, [
       `"model":"A","family":1,"weight":0.615384615,"error":0.500,"months_compared":24`,
       `"model":"A-copy","family":1,"weight":0.000000000,"error":0.500,"months_compared":24`,
