@@ -8,7 +8,7 @@ import server/scenarios {
   Reply, TestClient, anonymous, as_user, becomes_true, power_loss, start, wait,
 }
 import server/two_worlds
-import ./design { Amount, Bounds, Design, Years }
+import ./design { Amount, BlockYears, Bounds, Climate, Design, Years }
 import ./faulty
 import ./monthly { Months }
 import ./plain { Entries }
@@ -761,6 +761,67 @@ test "a drawn series is stored as it was sent, or else refused for its first fau
   })
 }
 
+fn with_climate(design: Design, block_years: BlockYears) -> Design {
+  Design { ..design, climate: Climate { block_years } }
+}
+
+// In each month, its value is its region's number plus its year's.
+fn model_of(regions: [Amount], years: [Amount]) -> Series {
+  regions.map(region => yearly(years.map(year => region + year)))
+}
+
+fn without_months(take test: Series, region: Int, first: Int, count: Int) -> Series {
+  for at in first..first + count { test[region][at] = none }
+  test
+}
+
+// Seals the models in order, in a study whose observations are all 0, and returns its path.
+fn study_of(cora: TestClient, design: Design, tests: [Series]) -> Text {
+  (ann, study) = (sign_up("ann"), create_study(cora, design))
+  _ = invite(cora, study, "ann")
+  zeros = design.regions.map(_ => List.filled(design.test_period.months(), some(Amount.units(0))))
+  _ = cora.put("{study}/observations", json.object().put("test", by_region(design, zeros)).finish())
+  for at, test in tests {
+    sent = Projection { test, future: design.regions.map(_ => yearly([3, 3])) }
+    expect seal_projection(ann, study, design, "m{at}", sent).status() == 201
+  }
+
+  study
+}
+
+fn published_study(design: Design, tests: [Series]) -> Text {
+  cora = sign_up("cora")
+  study = study_of(cora, design, tests)
+  _ = close(cora, study)
+  _ = await_results(study)
+  study
+}
+
+fn of_models(study: Str, field: Str) -> List<Text> {
+  column(anonymous().get("{study}/results"), "models", field)
+}
+
+test "with a climate, each month has its block's mean error, and the last block may be shorter"
+    with scenarios {
+  (gaps, error, months) = each((0, "1.897", "60"), (6, "1.491", "54"))
+  with_server(() => {
+    design = Design { ..small_design(), test_period: Years { first: 2000, last: 2004 } }
+    model = without_months(model_of([0], [0, 0, 1, 1, 4]), 0, 48, gaps)
+    study = published_study(with_climate(design, 2), [model])
+    expect of_models(study, "error") == [error] and of_models(study, "months_compared") == [months]
+  })
+}
+
+test "with a climate, README.md's A loses its weather and has no error" with scenarios {
+  with_server(() => {
+    (cora, ann, study) = study_without_b(with_climate(bounded_design(), 1))
+    expect seal_b(ann, study, 6).status() == 201 and close(cora, study).status() == 202
+    expect await_results(study).json_at("ranges.0.spread.mean") == "3.137"
+    expect of_models(study, "error") == ["0.000", "0.000", "1.000"]
+    expect of_models(study, "weight") == ["0.666666667", "0.000000000", "0.333333333"]
+  })
+}
+
 // Ids decide which is the original, so they have to keep the order of sealing.
 test "the first one sealed keeps its weight, however the copies arrive" with scenarios {
   with_server(() => {
@@ -821,7 +882,7 @@ test "whatever fails, an accepted submission is weighed and a closed study is pu
 
 fn set_up_customer(name: Str) -> Customer {
   (coordinator, spare, center) = (sign_up(name), log_in(name), sign_up("{name}-lab"))
-  design = Design { ..small_design(), regions: ["north", "south"] }
+  design = with_climate(Design { ..small_design(), regions: ["north", "south"] }, 1)
   test = Map.of_pairs([("north", steady()), ("south", steady())])
   future = Map.of_pairs([("north", climate(2, _ => 1_000)), ("south", climate(2, _ => 0))])
   body = json.object().put("model", "{name}-1").put("test", test).put("future", future).finish()

@@ -117,3 +117,27 @@ pub fn anomalies(months: [Amount?], usual: Normals) -> Months {
 
   List.filled_by(months.size, at => difference(months[at], usual[at % 12]))
 }
+
+// Cuts the months into blocks of `length`, of which the last may be shorter, and replaces each
+// month that's given by the mean of those in its block.
+pub fn by_block(months: [Amount?], length: Int) -> Months {
+  require length >= 1
+  claim is_by_block(months, length, result)
+
+  means = List.filled_by(months.size.ceil_div(length), block => {
+    mean(months[block * length..min((block + 1) * length, months.size)], 1)
+  })
+
+  List.filled_by(months.size, at => if months[at] is none { none } else { means[at / length] })
+}
+
+pub spec fn is_by_block(months: [Amount?], length: Int, replaced: [Amount?]) -> Bool {
+  length >= 1 and replaced.size == months.size and every at, month in months {
+    start = at / length * length
+    block = months[start..min(start + length, months.size)]
+    match replaced[at] {
+      some(average) => month is not none and is_mean(given(block), average)
+      none => month is none
+    }
+  }
+}

@@ -1,7 +1,7 @@
 // Random studies, and a plain version of README.md's method in floats to compare their results
 // with. It calls none of the code that it checks.
 import random
-import ./design { Amount, Bounds, Correlation, Design, Reading, Years }
+import ./design { Amount, Bounds, Climate, Correlation, Design, Reading, Years }
 import ./monthly { Months }
 import ./series { Projection, Series }
 
@@ -44,6 +44,15 @@ pub fn any_design(edit rng: random.Rng) -> Design {
     family_correlation: Correlation.units(500 + rng.below(501)),
     min_coverage_percent: 75 + rng.below(26),
     plausible: if rng.below(4) == 0 { none } else { any_bounds(edit rng) },
+    climate: if rng.below(2) == 0 { none } else { any_climate(edit rng) },
+  }
+}
+
+// With blocks of two years, the last is shorter.
+pub fn any_climate(edit rng: random.Rng) -> Climate {
+  Climate {
+    block_years: 1 + rng.below(2),
+    bias_correlation: Correlation.units(500 + rng.below(501)),
   }
 }
 
@@ -184,6 +193,20 @@ fn errors(design: Design, test: Series, observed: Series) -> List<F64?> {
   found
 }
 
+// The errors that are given. With a climate, each is the mean of those in its region and block.
+fn scored(design: Design, errors: [F64?]) -> List<F64> {
+  climate = design.climate else return errors.filter_map(month => month)
+  months = design.test_period.months()
+  var blocks = Map<(Int, Int), List<F64>>()
+  for at, month in errors {
+    error = month else continue
+    (region, year) = (at / months, at % months / 12)
+    blocks.get_or_insert((region, year / climate.block_years), []).push(error)
+  }
+
+  blocks.values().flat_map(block => block.map(_ => (average(block) + 0.5).floor()))
+}
+
 // Both models' errors in the months that both have, measured from just those months.
 fn paired(design: Design, left: [F64?], right: [F64?]) -> List<(F64, F64)> {
   months = design.test_period.months()
@@ -242,7 +265,7 @@ pub data Expected {
 pub fn Entries.ratings(self) -> List<Expected> {
   all_errors = @models.map(model => errors(@design, model.test, @observed))
   family = families(@design, all_errors)
-  given = all_errors.map(months => months.filter_map(month => month))
+  given = all_errors.map(months => scored(@design, months))
   sizes = given.map(months => average(months.map(error => error * error)).sqrt())
   originals = List.filled_by(@models.size, at => all_errors[..at].find(all_errors[at]))
   var skills = List<F64>(), best = Map<Int, F64>(), total = Map<Int, F64>()

@@ -1,5 +1,5 @@
 // Regional series: checking that one fits a study, and putting it on the study's baseline.
-import ./design { Amount, Design, Reading, Years }
+import ./design { Amount, BlockYears, Design, Reading, Years }
 import ./monthly { Months, Normals }
 
 // One period's readings as they're sent, by region. A null is a missing month.
@@ -139,6 +139,18 @@ pub fn errors(design: Design, test: Series, observed: Series) -> Months {
     design,
     List.filled_by(test.size, region => differences(design, test[region], observed[region])),
   )
+}
+
+// Replaces each of a model's `errors` by the mean of those in its region and block of years.
+pub fn by_block(design: Design, block_years: BlockYears, errors: [Amount?]) -> Months {
+  require errors.size == design.regions.size * design.test_period.months()
+
+  months = design.test_period.months()
+  List
+    .filled_by(design.regions.size, region => {
+      monthly.by_block(errors[region * months..(region + 1) * months], 12 * block_years)
+    })
+    .flat_map(region => region)
 }
 
 // How one region's anomalies differ from the observed ones.

@@ -83,3 +83,13 @@ test "a gap in a window doesn't move its change, and a long one leaves it with n
     [with_gaps(future, [0, 1, 12, 13, 14])],
   ) == [[some(2), none]]
 }
+
+test "a block's mean skips its gaps, stays in its region and rounds halves up" {
+  two = Design { ..small_design(), regions: ["arctic", "sahel"] }
+  gaps: Months = List.filled(12, none)
+  arctic: Months = [some(-0.001), some(-0.002)] + gaps[2..] + gaps + [some(4)] + gaps[1..]
+  sahel: Months = [some(1)] + gaps[1..] + [some(2)] + gaps[1..] + gaps
+  replaced = by_block(two, 2, arctic + sahel)
+  expect replaced.filter_map(month => month) == [-0.001, -0.001, 4, 1.5, 1.5]
+  expect replaced.map(month => month is none) == (arctic + sahel).map(month => month is none)
+}

@@ -4,6 +4,7 @@ part proofs/weights
 import ./design { Amount, Design, ErrorScale }
 import ./families
 import ./monthly { Months }
+import ./series
 import ./shares
 
 pub type Weight = Decimal(9)
@@ -41,7 +42,7 @@ pub fn rate(design: Design, errors: [Frozen<Months>]) -> List<Rating> {
     result[at].family == rate_distinct(design, kept)[kept.find(errors[at]) else 0].family
   }
 
-  claim every at, model in errors { result[at].is_about(model) }
+  claim every at, model in errors { result[at].is_about(design, model) }
 
   distinct = without_copies(errors)
   ratings = rate_distinct(design, distinct)
@@ -75,7 +76,7 @@ spec fn firsts(errors: [Frozen<Months>]) -> [Frozen<Months>] {
 fn rate_distinct(design: Design, errors: [Frozen<Months>]) -> List<Rating> {
   claim result.size == errors.size
   claim errors.is_empty() or result.sum(rating => rating.weight.units) == 1_000_000_000
-  claim every at, model in errors { result[at].is_about(model) }
+  claim every at, model in errors { result[at].is_about(design, model) }
 
   // The design's own settings decide the families and the skills.
   claim if not errors.is_empty() {
@@ -86,7 +87,7 @@ fn rate_distinct(design: Design, errors: [Frozen<Months>]) -> List<Rating> {
   }
 
   if errors.is_empty() { return [] }
-  misses = errors.map(model => measure(model))
+  misses = errors.map(model => measure(scored(design, model)))
   family = families.group(errors, design)
   skills = misses.map(miss => miss.skill(design.half_skill_error))
   prove skills == skills_of(design, errors)
@@ -99,18 +100,25 @@ fn rate_distinct(design: Design, errors: [Frozen<Months>]) -> List<Rating> {
   })
 }
 
+// The errors that a model's skill comes from. A block's mean has little of the weather left in it.
+fn scored(design: Design, errors: Frozen<Months>) -> Frozen<Months> {
+  climate = design.climate else return errors
+  Frozen.of(series.by_block(design, climate.block_years, errors))
+}
+
 // The error that's published comes from just the months that have one.
-spec fn Rating.is_about(self, errors: Months) -> Bool {
-  measure(errors) returns _
-    and measure(errors).root_mean_square() returns _
-    and @error == measure(errors).root_mean_square()
+spec fn Rating.is_about(self, design: Design, errors: Frozen<Months>) -> Bool {
+  scored(design, errors) returns _
+    and measure(scored(design, errors)) returns _
+    and measure(scored(design, errors)).root_mean_square() returns _
+    and @error == measure(scored(design, errors)).root_mean_square()
     and @months_compared == monthly.given(errors).size
 }
 
 // README.md's formula for each model's skill, over the months that have an error.
 pub spec fn skills_of(design: Design, errors: [Frozen<Months>]) -> [Int] {
   errors.map(model => {
-    given = monthly.given(model)
+    given = monthly.given(scored(design, model))
     exact_skill(design.half_skill_error, given.size, given.sum(error => error.units * error.units))
   })
 }
