@@ -1,21 +1,61 @@
-// Groups models whose errors move together.
+// Compares each two models, and groups those that are related.
 import graph
-import ./design { Amount, Design }
+import ./design { Amount, Correlation, Design }
 import ./monthly { Months }
 import ./series
 
-// Returns each model's family. Two models are in one family if their errors correlate at least as
-// much as the design asks, or a chain of such pairs links them. Families are numbered from 1, in
-// the order of their first members.
-pub fn group(errors: [Frozen<Months>], design: Design) -> List<Int> {
-  claim result.size == errors.size
-  claim keeps_related_together(result, errors, design)
+// A correlation as it's shown, from -1 to 1.
+pub type Coefficient = Decimal(3)
+
+pub data Likeness { error_correlation: Coefficient?, related: Bool }
+
+// `a` and `b` are the models' positions.
+pub data Pair { a: Int, b: Int, likeness: Likeness }
+
+// Returns one pair for each two models, in order of `a` and then `b`.
+pub fn compare_all(errors: [Frozen<Months>], design: Design) -> List<Pair> {
+  claim are_compared(result, errors, design)
+
+  positions_of_pairs(errors.size).map(((a, b)) => {
+    Pair { a, b, likeness: compare(errors[a], errors[b], design) }
+  })
+}
+
+pub spec fn are_compared(pairs: [Pair], errors: [Frozen<Months>], design: Design) -> Bool {
+  are_all_pairs(pairs.map(pair => (pair.a, pair.b)), errors.size) and every pair in pairs {
+    compare(errors[pair.a], errors[pair.b], design) returns _
+      and pair.likeness == compare(errors[pair.a], errors[pair.b], design)
+  }
+}
+
+fn positions_of_pairs(count: Size) -> List<(Int, Int)> {
+  claim are_all_pairs(result, count)
+
+  var found = List<(Int, Int)>()
+  for a in 0..count {
+    for b in a + 1..count { found.push((a, b)) }
+  }
+
+  found
+}
+
+spec fn are_all_pairs(positions: [(Int, Int)], count: Int) -> Bool {
+  (every a: Int {
+    every b: Int { positions.has((a, b)) == (0 <= a < b < count) }
+  }) and every at in 1..positions.size { positions[at - 1] < positions[at] }
+}
+
+// Returns the family of each of `count` models. Two are in one family if a chain of related pairs
+// links them. Families are numbered from 1, in the order of their first members.
+pub fn group(count: Size, pairs: [Pair]) -> List<Int> {
+  require pairs.all(pair => 0 <= pair.a < pair.b < count)
+  claim result.size == count and keeps_related_together(result, pairs)
 
   // No way of labeling the models that keeps related ones together splits a family.
   claim every labels: List<Int> {
-    if keeps_related_together(labels, errors, design) {
-      every a in 0..errors.size {
-        every b in 0..errors.size {
+    if labels.size == count and keeps_related_together(labels, pairs) {
+      every a in 0..count {
+        every b in 0..count {
           if result[a] == result[b] { labels[a] == labels[b] }
         }
       }
@@ -23,61 +63,35 @@ pub fn group(errors: [Frozen<Months>], design: Design) -> List<Int> {
   }
 
   var linked = graph.UnionFind.new()
-  for later in 0..errors.size {
+  for at, pair in pairs {
     // Every related pair so far is linked, and nothing is linked that needn't be.
-    invariant has_every_link(linked, errors[..later], design)
-    invariant is_forced(linked, errors, design)
-
-    for earlier in 0..later {
-      invariant has_every_link(linked, errors[..later], design)
-      invariant every a in 0..earlier {
-        if is_related(errors[a], errors[later], design) {
-          linked.smallest_in_set(a) == linked.smallest_in_set(later)
-        }
-      }
-
-      invariant is_forced(linked, errors, design)
-
-      if linked.find(earlier) == linked.find(later) { continue }
-      if reaches(errors[earlier], errors[later], design) { _ = linked.union(earlier, later) }
-    }
-  }
-
-  numbered(linked.labels(errors.size))
-}
-
-pub spec fn is_related(left: Months, right: Months, design: Design) -> Bool {
-  reaches(left, right, design) returns _ and reaches(left, right, design)
-}
-
-pub spec fn keeps_related_together(
-  labels: [Int],
-  errors: [Frozen<Months>],
-  design: Design,
-) -> Bool {
-  labels.size == errors.size and every b in 0..errors.size {
-    every a in 0..b {
-      if is_related(errors[a], errors[b], design) { labels[a] == labels[b] }
-    }
-  }
-}
-
-spec fn has_every_link(linked: graph.UnionFind, errors: [Frozen<Months>], design: Design) -> Bool {
-  every b in 0..errors.size {
-    every a in 0..b {
-      if is_related(errors[a], errors[b], design) {
-        linked.smallest_in_set(a) == linked.smallest_in_set(b)
+    invariant every done in pairs[..at] {
+      if done.likeness.related {
+        linked.smallest_in_set(done.a) == linked.smallest_in_set(done.b)
       }
     }
+
+    invariant is_forced(linked, count, pairs)
+
+    if pair.likeness.related { _ = linked.union(pair.a, pair.b) }
+  }
+
+  numbered(linked.labels(count))
+}
+
+pub spec fn keeps_related_together(labels: [Int], pairs: [Pair]) -> Bool {
+  every pair in pairs {
+    0 <= pair.a < pair.b < labels.size
+      and if pair.likeness.related { labels[pair.a] == labels[pair.b] }
   }
 }
 
 // It has only links that every labeling has, if that keeps related models together.
-spec fn is_forced(linked: graph.UnionFind, errors: [Frozen<Months>], design: Design) -> Bool {
+spec fn is_forced(linked: graph.UnionFind, count: Size, pairs: [Pair]) -> Bool {
   every labels: List<Int> {
-    if keeps_related_together(labels, errors, design) {
-      every a in 0..errors.size {
-        every b in 0..errors.size {
+    if labels.size == count and keeps_related_together(labels, pairs) {
+      every a in 0..count {
+        every b in 0..count {
           if linked.smallest_in_set(a) == linked.smallest_in_set(b) { labels[a] == labels[b] }
         }
       }
@@ -97,14 +111,32 @@ fn numbered(labels: [Size]) -> List<Int> {
   labels.map(label => 1 + (seen.find(label) else panic("every label was seen")))
 }
 
+// Errors that never vary, as a perfect model's don't, count as alike to each other and unlike any
+// others.
+pub fn compare(left: Months, right: Months, design: Design) -> Likeness {
+  by_errors = error_correlation(left, right, design)
+  Likeness {
+    error_correlation: by_errors.shown(),
+    related: by_errors is :neither_varies or by_errors.reaches(design.family_correlation),
+  }
+}
+
+// A correlation isn't defined unless both sides vary.
+type Pearson = defined(F64) | one_varies | neither_varies
+
 // Rounding in the floats mustn't part a pair that's exactly at the threshold.
-fn reaches(left: [Amount?], right: [Amount?], design: Design) -> Bool {
-  likeness(left, right, design) >= F64(design.family_correlation.units) / 1000 - 1e-9
+fn Pearson.reaches(self, threshold: Correlation) -> Bool {
+  self is :defined(value) and value >= F64(threshold.units) / 1000 - 1e-9
+}
+
+fn Pearson.shown(self) -> Coefficient? {
+  :defined(value) = self else return none
+  Coefficient.units((1000 * value).round().to_int() else panic("a correlation is from -1 to 1"))
 }
 
 // A gap moves a model's baseline, and with it the errors in its other years. So two models are
 // compared as if each had the other's gaps too. That's slow, so it's skipped if they already do.
-fn likeness(left: [Amount?], right: [Amount?], design: Design) -> F64 {
+fn error_correlation(left: [Amount?], right: [Amount?], design: Design) -> Pearson {
   if have_same_gaps(left, right) { return correlation(left, right) }
   correlation(series.with_gaps_of(design, left, right), series.with_gaps_of(design, right, left))
 }
@@ -119,17 +151,16 @@ fn have_same_gaps(left: [Amount?], right: [Amount?]) -> Bool {
   true
 }
 
-// Pearson's correlation, over the months that both have. It isn't defined for errors that never
-// vary, as a perfect model's don't, so those count as alike to each other and unlike any others.
-fn correlation(left: [Amount?], right: [Amount?]) -> F64 {
+// Pearson's correlation, over the months that both have.
+fn correlation(left: [Amount?], right: [Amount?]) -> Pearson {
   Sums { count, a, b, aa, bb, ab } = add_up(left, right)
   spread_a = count * aa - i128(a) * a
   spread_b = count * bb - i128(b) * b
   if spread_a == 0 or spread_b == 0 {
-    return if spread_a == spread_b { 1 } else { 0 }
+    return if spread_a == spread_b { :neither_varies } else { :one_varies }
   }
 
-  F64(count * ab - i128(a) * b) / (F64(spread_a) * F64(spread_b)).sqrt()
+  :defined(F64(count * ab - i128(a) * b) / (F64(spread_a) * F64(spread_b)).sqrt())
 }
 
 // All that a correlation needs of two models' errors, a and b.

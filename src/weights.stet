@@ -80,7 +80,7 @@ fn rate_distinct(design: Design, errors: [Frozen<Months>]) -> List<Rating> {
 
   // The design's own settings decide the families and the skills.
   claim if not errors.is_empty() {
-    grouped = families.group(errors, design)
+    grouped = families.group(errors.size, families.compare_all(errors, design))
     result.map(rating => rating.family) == grouped
       and result.map(rating => rating.weight)
         == shares.by_family(skills_of(design, errors), grouped)
@@ -88,7 +88,7 @@ fn rate_distinct(design: Design, errors: [Frozen<Months>]) -> List<Rating> {
 
   if errors.is_empty() { return [] }
   misses = errors.map(model => measure(scored(design, model)))
-  family = families.group(errors, design)
+  family = families.group(errors.size, families.compare_all(errors, design))
   skills = misses.map(miss => miss.skill(design.half_skill_error))
   prove skills == skills_of(design, errors)
   weights = shares.by_family(skills, family)

@@ -61,7 +61,7 @@ pub proof fn a_family_gains_nothing(
     family = together.map(rating => rating.family)
     apart = alone.map(rating => rating.family)
     labels = best.map(at => family[at])
-    prove families.keeps_related_together(labels, only_best, design)
+    prove families.keeps_related_together(labels, families.compare_all(only_best, design))
     prove every b in 0..apart.size {
       every a in 0..b { apart[a] != apart[b] }
     }
@@ -85,7 +85,7 @@ spec fn has_no_copies(errors: [Frozen<Months>]) -> Bool {
 proof fn rated_without_copies(design: Design, errors: [Frozen<Months>]) {
   require not errors.is_empty() and has_no_copies(errors)
   claim if rate(design, errors) returns ratings {
-    family = families.group(errors, design)
+    family = families.group(errors.size, families.compare_all(errors, design))
     ratings.map(rating => rating.family) == family
       and ratings.map(rating => rating.weight)
         == shares.by_family(skills_of(design, errors), family)
