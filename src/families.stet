@@ -4,27 +4,30 @@ import ./design { Amount, Correlation, Design }
 import ./monthly { Months }
 import ./series
 
+// How a model differs from the observations. Weather is its own, but relatives share their biases.
+pub data Model { errors: Frozen<Months>, biases: Months }
+
 // A correlation as it's shown, from -1 to 1.
 pub type Coefficient = Decimal(3)
 
-pub data Likeness { error_correlation: Coefficient?, related: Bool }
+pub data Likeness { error_correlation: Coefficient?, bias_correlation: Coefficient?, related: Bool }
 
 // `a` and `b` are the models' positions.
 pub data Pair { a: Int, b: Int, likeness: Likeness }
 
 // Returns one pair for each two models, in order of `a` and then `b`.
-pub fn compare_all(errors: [Frozen<Months>], design: Design) -> List<Pair> {
-  claim are_compared(result, errors, design)
+pub fn compare_all(models: [Model], design: Design) -> List<Pair> {
+  claim are_compared(result, models, design)
 
-  positions_of_pairs(errors.size).map(((a, b)) => {
-    Pair { a, b, likeness: compare(errors[a], errors[b], design) }
+  positions_of_pairs(models.size).map(((a, b)) => {
+    Pair { a, b, likeness: compare(models[a], models[b], design) }
   })
 }
 
-pub spec fn are_compared(pairs: [Pair], errors: [Frozen<Months>], design: Design) -> Bool {
-  are_all_pairs(pairs.map(pair => (pair.a, pair.b)), errors.size) and every pair in pairs {
-    compare(errors[pair.a], errors[pair.b], design) returns _
-      and pair.likeness == compare(errors[pair.a], errors[pair.b], design)
+pub spec fn are_compared(pairs: [Pair], models: [Model], design: Design) -> Bool {
+  are_all_pairs(pairs.map(pair => (pair.a, pair.b)), models.size) and every pair in pairs {
+    compare(models[pair.a], models[pair.b], design) returns _
+      and pair.likeness == compare(models[pair.a], models[pair.b], design)
   }
 }
 
@@ -112,12 +115,21 @@ fn numbered(labels: [Size]) -> List<Int> {
 }
 
 // Errors that never vary, as a perfect model's don't, count as alike to each other and unlike any
-// others.
-pub fn compare(left: Months, right: Months, design: Design) -> Likeness {
-  by_errors = error_correlation(left, right, design)
-  Likeness {
+// others. Biases that never vary relate a model to nothing.
+pub fn compare(left: Model, right: Model, design: Design) -> Likeness {
+  by_errors = error_correlation(left.errors, right.errors, design)
+  likeness = Likeness {
     error_correlation: by_errors.shown(),
+    bias_correlation: none,
     related: by_errors is :neither_varies or by_errors.reaches(design.family_correlation),
+  }
+
+  climate = design.climate else return likeness
+  by_biases = correlation(left.biases, right.biases)
+  Likeness {
+    ..likeness,
+    bias_correlation: by_biases.shown(),
+    related: likeness.related or by_biases.reaches(climate.bias_correlation),
   }
 }
 
@@ -163,7 +175,7 @@ fn correlation(left: [Amount?], right: [Amount?]) -> Pearson {
   :defined(F64(count * ab - i128(a) * b) / (F64(spread_a) * F64(spread_b)).sqrt())
 }
 
-// All that a correlation needs of two models' errors, a and b.
+// All that a correlation needs of two models' errors or biases, a and b.
 data Sums { count: Int = 0, a: Int = 0, b: Int = 0, aa: i128 = 0, bb: i128 = 0, ab: i128 = 0 }
 
 fn add_up(left: [Amount?], right: [Amount?]) -> Sums {
@@ -187,7 +199,7 @@ fn add_up(left: [Amount?], right: [Amount?]) -> Sums {
   sums
 }
 
-// The months before `end` in which both models have an error.
+// The months before `end` in which both sides have a value.
 spec fn in_both(left: [Amount?], right: [Amount?], end: Int) -> [(Amount, Amount)] {
   require 0 <= end <= left.size and left.size == right.size
 

@@ -1,16 +1,16 @@
-import ./design { Correlation }
+import ./design { Climate, Correlation }
 import ./samples { errors_of, small_design }
 
 fn with_threshold(family_correlation: Correlation) -> Design {
   Design { ..small_design(), family_correlation }
 }
 
-fn families_of(errors: [Frozen<Months>], design: Design) -> List<Int> {
-  group(errors.size, compare_all(errors, design))
+fn families_of(models: [Model], design: Design) -> List<Int> {
+  group(models.size, compare_all(models, design))
 }
 
 // Errors that are 0 through the baseline, and then these, and then missing.
-fn after_baseline(values: [Int?]) -> Frozen<Months> {
+fn after_baseline(values: [Int?]) -> Model {
   errors_of(List.filled(24, some(0)) + values + List.filled(12 - values.size, none))
 }
 
@@ -60,4 +60,24 @@ test "errors that never vary show no correlation, even where that relates them" 
   pairs = compare_all([flat, wave, errors_of([0, 0, 0, 0])], with_threshold(0.001))
   expect pairs.all(pair => pair.likeness.error_correlation is none)
   expect pairs.map(pair => pair.likeness.related) == [false, true, false]
+}
+
+// Compares two models that have these biases, and unrelated errors.
+fn by_biases(left: [Int?], right: [Int?], bias_correlation: Correlation) -> (Coefficient?, Bool) {
+  design = Design { ..small_design(), climate: Climate { block_years: 1, bias_correlation } }
+  found = compare(errors_of([1, -1, 1, -1], left), errors_of([1, 1, -1, -1], right), design)
+  (found.bias_correlation, found.related)
+}
+
+test "biases relate two models from just the threshold, over those that both have" {
+  (left, right): (List<Int?>, List<Int?>) = ([1, 2, 3, none, 90], [1, 3, 2, 90, none])
+  expect by_biases(left, right, 0.5) == (some(0.5), true)
+  expect by_biases(left, right, 0.501) == (some(0.5), false)
+  expect by_biases([1, 2, 4], [10, 30, 70], 1) == (some(1), true)
+}
+
+test "biases that never vary where both have one have no correlation, and relate nothing" {
+  expect by_biases([5, 5, 5], [1, 2, 3], 0.001) == (none, false)
+  expect by_biases([5, 5, 5], [5, 5, 5], 0.001) == (none, false)
+  expect by_biases([5, 5, 9], [1, 2, none], 0.001) == (none, false)
 }

@@ -97,11 +97,22 @@ pub fn biases(errors: [Amount?], baseline: [Amount?]) -> Normals {
 }
 
 spec fn is_bias(all_years: [Amount?], baseline_years: [Amount?], bias: Amount?) -> Bool {
-  counted = given(if given(baseline_years).is_empty() { all_years } else { baseline_years })
-  match bias {
-    some(average) => not counted.is_empty() and is_mean(counted, average)
-    none => counted.is_empty()
+  is_mean_if_any(if given(baseline_years).is_empty() { all_years } else { baseline_years }, bias)
+}
+
+spec fn is_mean_if_any(months: [Amount?], found: Amount?) -> Bool {
+  match found {
+    some(average) => not given(months).is_empty() and is_mean(given(months), average)
+    none => given(months).is_empty()
   }
+}
+
+// Each calendar month's mean over all the years that have it.
+pub fn by_calendar_month(months: [Amount?]) -> Months {
+  claim result.size == 12
+    and every month in 0..12 { is_mean_if_any(in_each_year(months, month), result[month]) }
+
+  List.filled_by(12, month => mean(yearly(months, month), 1))
 }
 
 // How far each month is from its normal. A month that has no normal becomes missing.

@@ -2,7 +2,7 @@
 part proofs/outcome
 
 import ./design { Amount, Design }
-import ./monthly { Months }
+import ./families { Model }
 import ./ranges { Candidate, Member, Range }
 import ./series { Projection, Series }
 import ./weights { Rating }
@@ -11,7 +11,7 @@ import ./weights { Rating }
 pub type Changes = List<List<Amount?>>
 
 // All that's needed of one submission, so that closing can read them one at a time.
-pub data Measured { submission: Text, errors: Frozen<Months>, changes: Changes }
+pub data Measured { submission: Text, model: Model, changes: Changes }
 
 pub data Assessed { submission: Text, rating: Rating, changes: Changes }
 
@@ -24,13 +24,16 @@ pub fn measure(
   submission: Str,
   projection: Projection,
 ) -> Measured {
-  // The errors don't depend on the future.
-  claim result.errors.value == series.errors(design, projection.test, observed)
+  // The errors and biases don't depend on the future.
+  claim result.model.errors.value == series.errors(design, projection.test, observed)
+  claim result.model.biases
+    == series.raw_biases(design, projection.test, observed, result.model.errors)
   claim result.is_of(design, observed, submission, projection)
 
+  errors = Frozen.of(series.errors(design, projection.test, observed))
   Measured {
     submission,
-    errors: Frozen.of(series.errors(design, projection.test, observed)),
+    model: Model { errors, biases: series.raw_biases(design, projection.test, observed, errors) },
     changes: series.changes(design, projection.test, projection.future),
   }
 }
@@ -44,21 +47,23 @@ pub spec fn Measured.is_of(
 ) -> Bool {
   @submission == submission
     and series.errors(design, projection.test, observed) returns _
-    and @errors.value == series.errors(design, projection.test, observed)
+    and @model.errors.value == series.errors(design, projection.test, observed)
+    and series.raw_biases(design, projection.test, observed, @model.errors) returns _
+    and @model.biases == series.raw_biases(design, projection.test, observed, @model.errors)
     and series.changes(design, projection.test, projection.future) returns _
     and @changes == series.changes(design, projection.test, projection.future)
 }
 
 pub fn assess(design: Design, measured: [Measured]) -> Outcome {
-  // The weights depend on nothing but the errors.
+  // The weights depend on nothing but the errors and biases.
   claim result.size == measured.size
   claim every at in 0..measured.size {
     result[at].submission == measured[at].submission
       and result[at].changes == measured[at].changes
-      and result[at].rating == weights.rate(design, measured.map(model => model.errors))[at]
+      and result[at].rating == weights.rate(design, measured.map(each => each.model))[at]
   }
 
-  ratings = weights.rate(design, measured.map(model => model.errors))
+  ratings = weights.rate(design, measured.map(each => each.model))
   List.filled_by(measured.size, at => Assessed {
     submission: measured[at].submission,
     rating: ratings[at],

@@ -1,7 +1,10 @@
 // Runs whole studies, and compares random ones with a plain version of the method.
 import random
-import ./plain { Entries, any_design, any_future, any_whole_test, entries, nudged, thinned }
+import ./plain {
+  Entries, any_climate, any_design, any_future, any_whole_test, entries, nudged, thinned,
+}
 import ./samples { climate, small_design, with_gaps }
+import ./monthly { Months }
 
 fn close(study: Entries) -> Outcome {
   Entries { design, observed, models } = study
@@ -159,4 +162,15 @@ test "no gaps part a model from a near copy" (seed: u64) {
   model = any_whole_test(edit rng, design)
   near = nudged(edit rng, model, 100)
   expect stay_together(edit rng, design, model, near)
+}
+
+test "giving a climate never parts two models" (seed: u64) {
+  study = entries(seed)
+  var rng = random.new(~seed)
+  before = close(Entries { ..study, design: Design { ..study.design, climate: none } })
+  after =
+    close(Entries { ..study, design: Design { ..study.design, climate: any_climate(edit rng) } })
+  for _, family in List.filled_by(before.size, at => at).group_by(at => before[at].rating.family) {
+    expect Set.of(family.map(at => after[at].rating.family)).size == 1
+  }
 }

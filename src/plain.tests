@@ -7,15 +7,23 @@ import ./series { Projection, Series }
 
 pub data Entries { design: Design, observed: Series, models: List<Projection> }
 
-// Every setting varies. Some models are new, some repeat an earlier one's test period, and some are
-// more or less near one.
+// Every setting varies. Some models are new, some repeat an earlier one's test period, with or
+// without another bias, some are more or less near one, and some share just their bias.
 pub fn entries(seed: u64) -> Entries {
   var rng = random.new(seed), models = List<Projection>()
   design = any_design(edit rng)
+  code_bases = List.filled_by(3, _ => any_biases(edit rng, design, 6_000))
   for count in 0..1 + rng.below(7) {
-    test = match if count == 0 { 0 } else { rng.below(3) } {
-      0 => any_test(edit rng, design)
-      1 => models[rng.below(count)].test
+    test = match if count == 0 { 0 } else { rng.below(5) } {
+      0 | 1 => {
+        weather = any_test(edit rng, design)
+        with_biases(weather, code_bases[rng.below(3)])
+      }
+      2 => models[rng.below(count)].test
+      3 => {
+        biases = any_biases(edit rng, design, 4_000)
+        with_biases(models[rng.below(count)].test, biases)
+      }
       else => {
         (relative, most) = (rng.below(count), 100 + rng.below(4_000))
         nudged(edit rng, models[relative].test, most)
@@ -60,7 +68,7 @@ pub fn any_climate(edit rng: random.Rng) -> Climate {
 fn any_bounds(edit rng: random.Rng) -> Bounds {
   Bounds {
     min: Reading.units(280_000 - rng.below(400_000)),
-    max: Reading.units(320_000 + rng.below(10_000)),
+    max: Reading.units(326_000 + rng.below(10_000)),
   }
 }
 
@@ -126,6 +134,17 @@ fn noise(edit rng: random.Rng, period: Years) -> Months {
     period.months(),
     at => some(Amount.units(280_000 + 900 * (at % 12) + rng.below(4_000))),
   )
+}
+
+// One for each region and calendar month.
+fn any_biases(edit rng: random.Rng, design: Design, most: Int) -> List<List<Amount>> {
+  design.regions.map(_ => List.filled_by(12, _ => Amount.units(rng.below(most))))
+}
+
+fn with_biases(test: Series, biases: [List<Amount>]) -> Series {
+  List.filled_by(test.size, region => List.filled_by(test[region].size, at => {
+    test[region][at].map(value => value + biases[region][at % 12])
+  }))
 }
 
 pub fn nudged(edit rng: random.Rng, test: Series, most: Int) -> Series {
@@ -238,15 +257,54 @@ fn correlation(pairs: [(F64, F64)]) -> F64 {
     / (offsets.sum(((a, _)) => a * a) * offsets.sum(((_, b)) => b * b)).sqrt()
 }
 
-fn families(design: Design, all_errors: [List<F64?>]) -> List<Int> {
-  var labels = List.filled_by(all_errors.size, at => at)
-  for a in 0..labels.size {
-    for b in 0..a {
-      thousandths = 1000 * correlation(paired(design, all_errors[a], all_errors[b]))
-      if thousandths + 1e-6 < F64(design.family_correlation.units) { continue }
-      (kept, dropped) = (min(labels[a], labels[b]), max(labels[a], labels[b]))
-      labels = labels.map(label => if label == dropped { kept } else { label })
+// By region and calendar month.
+fn biases(test: Series, observed: Series, errors: [F64?]) -> Map<(Int, Int), F64> {
+  var apart = Map<(Int, Int), List<F64>>()
+  for region, months in test {
+    for at, month in months {
+      if errors[region * months.size + at] is none { continue }
+      (some(value), some(truth)) = (month, observed[region][at]) else panic("it has an error")
+      apart.get_or_insert((region, at % 12), []).push(F64(value.units - truth.units))
     }
+  }
+
+  Map.of_pairs(apart.map((key, years) => (key, (average(years) + 0.5).floor())))
+}
+
+// `a` and `b` are positions among all the models. The correlations are in thousandths too.
+pub data ExpectedPair { a: Int, b: Int, by_errors: F64, by_biases: F64?, related: Bool }
+
+pub fn Entries.pairs(self) -> List<ExpectedPair> {
+  all_errors = @models.map(model => errors(@design, model.test, @observed))
+  all_biases =
+    List.filled_by(@models.size, at => biases(@models[at].test, @observed, all_errors[at]))
+  var found = List<ExpectedPair>()
+  for a in 0..@models.size {
+    for b in a + 1..@models.size {
+      if [a, b].any(at => all_errors[..at].has(all_errors[at])) { continue }
+      by_errors = 1000 * correlation(paired(@design, all_errors[a], all_errors[b]))
+      var related = by_errors + 1e-6 >= F64(@design.family_correlation.units)
+      var by_biases: F64? = none
+      if @design.climate is some(climate) {
+        in_both = all_biases[a].filter_map((key, bias) => (bias, try all_biases[b].get(key)))
+        thousandths = 1000 * correlation(in_both)
+        related = related or thousandths + 1e-6 >= F64(climate.bias_correlation.units)
+        by_biases = thousandths
+      }
+
+      found.push(ExpectedPair { a, b, by_errors, by_biases, related })
+    }
+  }
+
+  found
+}
+
+// Numbers the chains of related pairs, with each copy in its original's.
+pub fn families(originals: [Int?], related: [(Int, Int)]) -> List<Int> {
+  var labels = List.filled_by(originals.size, at => originals[at] else at)
+  for (a, b) in related {
+    (kept, dropped) = (min(labels[a], labels[b]), max(labels[a], labels[b]))
+    labels = labels.map(label => if label == dropped { kept } else { label })
   }
 
   labels.map(label => Set.of(labels[..label]).size + 1)
@@ -264,10 +322,10 @@ pub data Expected {
 
 pub fn Entries.ratings(self) -> List<Expected> {
   all_errors = @models.map(model => errors(@design, model.test, @observed))
-  family = families(@design, all_errors)
   given = all_errors.map(months => scored(@design, months))
   sizes = given.map(months => average(months.map(error => error * error)).sqrt())
   originals = List.filled_by(@models.size, at => all_errors[..at].find(all_errors[at]))
+  family = families(originals, @pairs().filter(pair => pair.related).map(pair => (pair.a, pair.b)))
   var skills = List<F64>(), best = Map<Int, F64>(), total = Map<Int, F64>()
   for at, size in sizes {
     ratio = size / F64(@design.half_skill_error.units)

@@ -1,5 +1,6 @@
 // Sample data that the tests share.
 import ./design { Amount, Design, Years }
+import ./families { Model }
 import ./monthly { Months }
 
 // One region, with three years to test on, of which two are the baseline, and two future years.
@@ -25,7 +26,11 @@ pub fn with_gaps(months: Months, gaps: [Int]) -> Months {
   List.filled_by(months.size, at => if gaps.has(at) { none } else { months[at] })
 }
 
-// Errors in whole units.
-pub fn errors_of(values: [Int?]) -> Frozen<Months> {
-  Frozen.of(values.map(value => value.map(whole => Amount.units(1000 * whole))))
+// A model whose errors and biases are given in whole units.
+pub fn errors_of(errors: [Int?], biases: [Int?] = []) -> Model {
+  Model { errors: Frozen.of(amounts(errors)), biases: amounts(biases) }
+}
+
+fn amounts(values: [Int?]) -> Months {
+  values.map(value => value.map(whole => Amount.units(1000 * whole)))
 }

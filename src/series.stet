@@ -153,6 +153,20 @@ pub fn by_block(design: Design, block_years: BlockYears, errors: [Amount?]) -> M
     .flat_map(region => region)
 }
 
+// How far a model's values are from the observations before any baseline is taken out, for each
+// region and then each calendar month. It counts just the months that have one of its `errors`.
+pub fn raw_biases(design: Design, test: Series, observed: Series, errors: [Amount?]) -> Months {
+  months = design.test_period.months()
+  List
+    .filled_by(test.size, region => {
+      apart = monthly.minus(test[region], observed[region])
+      monthly.by_calendar_month(List.filled_by(months, at => {
+        if errors[region * months + at] is none { none } else { apart[at] }
+      }))
+    })
+    .flat_map(region => region)
+}
+
 // How one region's anomalies differ from the observed ones.
 fn differences(design: Design, test: [Amount?], observed: [Amount?]) -> Months {
   claim result.size == test.size and every at in 0..test.size {

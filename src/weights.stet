@@ -1,8 +1,9 @@
-// Each model's weight. This module is given only errors, which come from the test period.
+// Each model's weight. This module is given only errors and biases, which come from the test
+// period.
 part proofs/weights
 
 import ./design { Amount, Design, ErrorScale }
-import ./families
+import ./families { Model }
 import ./monthly { Months }
 import ./series
 import ./shares
@@ -25,74 +26,80 @@ pub data Rating {
 // Copies are set aside before anything is worked out, so that not even rounding can favor them. The
 // first keeps the whole weight, since sharing it would reward one of two models that differ only in
 // the future for submitting again.
-pub fn rate(design: Design, errors: [Frozen<Months>]) -> List<Rating> {
-  claim result.size == errors.size
-  claim every at in 0..errors.size {
-    result[at].weight
-      == if errors[..at].has(errors[at]) {
-        0
-      } else {
-        kept = without_copies(errors)
-        rate_distinct(design, kept)[kept.find(errors[at]) else 0].weight
-      }
+pub fn rate(design: Design, models: [Model]) -> List<Rating> {
+  claim result.size == models.size
+  claim every at, model in models {
+    rating = rate_distinct(design, firsts(models))[place_of(model, firsts(models)) else 0]
+    result[at].family == rating.family
+      and result[at].weight == if is_copy(models, at) { 0 } else { rating.weight }
   }
 
-  claim every at in 0..errors.size {
-    kept = without_copies(errors)
-    result[at].family == rate_distinct(design, kept)[kept.find(errors[at]) else 0].family
-  }
+  claim every at, model in models { result[at].is_about(design, model.errors) }
 
-  claim every at, model in errors { result[at].is_about(design, model) }
-
-  distinct = without_copies(errors)
+  kept = originals(models)
+  distinct = kept.map(at => models[at])
   ratings = rate_distinct(design, distinct)
-  List.filled_by(errors.size, at => {
-    rating = ratings[distinct.find(errors[at]) else panic("a model or its original was kept")]
-    if errors[..at].find(errors[at]) is some(original) {
-      Rating { ..rating, weight: 0, copy_of: original }
+  List.filled_by(models.size, at => {
+    place = distinct.find_where(model => model.errors == models[at].errors)
+      else panic("a model or its original was kept")
+    if kept[place] == at {
+      ratings[place]
     } else {
-      rating
+      Rating { ..ratings[place], weight: 0, copy_of: kept[place] }
     }
   })
 }
 
-fn without_copies(errors: [Frozen<Months>]) -> List<Frozen<Months>> {
-  claim identical(result, firsts(errors))
+// The positions of the models that aren't copies. A copy may have biases of its own.
+fn originals(models: [Model]) -> List<Int> {
+  claim identical(result.map(at => models[at]), firsts(models))
 
-  var distinct = List<Frozen<Months>>()
-  for model in errors { distinct.push_unique(model) }
-
-  distinct
-}
-
-spec fn firsts(errors: [Frozen<Months>]) -> [Frozen<Months>] {
-  claim every model in errors { result.has(model) }
-
-  last = errors.last() else return []
-  earlier = firsts(errors[..errors.size - 1])
-  if earlier.has(last) { earlier } else { earlier + [last] }
-}
-
-fn rate_distinct(design: Design, errors: [Frozen<Months>]) -> List<Rating> {
-  claim result.size == errors.size
-  claim errors.is_empty() or result.sum(rating => rating.weight.units) == 1_000_000_000
-  claim every at, model in errors { result[at].is_about(design, model) }
-
-  // The design's own settings decide the families and the skills.
-  claim if not errors.is_empty() {
-    grouped = families.group(errors.size, families.compare_all(errors, design))
-    result.map(rating => rating.family) == grouped
-      and result.map(rating => rating.weight)
-        == shares.by_family(skills_of(design, errors), grouped)
+  var kept = List<Int>()
+  for at, model in models {
+    if not models[..at].any(earlier => earlier.errors == model.errors) { kept.push(at) }
   }
 
-  if errors.is_empty() { return [] }
-  misses = errors.map(model => measure(scored(design, model)))
-  family = families.group(errors.size, families.compare_all(errors, design))
+  kept
+}
+
+pub spec fn is_copy(models: [Model], at: Int) -> Bool {
+  require 0 <= at < models.size
+
+  any earlier in 0..at { models[earlier].errors == models[at].errors }
+}
+
+spec fn place_of(model: Model, among: [Model]) -> Int? {
+  among.find_where(other => other.errors == model.errors)
+}
+
+spec fn firsts(models: [Model]) -> [Model] {
+  claim every model in models { place_of(model, result) is not none }
+
+  last = models.last() else return []
+  earlier = firsts(models[..models.size - 1])
+  if place_of(last, earlier) is none { earlier + [last] } else { earlier }
+}
+
+fn rate_distinct(design: Design, models: [Model]) -> List<Rating> {
+  claim result.size == models.size
+  claim models.is_empty() or result.sum(rating => rating.weight.units) == 1_000_000_000
+  claim every at, model in models { result[at].is_about(design, model.errors) }
+
+  // The design's own settings decide the families and the skills.
+  claim if not models.is_empty() {
+    grouped = families.group(models.size, families.compare_all(models, design))
+    result.map(rating => rating.family) == grouped
+      and result.map(rating => rating.weight)
+        == shares.by_family(skills_of(design, models), grouped)
+  }
+
+  if models.is_empty() { return [] }
+  misses = models.map(model => measure(scored(design, model.errors)))
+  family = families.group(models.size, families.compare_all(models, design))
   skills = misses.map(miss => miss.skill(design.half_skill_error))
-  prove skills == skills_of(design, errors)
+  prove skills == skills_of(design, models)
   weights = shares.by_family(skills, family)
-  List.filled_by(errors.size, at => Rating {
+  List.filled_by(models.size, at => Rating {
     error: misses[at].root_mean_square(),
     months_compared: misses[at].months,
     family: family[at],
@@ -116,9 +123,9 @@ spec fn Rating.is_about(self, design: Design, errors: Frozen<Months>) -> Bool {
 }
 
 // README.md's formula for each model's skill, over the months that have an error.
-pub spec fn skills_of(design: Design, errors: [Frozen<Months>]) -> [Int] {
-  errors.map(model => {
-    given = monthly.given(scored(design, model))
+pub spec fn skills_of(design: Design, models: [Model]) -> [Int] {
+  models.map(model => {
+    given = monthly.given(scored(design, model.errors))
     exact_skill(design.half_skill_error, given.size, given.sum(error => error.units * error.units))
   })
 }

@@ -1,14 +1,14 @@
 import random
 import sim
-import ./design { Correlation }
+import ./design { Climate, Correlation }
 import ./samples { errors_of, small_design }
 
-fn weights_of(models: [Frozen<Months>]) -> List<Weight> {
+fn weights_of(models: [Model]) -> List<Weight> {
   rate(small_design(), models).map(rating => rating.weight)
 }
 
-fn wave(size: Int) -> Frozen<Months> { errors_of([size, -size, size, -size]) }
-fn step(size: Int) -> Frozen<Months> { errors_of([size, size, -size, -size]) }
+fn wave(size: Int) -> Model { errors_of([size, -size, size, -size]) }
+fn step(size: Int) -> Model { errors_of([size, size, -size, -size]) }
 
 test "unrelated models are weighed by skill" {
   // Their skills are 1/2 and 1/10.
@@ -46,7 +46,7 @@ test "the weights add up to 1 even if every model is hopeless" {
 // With few values, copies and near copies come up often.
 type Tiny = Int where -3 <= it <= 3
 
-fn models_of(drawn: [[Tiny; 4]]) -> List<Frozen<Months>> {
+fn models_of(drawn: [[Tiny; 4]]) -> List<Model> {
   drawn.map(model => errors_of(model.map(error => some(Int(error)))))
 }
 
@@ -85,11 +85,12 @@ test "near copies gain nothing from rounding, however poor the models are" {
 }
 
 // Up to 16 models with three years of errors, of any size up to the largest. They're variations on
-// three patterns, with gaps, and some are copies.
-fn crowd(edit rng: random.Rng) -> List<Frozen<Months>> {
+// three patterns of errors, with gaps, and on eight of biases. Some are exact copies.
+fn crowd(edit rng: random.Rng) -> List<Model> {
   patterns = List.filled_by(3, _ => List.filled_by(36, _ => rng.below(201) - 100))
+  climates = List.filled_by(8, _ => List.filled_by(12, _ => rng.below(201) - 100))
   scale = 10.pow(rng.below(8))
-  var models = List<Frozen<Months>>()
+  var models = List<Model>()
   for count in 0..1 + rng.below(16) {
     if count > 0 and rng.below(6) == 0 {
       models.push(models[rng.below(count)])
@@ -97,9 +98,12 @@ fn crowd(edit rng: random.Rng) -> List<Frozen<Months>> {
     }
 
     (pattern, size, blur) = (patterns[rng.below(3)], 1 + rng.below(3), 1 + rng.below(100))
-    models.push(Frozen.of(pattern.map(error => {
+    errors = Frozen.of(pattern.map(error => {
       if rng.below(12) == 0 { none } else { Amount.units(scale * (size * error + rng.below(blur))) }
-    })))
+    }))
+
+    biases = climates[rng.below(8)].map(bias => some(Amount.units(bias + rng.below(blur))))
+    models.push(Model { errors, biases })
   }
 
   models
@@ -111,6 +115,7 @@ test "a family weighs just the most that any one member would in its place" (see
     ..small_design(),
     half_skill_error: Amount.units(10.pow(rng.below(10))),
     family_correlation: Correlation.units(300 + rng.below(701)),
+    climate: if rng.below(2) == 0 { none } else { Climate { block_years: 1 } },
   }
 
   models = crowd(edit rng)

@@ -30,7 +30,7 @@ pub proof fn only_the_test_period_counts(
     one.map(model => model.rating) == other.map(model => model.rating)
   }
 
-  prove measured.map(model => model.errors) == other_measured.map(model => model.errors)
+  prove measured.map(each => each.model) == other_measured.map(each => each.model)
 }
 
 // A submission with an earlier one's test series gets no weight, and the others keep theirs,
@@ -53,8 +53,8 @@ pub proof fn a_copy_gains_nothing(
       == without.map(model => model.rating.weight)
   }
 
-  all = measured.map(model => model.errors)
-  rest = measured.without(repeat).map(model => model.errors)
-  prove all == rest[..repeat] + [rest[original]] + rest[repeat..]
+  all = measured.map(each => each.model)
+  rest = measured.without(repeat).map(each => each.model)
+  prove all == rest[..repeat] + [all[repeat]] + rest[repeat..]
   weights.a_copy_gains_nothing(design, rest, all, original, repeat)
 }

@@ -1,17 +1,18 @@
 // Proofs that neither a copy nor a family of near copies gains any weight.
 part of weights
 
-// A copy gets no weight and changes nobody else's weight or family, whatever is sealed before or
-// after it.
+// A copy gets no weight and changes nobody else's weight or family, whatever its biases, and
+// whatever is sealed before or after it.
 pub proof fn a_copy_gains_nothing(
   design: Design,
-  without: [Frozen<Months>],
-  with_copy: [Frozen<Months>],
+  without: [Model],
+  with_copy: [Model],
   original: Size,
   at: Size,
 ) {
-  require original < at <= without.size
-  require with_copy == without[..at] + [without[original]] + without[at..]
+  require original < at <= without.size and with_copy.size == without.size + 1
+  require with_copy == without[..at] + [with_copy[at]] + without[at..]
+  require with_copy[at].errors == without[original].errors
 
   claim if rate(design, with_copy) returns after { after[at].weight == 0 }
   claim if rate(design, without) returns before and rate(design, with_copy) returns after {
@@ -21,24 +22,20 @@ pub proof fn a_copy_gains_nothing(
     }
   }
 
-  copy_is_dropped(without[..at], without[original], without[at..])
+  copy_is_dropped(without[..at], with_copy[at], without[at..])
 }
 
 // Each family weighs exactly what its best member would if only the families' best had been sealed.
 // This is for models that aren't copies, and the lemma above covers the rest.
-pub proof fn a_family_gains_nothing(
-  design: Design,
-  errors: [Frozen<Months>],
-  only_best: [Frozen<Months>],
-) {
-  require not errors.is_empty() and has_no_copies(errors)
+pub proof fn a_family_gains_nothing(design: Design, models: [Model], only_best: [Model]) {
+  require not models.is_empty() and has_no_copies(models)
 
-  claim if rate(design, errors) returns together
+  claim if rate(design, models) returns together
       and shares.best_members(
-        skills_of(design, errors),
+        skills_of(design, models),
         together.map(rating => rating.family),
       ) returns best
-      and only_best == best.map(at => errors[at])
+      and only_best == best.map(at => models[at])
       and rate(design, only_best) returns alone {
     every place, leader in best {
       shares.total(
@@ -49,14 +46,14 @@ pub proof fn a_family_gains_nothing(
     }
   }
 
-  if rate(design, errors) returns together
+  if rate(design, models) returns together
       and shares.best_members(
-        skills_of(design, errors),
+        skills_of(design, models),
         together.map(rating => rating.family),
       ) returns best
-      and only_best == best.map(at => errors[at])
+      and only_best == best.map(at => models[at])
       and rate(design, only_best) returns alone {
-    rated_without_copies(design, errors)
+    rated_without_copies(design, models)
     rated_without_copies(design, only_best)
     family = together.map(rating => rating.family)
     apart = alone.map(rating => rating.family)
@@ -66,9 +63,9 @@ pub proof fn a_family_gains_nothing(
       every a in 0..b { apart[a] != apart[b] }
     }
 
-    prove skills_of(design, only_best) == best.map(at => skills_of(design, errors)[at])
+    prove skills_of(design, only_best) == best.map(at => skills_of(design, models)[at])
     shares.only_the_best_count(
-      skills_of(design, errors),
+      skills_of(design, models),
       family,
       skills_of(design, only_best),
       apart,
@@ -76,34 +73,30 @@ pub proof fn a_family_gains_nothing(
   }
 }
 
-spec fn has_no_copies(errors: [Frozen<Months>]) -> Bool {
-  every b in 0..errors.size {
-    every a in 0..b { errors[a] != errors[b] }
+spec fn has_no_copies(models: [Model]) -> Bool {
+  every b in 0..models.size {
+    every a in 0..b { models[a].errors != models[b].errors }
   }
 }
 
-proof fn rated_without_copies(design: Design, errors: [Frozen<Months>]) {
-  require not errors.is_empty() and has_no_copies(errors)
-  claim if rate(design, errors) returns ratings {
-    family = families.group(errors.size, families.compare_all(errors, design))
+proof fn rated_without_copies(design: Design, models: [Model]) {
+  require not models.is_empty() and has_no_copies(models)
+  claim if rate(design, models) returns ratings {
+    family = families.group(models.size, families.compare_all(models, design))
     ratings.map(rating => rating.family) == family
       and ratings.map(rating => rating.weight)
-        == shares.by_family(skills_of(design, errors), family)
+        == shares.by_family(skills_of(design, models), family)
   }
 
-  prove every end in 0..errors.size + 1 { firsts(errors[..end]) == errors[..end] }
-  prove firsts(errors) == errors
-  prove every at in 0..errors.size {
-    errors.find(errors[at]) == some(at) and not errors[..at].has(errors[at])
+  prove every end in 0..models.size + 1 { firsts(models[..end]) == models[..end] }
+  prove firsts(models) == models
+  prove every at in 0..models.size {
+    place_of(models[at], models) == some(at) and not is_copy(models, at)
   }
 }
 
-proof fn copy_is_dropped(
-  earlier: [Frozen<Months>],
-  model: Frozen<Months>,
-  later: [Frozen<Months>],
-) {
-  require earlier.has(model)
+proof fn copy_is_dropped(earlier: [Model], model: Model, later: [Model]) {
+  require place_of(model, earlier) is not none
   claim firsts(earlier + [model] + later) == firsts(earlier + later)
 
   if not later.is_empty() { copy_is_dropped(earlier, model, later[..later.size - 1]) }
