@@ -9,7 +9,7 @@ import server/saved_state { Tx }
 import server/store
 import server/verbs { Verbs }
 import ./access
-import ./outcome { Measured, Outcome }
+import ./outcome { Findings, Measured }
 import ./series { Series }
 import ./state { database, State }
 import ./studies
@@ -49,7 +49,7 @@ fn close(caller: SignedIn<Text>, request: Request, id: Str) -> Response {
   })
 }
 
-fn weigh(job: jobs.Job<Text>) -> Outcome {
+fn weigh(job: jobs.Job<Text>) -> Findings {
   (id, saved) = (job.value, database.state())
   design = access.study(saved, id).design
   observed = store.read_state(copy saved, state => access.unseal_observations(state, id))
@@ -74,6 +74,7 @@ fn measure(state: State, id: Str, submission: Str, observed: Series) -> Measured
   outcome.measure(design, observed, submission, access.unseal_projection(state, id, submission))
 }
 
-fn publish(edit state: State, edit _tx: Tx, id: Text, assessed: Outcome) {
-  state.outcomes.insert(id, assessed)
+fn publish(edit state: State, edit _tx: Tx, id: Text, findings: Findings) {
+  state.outcomes.insert(id, findings.outcome)
+  state.pairs.insert(id, findings.pairs)
 }

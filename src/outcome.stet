@@ -2,10 +2,10 @@
 part proofs/outcome
 
 import ./design { Amount, Design }
-import ./families { Model }
+import ./families { Model, Pair }
 import ./ranges { Candidate, Member, Range }
 import ./series { Projection, Series }
-import ./weights { Rating }
+import ./weights { Rating, Weighing }
 
 // A mean change for each region and then each window.
 pub type Changes = List<List<Amount?>>
@@ -17,6 +17,9 @@ pub data Assessed { submission: Text, rating: Rating, changes: Changes }
 
 // The submissions, in the order that they were sealed.
 pub type Outcome = List<Assessed>
+
+// The pairs name their submissions by position in the outcome.
+pub data Findings { outcome: Outcome, pairs: List<Pair> }
 
 pub fn measure(
   design: Design,
@@ -54,21 +57,24 @@ pub spec fn Measured.is_of(
     and @changes == series.changes(design, projection.test, projection.future)
 }
 
-pub fn assess(design: Design, measured: [Measured]) -> Outcome {
-  // The weights depend on nothing but the errors and biases.
-  claim result.size == measured.size
+pub fn assess(design: Design, measured: [Measured]) -> Findings {
+  // The weights and pairs depend on nothing but the errors and biases.
+  spec weighed = weights.rate(design, measured.map(each => each.model))
+  claim result.outcome.size == measured.size and result.pairs == weighed.pairs
   claim every at in 0..measured.size {
-    result[at].submission == measured[at].submission
-      and result[at].changes == measured[at].changes
-      and result[at].rating == weights.rate(design, measured.map(each => each.model))[at]
+    result.outcome[at].submission == measured[at].submission
+      and result.outcome[at].changes == measured[at].changes
+      and result.outcome[at].rating == weighed.ratings[at]
   }
 
-  ratings = weights.rate(design, measured.map(each => each.model))
-  List.filled_by(measured.size, at => Assessed {
+  Weighing { ratings, pairs } = weights.rate(design, measured.map(each => each.model))
+  outcome = List.filled_by(measured.size, at => Assessed {
     submission: measured[at].submission,
     rating: ratings[at],
     changes: measured[at].changes,
   })
+
+  Findings { outcome, pairs }
 }
 
 // `region` and `window` are positions in the design's lists.

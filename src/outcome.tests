@@ -1,12 +1,15 @@
 // Runs whole studies, and compares random ones with a plain version of the method.
 import random
 import ./plain {
-  Entries, any_climate, any_design, any_future, any_whole_test, entries, nudged, thinned,
+  Entries, any_climate, any_design, any_future, any_whole_test, entries, is_rounded, nudged,
+  thinned,
 }
 import ./samples { climate, small_design, with_gaps }
 import ./monthly { Months }
 
-fn close(study: Entries) -> Outcome {
+fn close(study: Entries) -> Outcome { findings(study).outcome }
+
+fn findings(study: Entries) -> Findings {
   Entries { design, observed, models } = study
   assess(design, List.filled_by(models.size, at => measure(design, observed, "{at}", models[at])))
 }
@@ -24,6 +27,17 @@ test "errors, families and weights match a plain version" (seed: u64) {
     together = F64(family.sum(other => other.weight.units))
     expect (together - 1e9 * expected.family_weight).abs() < 1.001
     expect (F64(rating.weight.units) - together * expected.share).abs() < 1.001
+  }
+}
+
+test "the pairs match a plain version" (seed: u64) {
+  study = entries(seed)
+  (pairs, expected) = (findings(study).pairs, study.pairs())
+  expect pairs.map(pair => (pair.a, pair.b, pair.likeness.related))
+    == expected.map(pair => (pair.a, pair.b, pair.related))
+  for at, pair in pairs {
+    expect is_rounded(pair.likeness.error_correlation, expected[at].by_errors)
+    expect is_rounded(pair.likeness.bias_correlation, expected[at].by_biases)
   }
 }
 
@@ -45,24 +59,30 @@ test "each range has the changes that a plain version finds" (seed: u64) {
   }
 }
 
-test "other futures leave every rating as it was" (seed: u64) {
+test "other futures leave every rating and pair as it was" (seed: u64) {
   study = entries(seed)
   var rng = random.new(~seed)
   models =
     study.models.map(model => Projection { ..model, future: any_future(edit rng, study.design) })
   expect close(Entries { ..study, models }).map(model => model.rating)
     == close(study).map(model => model.rating)
+  expect findings(Entries { ..study, models }).pairs == findings(study).pairs
 }
 
-test "a copy moves no range, even if a constant is added to it" (seed: u64, offset: i16) {
+test "a copy moves no range and is in no pair, even if a constant is added to it" (
+  seed: u64,
+  offset: i16,
+) {
   study = entries(seed)
   count = study.models.size
   original = study.models[Int(seed % u64(count))]
   test = original.test.map(
     months => months.map(month => month.map(value => value + Amount.units(offset)))
   )
-  before = close(study)
-  after = close(Entries { ..study, models: study.models + [Projection { ..original, test }] })
+  with_copy = Entries { ..study, models: study.models + [Projection { ..original, test }] }
+  expect findings(with_copy).pairs == findings(study).pairs
+
+  (before, after) = (close(study), close(with_copy))
   expect after[..count] == before and after[count].rating.weight == 0
   for region in 0..study.design.regions.size {
     for window in 0..study.design.windows.size {
@@ -115,7 +135,7 @@ fn with_other_guesses(edit rng: random.Rng, test: Series, observed: Series) -> S
   }))
 }
 
-test "what models say of months that weren't observed changes no rating" (seed: u64) {
+test "what models say of months that weren't observed changes no rating or pair" (seed: u64) {
   study = entries(seed)
   var rng = random.new(~seed)
   models = study.models.map(model => {
@@ -124,6 +144,7 @@ test "what models say of months that weren't observed changes no rating" (seed: 
 
   expect close(Entries { ..study, models }).map(model => model.rating)
     == close(study).map(model => model.rating)
+  expect findings(Entries { ..study, models }).pairs == findings(study).pairs
 }
 
 test "a model that's sealed again with gaps in its baseline joins its own family" {

@@ -2,6 +2,7 @@
 // with. It calls none of the code that it checks.
 import random
 import ./design { Amount, Bounds, Climate, Correlation, Design, Reading, Years }
+import ./families { Coefficient }
 import ./monthly { Months }
 import ./series { Projection, Series }
 
@@ -274,6 +275,14 @@ fn biases(test: Series, observed: Series, errors: [F64?]) -> Map<(Int, Int), F64
 // `a` and `b` are positions among all the models. The correlations are in thousandths too.
 pub data ExpectedPair { a: Int, b: Int, by_errors: F64, by_biases: F64?, related: Bool }
 
+pub fn is_rounded(shown: Coefficient?, exact: F64?) -> Bool {
+  match (shown, exact) {
+    (some(rounded), some(thousandths)) => (F64(rounded.units) - thousandths).abs() < 0.501
+    (none, none) => true
+    else => false
+  }
+}
+
 pub fn Entries.pairs(self) -> List<ExpectedPair> {
   all_errors = @models.map(model => errors(@design, model.test, @observed))
   all_biases =
@@ -300,7 +309,7 @@ pub fn Entries.pairs(self) -> List<ExpectedPair> {
 }
 
 // Numbers the chains of related pairs, with each copy in its original's.
-pub fn families(originals: [Int?], related: [(Int, Int)]) -> List<Int> {
+pub fn chains(originals: [Int?], related: [(Int, Int)]) -> List<Int> {
   var labels = List.filled_by(originals.size, at => originals[at] else at)
   for (a, b) in related {
     (kept, dropped) = (min(labels[a], labels[b]), max(labels[a], labels[b]))
@@ -325,7 +334,7 @@ pub fn Entries.ratings(self) -> List<Expected> {
   given = all_errors.map(months => scored(@design, months))
   sizes = given.map(months => average(months.map(error => error * error)).sqrt())
   originals = List.filled_by(@models.size, at => all_errors[..at].find(all_errors[at]))
-  family = families(originals, @pairs().filter(pair => pair.related).map(pair => (pair.a, pair.b)))
+  family = chains(originals, @pairs().filter(pair => pair.related).map(pair => (pair.a, pair.b)))
   var skills = List<F64>(), best = Map<Int, F64>(), total = Map<Int, F64>()
   for at, size in sizes {
     ratio = size / F64(@design.half_skill_error.units)

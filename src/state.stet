@@ -5,6 +5,7 @@ import server/saved_state { Tx }
 import server/store
 import ./access
 import ./design { Design, Label }
+import ./families { Pair }
 import ./outcome { Outcome }
 import ./series { Projection, Series }
 
@@ -52,6 +53,9 @@ pub type State {
 
   // By study, once it has closed and been weighed.
   pub outcomes: store.Table<Text, Outcome, store.OnDisk> = store.Table(),
+
+  // By study, beside its outcome. One that an earlier version published has none.
+  pub pairs: store.Table<Text, List<Pair>, store.OnDisk> = store.Table(),
 }
 
 pub State is store.Tables
@@ -69,7 +73,7 @@ pub State is saved_state.Stored {
   // Each named rule is checked at every change. Those that use `keeps_rule` are proved too.
   fn rules(before: State, after: State, edit tx: Tx) {
     // A new table won't compile until it's listed here.
-    State { studies, observations, receipts, projections, outcomes } = after
+    State { studies, observations, receipts, projections, outcomes, pairs } = after
 
     design_is_fixed = studies.all_changes(before.studies, (_, earlier, later) => {
       study = later else return false
@@ -155,6 +159,13 @@ pub State is saved_state.Stored {
       "an outcome is saved once, and has just its closed study's submissions",
       published_once,
     )
+
+    saved_together = outcomes.all_changes(before.outcomes, (id, _, _) => pairs.has(id))
+      and pairs.all_changes(before.pairs, (id, earlier, _) => {
+        earlier is none and outcomes.has(id) and not before.outcomes.has(id)
+      })
+
+    tx.guard_rule("a study's pairs are saved with its outcome, and never change", saved_together)
 
     // Only a proof may look inside anyone's series, so these aren't checked as the server runs.
     if not tx.skips_proof {

@@ -1,6 +1,7 @@
 // These tests break each rule in `State.rules` on purpose. The routes never do, so nothing else
 // would notice if a rule were weakened or removed.
 import ./design { Amount }
+import ./families { Likeness }
 import ./outcome { Assessed }
 import ./samples { small_design }
 import ./weights { Rating }
@@ -110,6 +111,7 @@ test "a closed study's inputs never change" {
 fn State.publish(edit self, submissions: [Text], error: Amount = 1) {
   rating = Rating { error, months_compared: 36, family: 1, weight: 1 }
   @outcomes.put("s", submissions.map(submission => Assessed { submission, rating, changes: [] }))
+  if not @pairs.has("s") { @pairs.insert("s", []) }
 }
 
 test "an outcome is saved once, and has just its closed study's submissions" {
@@ -122,4 +124,24 @@ test "an outcome is saved once, and has just its closed study's submissions" {
   published.publish(["1"])
   expect not is_allowed(published, "", state => state.publish(["1"], error: 2))
   expect not is_allowed(published, "", state => state.outcomes.remove("s"))
+}
+
+test "a study's pairs are saved with its outcome, and never change" {
+  expect not is_allowed(closed_study(), "", state => state.pairs.put("s", []))
+  expect not is_allowed(closed_study(), "", state => {
+    state.publish(["1"])
+    state.pairs.remove("s")
+  })
+
+  var published = closed_study()
+  published.publish(["1"])
+  likeness = Likeness { error_correlation: 1, bias_correlation: none, related: true }
+  expect not is_allowed(published, "", state => state.pairs.put("s", [
+    Pair { a: 0, b: 1, likeness },
+  ]))
+  expect not is_allowed(published, "", state => state.pairs.remove("s"))
+
+  // An earlier version published it.
+  published.pairs.remove("s")
+  expect not is_allowed(published, "", state => state.pairs.put("s", []))
 }

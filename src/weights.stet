@@ -3,7 +3,7 @@
 part proofs/weights
 
 import ./design { Amount, Design, ErrorScale }
-import ./families { Model }
+import ./families { Model, Pair }
 import ./monthly { Months }
 import ./series
 import ./shares
@@ -21,33 +21,36 @@ pub data Rating {
   copy_of: Int? = none,  // The position of the first model that had just the same errors.
 }
 
+// There's a rating for each model, and a pair for each two that aren't copies.
+pub data Weighing { ratings: List<Rating>, pairs: List<Pair> }
+
 // Rates each model. They have to be in the order that they were sealed.
 //
 // Copies are set aside before anything is worked out, so that not even rounding can favor them. The
 // first keeps the whole weight, since sharing it would reward one of two models that differ only in
 // the future for submitting again.
-pub fn rate(design: Design, models: [Model]) -> List<Rating> {
-  claim result.size == models.size
+pub fn rate(design: Design, models: [Model]) -> Weighing {
+  claim result.ratings.size == models.size
   claim every at, model in models {
-    rating = rate_distinct(design, firsts(models))[place_of(model, firsts(models)) else 0]
-    result[at].family == rating.family
-      and result[at].weight == if is_copy(models, at) { 0 } else { rating.weight }
+    rating = rate_distinct(design, firsts(models)).ratings[place_of(model, firsts(models)) else 0]
+    result.ratings[at].family == rating.family
+      and result.ratings[at].weight == if is_copy(models, at) { 0 } else { rating.weight }
   }
 
-  claim every at, model in models { result[at].is_about(design, model.errors) }
+  claim every at, model in models { result.ratings[at].is_about(design, model.errors) }
 
   kept = originals(models)
   distinct = kept.map(at => models[at])
-  ratings = rate_distinct(design, distinct)
-  List.filled_by(models.size, at => {
+  weighing = rate_distinct(design, distinct)
+  ratings = List.filled_by(models.size, at => {
     place = distinct.find_where(model => model.errors == models[at].errors)
       else panic("a model or its original was kept")
-    if kept[place] == at {
-      ratings[place]
-    } else {
-      Rating { ..ratings[place], weight: 0, copy_of: kept[place] }
-    }
+    rating = weighing.ratings[place]
+    if kept[place] == at { rating } else { Rating { ..rating, weight: 0, copy_of: kept[place] } }
   })
+
+  pairs = weighing.pairs.map(pair => Pair { ..pair, a: kept[pair.a], b: kept[pair.b] })
+  Weighing { ratings, pairs }
 }
 
 // The positions of the models that aren't copies. A copy may have biases of its own.
@@ -80,31 +83,35 @@ spec fn firsts(models: [Model]) -> [Model] {
   if place_of(last, earlier) is none { earlier + [last] } else { earlier }
 }
 
-fn rate_distinct(design: Design, models: [Model]) -> List<Rating> {
-  claim result.size == models.size
-  claim models.is_empty() or result.sum(rating => rating.weight.units) == 1_000_000_000
-  claim every at, model in models { result[at].is_about(design, model.errors) }
+fn rate_distinct(design: Design, models: [Model]) -> Weighing {
+  claim result.ratings.size == models.size
+  claim models.is_empty() or result.ratings.sum(rating => rating.weight.units) == 1_000_000_000
+  claim every at, model in models { result.ratings[at].is_about(design, model.errors) }
 
   // The design's own settings decide the families and the skills.
   claim if not models.is_empty() {
-    grouped = families.group(models.size, families.compare_all(models, design))
-    result.map(rating => rating.family) == grouped
-      and result.map(rating => rating.weight)
+    grouped = families.group(models.size, result.pairs)
+    result.pairs == families.compare_all(models, design)
+      and result.ratings.map(rating => rating.family) == grouped
+      and result.ratings.map(rating => rating.weight)
         == shares.by_family(skills_of(design, models), grouped)
   }
 
-  if models.is_empty() { return [] }
+  if models.is_empty() { return Weighing { ratings: [], pairs: [] } }
   misses = models.map(model => measure(scored(design, model.errors)))
-  family = families.group(models.size, families.compare_all(models, design))
+  pairs = families.compare_all(models, design)
+  family = families.group(models.size, pairs)
   skills = misses.map(miss => miss.skill(design.half_skill_error))
   prove skills == skills_of(design, models)
   weights = shares.by_family(skills, family)
-  List.filled_by(models.size, at => Rating {
+  ratings = List.filled_by(models.size, at => Rating {
     error: misses[at].root_mean_square(),
     months_compared: misses[at].months,
     family: family[at],
     weight: weights[at],
   })
+
+  Weighing { ratings, pairs }
 }
 
 // The errors that a model's skill comes from. A block's mean has little of the weather left in it.

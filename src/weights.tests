@@ -3,8 +3,10 @@ import sim
 import ./design { Climate, Correlation }
 import ./samples { errors_of, small_design }
 
+fn ratings_of(design: Design, models: [Model]) -> List<Rating> { rate(design, models).ratings }
+
 fn weights_of(models: [Model]) -> List<Weight> {
-  rate(small_design(), models).map(rating => rating.weight)
+  ratings_of(small_design(), models).map(rating => rating.weight)
 }
 
 fn wave(size: Int) -> Model { errors_of([size, -size, size, -size]) }
@@ -23,7 +25,7 @@ test "a family shares the weight that its best member would have alone" {
 }
 
 test "a copy is rated like its original, and has no weight" {
-  ratings = rate(small_design(), [step(1), wave(1), wave(1), wave(1)])
+  ratings = ratings_of(small_design(), [step(1), wave(1), wave(1), wave(1)])
   expect ratings[1] == Rating { error: 1, months_compared: 4, family: 2, weight: 0.5 }
   expect ratings[2] == Rating { ..ratings[1], weight: 0, copy_of: 1 } and ratings[3] == ratings[2]
 }
@@ -31,7 +33,7 @@ test "a copy is rated like its original, and has no weight" {
 test "a missing month is neither a hit nor a miss" {
   gappy = List.filled_by(36, at => if at == 25 { none } else { some([2, -2, 2][at / 12]) })
   whole = List.filled_by(36, at => some([2, -2, 2][at / 12] * (1 - 2 * (at % 2))))
-  ratings = rate(small_design(), [errors_of(gappy), errors_of(whole)])
+  ratings = ratings_of(small_design(), [errors_of(gappy), errors_of(whole)])
   expect ratings.map(rating => (rating.error, rating.months_compared)) == [(2, 35), (2, 36)]
   expect ratings.map(rating => rating.family) == [1, 2]
   expect ratings.map(rating => rating.weight) == [0.5, 0.5]
@@ -39,7 +41,7 @@ test "a missing month is neither a hit nor a miss" {
 
 test "the weights add up to 1 even if every model is hopeless" {
   strict = Design { ..small_design(), half_skill_error: 0.001 }
-  ratings = rate(strict, [wave(4_000_000), wave(3_000_000), step(4_000_000)])
+  ratings = ratings_of(strict, [wave(4_000_000), wave(3_000_000), step(4_000_000)])
   expect ratings.sum(rating => rating.weight) == 1
 }
 
@@ -63,7 +65,7 @@ fn family_weight(ratings: [Rating], family: Int) -> Weight {
 
 test "a family weighs what its best member would without the rest" (drawn: List<[Tiny; 4]>) {
   models = models_of(drawn)
-  ratings = rate(small_design(), models)
+  ratings = ratings_of(small_design(), models)
   squares = drawn.map(model => model.sum(error => error * error))
   var best = Map<Int, Int>()
   for at, rating in ratings {
@@ -80,7 +82,7 @@ test "a family weighs what its best member would without the rest" (drawn: List<
 test "near copies gain nothing from rounding, however poor the models are" {
   size = each(1, 700, 30_000, 1_000_000)
   strict = Design { ..small_design(), half_skill_error: 0.001 }
-  ratings = rate(strict, [step(size)] + List.filled_by(19, at => wave(size + at)))
+  ratings = ratings_of(strict, [step(size)] + List.filled_by(19, at => wave(size + at)))
   expect ratings[0].weight == 0.5 and ratings[1..].sum(rating => rating.weight) == 0.5
 }
 
@@ -119,12 +121,12 @@ test "a family weighs just the most that any one member would in its place" (see
   }
 
   models = crowd(edit rng)
-  ratings = rate(design, models)
+  ratings = ratings_of(design, models)
   positions = List.filled_by(models.size, at => at)
   for family, members in positions.group_by(at => ratings[at].family) {
     alone = members.map(member => {
       kept = positions.filter(at => at == member or not members.has(at))
-      rate(design, kept.map(at => models[at]))[kept.count(at => at < member)].weight
+      ratings_of(design, kept.map(at => models[at]))[kept.count(at => at < member)].weight
     })
 
     expect alone.max() == some(family_weight(ratings, family))

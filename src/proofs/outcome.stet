@@ -12,8 +12,8 @@ spec fn are_measured(
     and every at, model in measured { model.is_of(design, observed, model.submission, sealed[at]) }
 }
 
-// Two studies with the same test series have the same ratings, whatever their futures, and whoever
-// sealed them.
+// Two studies with the same test series have the same ratings and pairs, whatever their futures,
+// and whoever sealed them.
 pub proof fn only_the_test_period_counts(
   design: Design,
   observed: Series,
@@ -27,7 +27,8 @@ pub proof fn only_the_test_period_counts(
   require sealed.map(model => model.test) == other_sealed.map(model => model.test)
 
   claim if assess(design, measured) returns one and assess(design, other_measured) returns other {
-    one.map(model => model.rating) == other.map(model => model.rating)
+    one.outcome.map(model => model.rating) == other.outcome.map(model => model.rating)
+      and one.pairs == other.pairs
   }
 
   prove measured.map(each => each.model) == other_measured.map(each => each.model)
@@ -46,11 +47,14 @@ pub proof fn a_copy_gains_nothing(
   require are_measured(design, observed, sealed, measured)
   require original < repeat < sealed.size and sealed[repeat].test == sealed[original].test
 
-  claim if assess(design, measured) returns with_copy { with_copy[repeat].rating.weight == 0 }
+  claim if assess(design, measured) returns with_copy {
+    with_copy.outcome[repeat].rating.weight == 0
+  }
+
   claim if assess(design, measured) returns with_copy
       and assess(design, measured.without(repeat)) returns without {
-    with_copy.without(repeat).map(model => model.rating.weight)
-      == without.map(model => model.rating.weight)
+    with_copy.outcome.without(repeat).map(model => model.rating.weight)
+      == without.outcome.map(model => model.rating.weight)
   }
 
   all = measured.map(each => each.model)

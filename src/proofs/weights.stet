@@ -14,11 +14,11 @@ pub proof fn a_copy_gains_nothing(
   require with_copy == without[..at] + [with_copy[at]] + without[at..]
   require with_copy[at].errors == without[original].errors
 
-  claim if rate(design, with_copy) returns after { after[at].weight == 0 }
+  claim if rate(design, with_copy) returns after { after.ratings[at].weight == 0 }
   claim if rate(design, without) returns before and rate(design, with_copy) returns after {
     every other in 0..without.size {
-      moved = after[if other < at { other } else { other + 1 }]
-      moved.weight == before[other].weight and moved.family == before[other].family
+      moved = after.ratings[if other < at { other } else { other + 1 }]
+      moved.weight == before.ratings[other].weight and moved.family == before.ratings[other].family
     }
   }
 
@@ -33,30 +33,30 @@ pub proof fn a_family_gains_nothing(design: Design, models: [Model], only_best: 
   claim if rate(design, models) returns together
       and shares.best_members(
         skills_of(design, models),
-        together.map(rating => rating.family),
+        together.ratings.map(rating => rating.family),
       ) returns best
       and only_best == best.map(at => models[at])
       and rate(design, only_best) returns alone {
     every place, leader in best {
       shares.total(
-        together.map(rating => rating.weight),
-        together.map(rating => rating.family),
-        together[leader].family,
-      ) == alone[place].weight.units
+        together.ratings.map(rating => rating.weight),
+        together.ratings.map(rating => rating.family),
+        together.ratings[leader].family,
+      ) == alone.ratings[place].weight.units
     }
   }
 
   if rate(design, models) returns together
       and shares.best_members(
         skills_of(design, models),
-        together.map(rating => rating.family),
+        together.ratings.map(rating => rating.family),
       ) returns best
       and only_best == best.map(at => models[at])
       and rate(design, only_best) returns alone {
     rated_without_copies(design, models)
     rated_without_copies(design, only_best)
-    family = together.map(rating => rating.family)
-    apart = alone.map(rating => rating.family)
+    family = together.ratings.map(rating => rating.family)
+    apart = alone.ratings.map(rating => rating.family)
     labels = best.map(at => family[at])
     prove families.keeps_related_together(labels, families.compare_all(only_best, design))
     prove every b in 0..apart.size {
@@ -81,10 +81,10 @@ spec fn has_no_copies(models: [Model]) -> Bool {
 
 proof fn rated_without_copies(design: Design, models: [Model]) {
   require not models.is_empty() and has_no_copies(models)
-  claim if rate(design, models) returns ratings {
+  claim if rate(design, models) returns weighing {
     family = families.group(models.size, families.compare_all(models, design))
-    ratings.map(rating => rating.family) == family
-      and ratings.map(rating => rating.weight)
+    weighing.ratings.map(rating => rating.family) == family
+      and weighing.ratings.map(rating => rating.weight)
         == shares.by_family(skills_of(design, models), family)
   }
 
