@@ -8,7 +8,7 @@ import server/scenarios {
   Reply, TestClient, anonymous, as_user, becomes_true, power_loss, start, wait,
 }
 import server/two_worlds
-import ./design { Amount, BlockYears, Bounds, Climate, Design, Years }
+import ./design { Amount, BlockYears, Bounds, Climate, Correlation, Design, Years }
 import ./faulty
 import ./monthly { Months }
 import ./plain { Entries }
@@ -391,6 +391,7 @@ test "after closing, a center's series show only through the results" with scena
     _ = close(cora, study)
     _ = await_results(study)
     _ = cora.get("{study}/results/without/1")
+    _ = cora.get("{study}/results/pairs")
     for other in [cora, bo] {
       _ = other.delete("{study}/submissions/{sealed.text_at("id")}")
     }
@@ -411,6 +412,7 @@ test "after closing, the observations show only through the results" with scenar
     _ = close(cora, study)
     _ = await_results(study)
     _ = ann.get("{study}/results/without/1")
+    _ = ann.get("{study}/results/pairs")
     _ = ann.delete("{study}/submissions/{sealed.text_at("id")}")
   })
 }
@@ -775,7 +777,7 @@ fn without_months(take test: Series, region: Int, first: Int, count: Int) -> Ser
   test
 }
 
-// Seals the models in order, in a study whose observations are all 0, and returns its path.
+// Seals the models as P, Q, R and S, in a study whose observations are all 0, and returns its path.
 fn study_of(cora: TestClient, design: Design, tests: [Series]) -> Text {
   (ann, study) = (sign_up("ann"), create_study(cora, design))
   _ = invite(cora, study, "ann")
@@ -783,7 +785,7 @@ fn study_of(cora: TestClient, design: Design, tests: [Series]) -> Text {
   _ = cora.put("{study}/observations", json.object().put("test", by_region(design, zeros)).finish())
   for at, test in tests {
     sent = Projection { test, future: design.regions.map(_ => yearly([3, 3])) }
-    expect seal_projection(ann, study, design, "m{at}", sent).status() == 201
+    expect seal_projection(ann, study, design, ["P", "Q", "R", "S"][at], sent).status() == 201
   }
 
   study
@@ -801,6 +803,22 @@ fn of_models(study: Str, field: Str) -> List<Text> {
   column(anonymous().get("{study}/results"), "models", field)
 }
 
+// Each pair as a line, with the models' names for their ids.
+fn pairs_of(study: Str) -> List<Text> {
+  reply = anonymous().get("{study}/results/pairs")
+  var lines = List.filled_by(reply.int_at("pairs.size"), at => {
+    fields = ["a", "b", "error_correlation", "bias_correlation", "related"]
+    fields.map(field => reply.json_at("pairs.{at}.{field}")).join(" ")
+  })
+
+  names = of_models(study, "model")
+  for at, id in of_models(study, "submission") {
+    for edit line in lines { line = line.replace(json.quote(id), names[at]) }
+  }
+
+  lines
+}
+
 test "with a climate, each month has its block's mean error, and the last block may be shorter"
     with scenarios {
   (gaps, error, months) = each((0, "1.897", "60"), (6, "1.491", "54"))
@@ -809,6 +827,7 @@ test "with a climate, each month has its block's mean error, and the last block 
     model = without_months(model_of([0], [0, 0, 1, 1, 4]), 0, 48, gaps)
     study = published_study(with_climate(design, 2), [model])
     expect of_models(study, "error") == [error] and of_models(study, "months_compared") == [months]
+    expect anonymous().get("{study}/results/pairs").body == `{"pairs":[]}`
   })
 }
 
@@ -819,6 +838,111 @@ test "with a climate, README.md's A loses its weather and has no error" with sce
     expect await_results(study).json_at("ranges.0.spread.mean") == "3.137"
     expect of_models(study, "error") == ["0.000", "0.000", "1.000"]
     expect of_models(study, "weight") == ["0.666666667", "0.000000000", "0.333333333"]
+    expect pairs_of(study) == ["A B 0.000 null false"]
+  })
+}
+
+fn design_of_three(climate: Climate? = Climate { block_years: 2 }) -> Design {
+  test_period = Years { first: 2000, last: 2003 }
+  Design { ..small_design(), regions: ["x", "y", "z"], test_period, climate }
+}
+
+// P, Q and R.
+fn the_three() -> List<Series> {
+  [
+    model_of([1, 2, 3], [1, -1, 1, -1]),
+    model_of([1, 2, 4], [-1, 1, 2, 0]),
+    model_of([3, 1, 2], [0, 0, 1, 1]),
+  ]
+}
+
+const pairs_of_three: List<Text> = [
+  "P Q 0.000 0.982 true",
+  "P R 0.000 -0.500 false",
+  "Q R 0.447 -0.327 false",
+]
+
+test "with a climate, biases make a family, and the pairs say why" with scenarios {
+  with_server(() => {
+    cora = sign_up("cora")
+    study = study_of(cora, design_of_three(), the_three())
+    early = anonymous().get("{study}/results/pairs")
+    expect early.status() == 409 and early.text_at("error") == "open"
+    expect anonymous().get("/studies/unknown/results/pairs").status() == 404
+
+    _ = close(cora, study)
+    results = await_results(study)
+    expect of_models(study, "error") == ["0.000", "0.707", "0.707"]
+    expect of_models(study, "months_compared") == ["144", "144", "144"]
+    expect of_models(study, "family") == ["1", "1", "2"]
+    expect of_models(study, "weight") == ["0.360000000", "0.240000000", "0.400000000"]
+    expect pairs_of(study) == pairs_of_three
+
+    power_loss()
+    start([])
+    expect await_results(study).body == results.body and pairs_of(study) == pairs_of_three
+  })
+}
+
+test "with no climate, the pairs have only their error correlations" with scenarios {
+  with_server(() => {
+    study = published_study(design_of_three(none), the_three())
+    expect anonymous().get(study).json_at("design.climate") == "null"
+    expect of_models(study, "error") == ["1.000", "1.225", "0.707"]
+    expect of_models(study, "family") == ["1", "2", "3"]
+    expect of_models(study, "weight") == ["0.319148936", "0.255319149", "0.425531915"]
+    expect pairs_of(study)
+      == ["P Q 0.000 null false", "P R 0.000 null false", "Q R 0.447 null false"]
+  })
+}
+
+test "a pair is related or not before its correlation is rounded" with scenarios {
+  (thousandths, related, families) = each((982, false, "1 2 3"), (981, true, "1 1 2"))
+  with_server(() => {
+    strict = Climate { block_years: 2, bias_correlation: Correlation.units(thousandths) }
+    study = published_study(design_of_three(strict), the_three())
+    expect pairs_of(study)[0] == "P Q 0.000 0.982 {related}"
+    expect of_models(study, "family").join(" ") == families
+  })
+}
+
+test "a copy's own bias relates it to nothing" with scenarios {
+  with_server(() => {
+    study = published_study(design_of_three(), the_three() + [model_of([3, 1, 2], [1, -1, 1, -1])])
+    expect of_models(study, "copy_of")[3] == of_models(study, "submission")[0]
+    expect of_models(study, "family") == ["1", "1", "2", "1"]
+    expect of_models(study, "weight")
+      == ["0.360000000", "0.240000000", "0.400000000", "0.000000000"]
+    expect pairs_of(study) == pairs_of_three
+  })
+}
+
+test "a chain of pairs is one family, whether errors or biases relate each" with scenarios {
+  with_server(() => {
+    near_copy = model_of([3, 1, 2], [1, -1, 1, -0.5])
+    study = published_study(design_of_three(), the_three() + [near_copy])
+    expect of_models(study, "copy_of")[3] == "null" and of_models(study, "error")[3] == "0.177"
+    expect of_models(study, "family") == ["1", "1", "1", "1"]
+    expect pairs_of(study) == [
+      "P Q 0.000 0.982 true",
+      "P R 0.000 -0.500 false",
+      "P S 0.980 -0.500 true",
+      "Q R 0.447 -0.327 false",
+      "Q S -0.063 -0.327 false",
+      "R S 0.140 1.000 true",
+    ]
+  })
+}
+
+test "a gap counts in no block, bias or correlation" with scenarios {
+  with_server(() => {
+    var models = the_three()
+    models[1] = without_months(models[1], 2, 24, 9)
+    study = published_study(design_of_three(), models)
+    expect of_models(study, "error")[1] == "0.611"
+    expect of_models(study, "months_compared")[1] == "135"
+    expect pairs_of(study)
+      == ["P Q -0.099 0.984 true", "P R 0.000 -0.500 false", "Q R 0.395 -0.375 false"]
   })
 }
 
@@ -876,6 +1000,7 @@ test "whatever fails, an accepted submission is weighed and a closed study is pu
     if closed.end is not :status(202) { _ = close(cora, study) }
     models = column(await_results(study), "models", "model")
     expect models == column(cora.get("{study}/submissions"), "submissions", "model")
+    expect pairs_of(study).size == models.size - 1
     if sealed.end is :status(201) { expect models == ["A1", "B1"] }
   })
 }
@@ -897,6 +1022,7 @@ fn set_up_customer(name: Str) -> Customer {
       _ = close(coordinator, study)
       _ = await_results(study)
       _ = coordinator.get("{study}/results/without/1")
+      _ = coordinator.get("{study}/results/pairs")
     }
   }
 

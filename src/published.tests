@@ -2,7 +2,8 @@
 // submissions that they list, as an outsider would.
 import json { Json }
 import ./design { Amount, Years }
-import ./plain { Entries }
+import ./families { Coefficient }
+import ./plain { Entries, is_rounded }
 import ./weights { Weight }
 
 data Model {
@@ -26,6 +27,15 @@ data Range {
   submissions: List<Listed>,
 }
 
+data Pair {
+  a: Text,
+  b: Text,
+  error_correlation: Coefficient?,
+  bias_correlation: Coefficient?,
+  related: Bool,
+}
+
+data Pairs is Json { pairs: List<Pair> }
 data Whole is Json { models: List<Model>, families: List<Family>, ranges: List<Range> }
 data Without is Json { left_out: Family, ranges: List<Range> }
 
@@ -34,6 +44,7 @@ pub fn check(study: Entries, ids: [Text], get: fn(Str) -> Text) {
   whole = json.decode<Whole>(get("/results"))
   expect whole.models.map(model => model.submission) == ids
   check_models(study, whole)
+  check_pairs(study, whole.models, json.decode<Pairs>(get("/results/pairs")).pairs)
   check_ranges(study, whole.models, whole.ranges, none)
   for family in whole.families {
     without = json.decode<Without>(get("/results/without/{family.family}"))
@@ -60,6 +71,22 @@ fn check_models(study: Entries, whole: Whole) {
     members = whole.models.filter(other => other.family == model.family)
     expect family.submissions == members.map(member => member.submission)
   }
+}
+
+fn check_pairs(study: Entries, models: [Model], pairs: [Pair]) {
+  (ids, expected) = (models.map(model => model.submission), study.pairs())
+  expect pairs.map(pair => (pair.a, pair.b, pair.related))
+    == expected.map(pair => (ids[pair.a], ids[pair.b], pair.related))
+  for at, pair in pairs {
+    expect is_rounded(pair.error_correlation, expected[at].by_errors)
+    expect is_rounded(pair.bias_correlation, expected[at].by_biases)
+  }
+
+  // An outsider gets the same families from just what's published.
+  originals = models.map(model => ids.find(try model.copy_of))
+  related = pairs.filter(pair => pair.related)
+  links = related.filter_map(pair => (try ids.find(pair.a), try ids.find(pair.b)))
+  expect plain.chains(originals, links) == models.map(model => model.family)
 }
 
 fn check_ranges(study: Entries, models: [Model], ranges: [Range], left_out: Int?) {

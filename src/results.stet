@@ -1,4 +1,4 @@
-// The routes that publish a closed study's weights and ranges, to anyone.
+// The routes that publish a closed study's weights, ranges and pairs, to anyone.
 import error
 import json { Json }
 import server/http { Anyone, Request }
@@ -6,6 +6,7 @@ import server/store
 import server/verbs { Verbs }
 import ./access
 import ./design { Amount, Design, Years }
+import ./families { Coefficient, Pair }
 import ./outcome { Outcome }
 import ./ranges { Member, Spread }
 import ./state { database, Receipt, State }
@@ -14,6 +15,7 @@ import ./weights { Weight }
 pub fn add_routes(edit router: http.Router<Text>) {
   router.read("GET /studies/:id/results", show)
   router.read("GET /studies/:id/results/without/:family", show_without)
+  router.read("GET /studies/:id/results/pairs", show_pairs)
 }
 
 data ModelView {
@@ -38,8 +40,17 @@ data RangeView {
   submissions: List<Member>,
 }
 
+data PairView {
+  a: Text,
+  b: Text,
+  error_correlation: Coefficient?,
+  bias_correlation: Coefficient?,
+  related: Bool,
+}
+
 ModelView is Json { writes_null = true }
 RangeView is Json { writes_null = true }
+PairView is Json { writes_null = true }
 
 pub data Results is Json {
   models: List<ModelView>,
@@ -48,6 +59,7 @@ pub data Results is Json {
 }
 
 pub data ResultsWithout is Json { left_out: FamilyView, ranges: List<RangeView> }
+pub data PairList is Json { pairs: List<PairView> }
 
 fn show(_: Anyone, request: Request, id: Str) -> Results {
   database.read(request, state => of_study(state, id))
@@ -55,6 +67,10 @@ fn show(_: Anyone, request: Request, id: Str) -> Results {
 
 fn show_without(_: Anyone, request: Request, id: Str, family: Int) -> ResultsWithout {
   database.read(request, state => without_family(state, id, family))
+}
+
+fn show_pairs(_: Anyone, request: Request, id: Str) -> PairList {
+  database.read(request, state => pair_list(state, id))
 }
 
 pub fn of_study(state: State, id: Str) -> Results {
@@ -90,6 +106,38 @@ pub fn without_family(state: State, id: Str, family: Int) -> ResultsWithout {
   families = family_views(assessed)
   left_out = families.first_where(view => view.family == family) else fail error.not_found()
   ResultsWithout { left_out, ranges: range_views(design, assessed, family) }
+}
+
+pub fn pair_list(state: State, id: Str) -> PairList {
+  claim if succeeds {
+    state.is_closed(id)
+      and state.outcomes.row(id) is some(saved)
+      and state.pairs.row(id) is some(compared)
+      and result.pairs.size == compared.size
+      and every at, view in result.pairs { view.shows(compared[at], saved) }
+  }
+
+  _ = access.study(state, id)
+  assessed = published(state, id)
+  pairs = state.pairs.get(id)
+    else fail error.conflict("The study was published before pairs were kept.", code: "no_pairs")
+  PairList {
+    pairs: pairs.map(pair => PairView {
+      a: assessed[pair.a].submission,
+      b: assessed[pair.b].submission,
+      error_correlation: pair.likeness.error_correlation,
+      bias_correlation: pair.likeness.bias_correlation,
+      related: pair.likeness.related,
+    }),
+  }
+}
+
+spec fn PairView.shows(self, pair: Pair, assessed: Outcome) -> Bool {
+  assessed.get(pair.a)?.submission == some(@a)
+    and assessed.get(pair.b)?.submission == some(@b)
+    and @error_correlation == pair.likeness.error_correlation
+    and @bias_correlation == pair.likeness.bias_correlation
+    and @related == pair.likeness.related
 }
 
 // There's one view for each region and then each window, under that region's name and those years.

@@ -122,3 +122,17 @@ pub fn shifts_tell_no_more(
   after = answer(() => results.without_family(state, id, family))
   proof_only(identical(before, after))
 }
+
+pub fn pairs_tell_no_more(
+  edit state: State,
+  swap: Swap,
+  caller: SignedIn<Text>,
+  id: Str,
+) -> ProofOnly<Bool> fails nothing {
+  claim result
+
+  before = answer(() => results.pair_list(state, id))
+  swap_hidden(edit state, caller.id, swap)
+  after = answer(() => results.pair_list(state, id))
+  proof_only(identical(before, after))
+}

@@ -100,6 +100,18 @@ fn check_before_pairs() {
     ])
   }
 
+  :response(refused) = anonymous().send("/studies/{published}/results/pairs", web.Request {})
+    else panic("there was no reply")
+  if refused.status != 409 or not refused.body.contains(`"no_pairs"`) {
+    panic("the study that was already published didn't get no_pairs")
+  }
+
+  only_pair = `{"a":"066497ed4bc4c8019eb1c0ead413d0ce","b":"066497ed4c16d082c40df31266eabc60",`
+    + `"error_correlation":0.000,"bias_correlation":null,"related":false}`
+  if anonymous().get("/studies/{open}/results/pairs").body != "\{\"pairs\":[{only_pair}]}".bytes {
+    panic("the study that was weighed just now doesn't have its pair")
+  }
+
   stop(server)
 }
 
