@@ -5,6 +5,7 @@ import ./plain {
   thinned,
 }
 import ./samples { climate, small_design, with_gaps }
+import ./design { Climate, Years }
 import ./monthly { Months }
 
 fn close(study: Entries) -> Outcome { findings(study).outcome }
@@ -194,4 +195,47 @@ test "giving a climate never parts two models" (seed: u64) {
   for _, family in List.filled_by(before.size, at => at).group_by(at => before[at].rating.family) {
     expect Set.of(family.map(at => after[at].rating.family)).size == 1
   }
+}
+
+// Eight regions for 40 years. Each code base has its own regional and seasonal bias, of up to 2 K.
+fn code_base(edit rng: random.Rng, warming: Int) -> Series {
+  List.filled_by(8, _ => {
+    bias = List.filled_by(12, _ => rng.below(4_001) - 2_000)
+    climate(40, at => bias[at % 12] + warming * at / 480)
+  })
+}
+
+// Its standard deviation is 0.8 K.
+fn with_weather(edit rng: random.Rng, test: Series) -> Series { nudged(edit rng, test, 2_771) }
+
+// The observations warm by 1 K. Ten models come from one code that warms by 2, and nine from five
+// others. The last model has no weather and no warming.
+test "a climate finds code bases through the weather, and doesn't reward having none" {
+  var rng = random.new(each(u64(1), 2, 3)), tests = List<Series>()
+  for (runs, warming) in [(10, 2_000), (2, 1_000), (2, 900), (2, 1_100), (2, 800), (1, 1_200)] {
+    base = code_base(edit rng, warming)
+    for _ in 0..runs { tests.push(with_weather(edit rng, base)) }
+  }
+
+  tests.push(code_base(edit rng, 0))
+  observed = with_weather(edit rng, List.filled(8, climate(40, at => 1_000 * at / 480)))
+  models = tests.map(test => Projection { test, future: List.filled(8, climate(2, _ => 0)) })
+  by_months = Design {
+    ..small_design(),
+    regions: List.filled_by(8, at => "region {at}"),
+    test_period: Years { first: 1981, last: 2020 },
+    baseline: Years { first: 1981, last: 2000 },
+    half_skill_error: 0.3,
+  }
+
+  before = close(Entries { design: by_months, observed, models }).map(model => model.rating)
+  expect Set.of(before.map(rating => rating.family)).size == 20
+  expect before.find_max_by(rating => rating.weight.units) == some(19)
+  expect before[..10].sum(rating => rating.weight) > 0.4
+
+  by_climate = Design { ..by_months, climate: Climate { block_years: 10 } }
+  after = close(Entries { design: by_climate, observed, models }).map(model => model.rating)
+  expect after.map(rating => rating.family) == List.filled(10, 1) + [2, 2, 3, 3, 4, 4, 5, 5, 6, 7]
+  expect after[10..19].all(rating => rating.error < after[19].error)
+  expect after[..10].sum(rating => rating.weight) < 0.1
 }

@@ -24,13 +24,14 @@ fn design() -> Text {
   `{"title":"Largest","unit":"K","half_skill_error":1,"plausible":{"min":200,"max":350},"regions":`
     + regions
     + `,"test_period":{"first":1750,"last":2016},"baseline":{"first":1981,"last":2010}`
+    + `,"climate":{"block_years":10}`
     + `,"future_period":{"first":2090,"last":2099},"windows":[`
     + windows
     + "]}"
 }
 
-// Noise that no other seed's is related to, so that closing has to compare every pair. Every tenth
-// has gaps of its own, so that some pairs have to be put on a common baseline too.
+// Noise that no other seed's is related to, so that each model is a family. Every tenth has gaps of
+// its own, so that some pairs have to be put on a common baseline too.
 fn noise(seed: Int, months: Int) -> Map<Text, List<Kelvin?>> {
   var rng = random.new(u64(seed)), regions = Map<Text, List<Kelvin?>>()
   for number in 0..region_count {
@@ -140,6 +141,10 @@ fn main() {
   check_ranges(await_results(id), model_count)
   Console.print("weighed in {Clock.monotonic() - began}")
   check_ranges(anonymous().get("/studies/{id}/results/without/{model_count}"), model_count - 1)
+  pairs = json.parse(anonymous().get("/studies/{id}/results/pairs").body)
+  if pairs.at("pairs").items().count() != model_count * (model_count - 1) / 2 {
+    panic("a pair is missing")
+  }
 
   if exec.stop(server, :term, 10s) is not :exited(0) { panic("the server didn't stop cleanly") }
 }
