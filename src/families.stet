@@ -25,27 +25,54 @@ pub fn compare_all(models: [Model], design: Design) -> List<Pair> {
 }
 
 pub spec fn are_compared(pairs: [Pair], models: [Model], design: Design) -> Bool {
-  are_all_pairs(pairs.map(pair => (pair.a, pair.b)), models.size) and every pair in pairs {
-    compare(models[pair.a], models[pair.b], design) returns _
-      and pair.likeness == compare(models[pair.a], models[pair.b], design)
+  (every pair in pairs { pair.compares(models, design) })
+    and (every b in 0..models.size {
+      every a in 0..b { has_pair(pairs, a, b) }
+    })
+    and are_in_order(pairs)
+}
+
+pub spec fn Pair.compares(self, models: [Model], design: Design) -> Bool {
+  0 <= @a < @b < models.size
+    and compare(models[@a], models[@b], design) returns _
+    and @likeness == compare(models[@a], models[@b], design)
+}
+
+pub spec fn has_pair(pairs: [Pair], a: Int, b: Int) -> Bool {
+  any pair in pairs { pair.a == a and pair.b == b }
+}
+
+pub spec fn are_in_order(pairs: [Pair]) -> Bool {
+  every at in 1..pairs.size {
+    (pairs[at - 1].a, pairs[at - 1].b) < (pairs[at].a, pairs[at].b)
   }
 }
 
 fn positions_of_pairs(count: Size) -> List<(Int, Int)> {
-  claim are_all_pairs(result, count)
+  claim are_pairs_before(result, count, (count, count))
 
   var found = List<(Int, Int)>()
   for a in 0..count {
-    for b in a + 1..count { found.push((a, b)) }
+    invariant are_pairs_before(found, count, (a, a + 1))
+
+    for b in a + 1..count {
+      invariant are_pairs_before(found, count, (a, b))
+
+      found.push((a, b))
+    }
   }
 
   found
 }
 
-spec fn are_all_pairs(positions: [(Int, Int)], count: Int) -> Bool {
-  (every a: Int {
-    every b: Int { positions.has((a, b)) == (0 <= a < b < count) }
-  }) and every at in 1..positions.size { positions[at - 1] < positions[at] }
+spec fn are_pairs_before(positions: [(Int, Int)], count: Int, end: (Int, Int)) -> Bool {
+  (every (a, b) in positions { 0 <= a < b < count and (a, b) < end })
+    and (every b in 0..count {
+      every a in 0..b {
+        if (a, b) < end { positions.has((a, b)) }
+      }
+    })
+    and every at in 1..positions.size { positions[at - 1] < positions[at] }
 }
 
 // Returns the family of each of `count` models. Two are in one family if a chain of related pairs
@@ -87,6 +114,20 @@ pub spec fn keeps_related_together(labels: [Int], pairs: [Pair]) -> Bool {
     0 <= pair.a < pair.b < labels.size
       and if pair.likeness.related { labels[pair.a] == labels[pair.b] }
   }
+}
+
+// To keep the related pairs together is to keep each two related models together.
+pub proof fn pairs_stand_for_models(labels: [Int], pairs: [Pair], models: [Model], design: Design) {
+  require are_compared(pairs, models, design) and labels.size == models.size
+  claim keeps_related_together(labels, pairs) == every b in 0..models.size {
+    every a in 0..b {
+      if is_related(models[a], models[b], design) { labels[a] == labels[b] }
+    }
+  }
+}
+
+pub spec fn is_related(left: Model, right: Model, design: Design) -> Bool {
+  compare(left, right, design) returns _ and compare(left, right, design).related
 }
 
 // It has only links that every labeling has, if that keeps related models together.

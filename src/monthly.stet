@@ -152,3 +152,13 @@ pub spec fn is_by_block(months: [Amount?], length: Int, replaced: [Amount?]) -> 
     }
   }
 }
+
+pub proof fn same_gaps_leave_as_many(left: [Amount?], right: [Amount?]) {
+  require left.size == right.size
+  require every at, month in left { (month is none) == (right[at] is none) }
+  claim given(left).size == given(right).size
+
+  if not left.is_empty() {
+    same_gaps_leave_as_many(left[..left.size - 1], right[..left.size - 1])
+  }
+}

@@ -143,28 +143,74 @@ pub fn errors(design: Design, test: Series, observed: Series) -> Months {
 
 // Replaces each of a model's `errors` by the mean of those in its region and block of years.
 pub fn by_block(design: Design, block_years: BlockYears, errors: [Amount?]) -> Months {
+  spec months = design.test_period.months()
   require errors.size == design.regions.size * design.test_period.months()
+  claim result.size == errors.size and every region in 0..design.regions.size {
+    means = monthly.by_block(of_region(design, errors, region), 12 * block_years)
+    every at in 0..months { result[region * months + at] == means[at] }
+  }
+
+  claim every at, error in errors { (result[at] is none) == (error is none) }
+
+  regions = List.filled_by(design.regions.size, region => {
+    monthly.by_block(of_region(design, errors, region), 12 * block_years)
+  })
+
+  prove every region in regions { region.size == months }
+  replaced = joined(regions, design.test_period.months())
+  prove every at in 0..errors.size {
+    0 <= at / months < regions.size
+      and at == at / months * months + at % months
+      and replaced[at] == regions[at / months][at % months]
+      and errors[at] == of_region(design, errors, at / months)[at % months]
+  }
+
+  replaced
+}
+
+// One region after another.
+fn joined(regions: Series, length: Int) -> Months {
+  require regions.all(region => region.size == length)
+  claim result.size == regions.size * length and every region in 0..regions.size {
+    every at in 0..length { result[region * length + at] == regions[region][at] }
+  }
+
+  regions.flat_map(region => region)
+}
+
+fn of_region(design: Design, errors: [Amount?], region: Int) -> [Amount?] {
+  claim result.size == design.test_period.months()
 
   months = design.test_period.months()
-  List
-    .filled_by(design.regions.size, region => {
-      monthly.by_block(errors[region * months..(region + 1) * months], 12 * block_years)
-    })
-    .flat_map(region => region)
+  errors[region * months..(region + 1) * months]
 }
 
 // How far a model's values are from the observations before any baseline is taken out, for each
 // region and then each calendar month. It counts just the months that have one of its `errors`.
 pub fn raw_biases(design: Design, test: Series, observed: Series, errors: [Amount?]) -> Months {
-  months = design.test_period.months()
-  List
-    .filled_by(test.size, region => {
-      apart = monthly.minus(test[region], observed[region])
-      monthly.by_calendar_month(List.filled_by(months, at => {
-        if errors[region * months + at] is none { none } else { apart[at] }
-      }))
-    })
-    .flat_map(region => region)
+  claim result.size == 12 * test.size and every region in 0..test.size {
+    apart = raw_differences(test[region], observed[region], of_region(design, errors, region))
+    every month in 0..12 {
+      result[12 * region + month] == monthly.by_calendar_month(apart)[month]
+    }
+  }
+
+  regions = List.filled_by(test.size, region => {
+    apart = raw_differences(test[region], observed[region], of_region(design, errors, region))
+    monthly.by_calendar_month(apart)
+  })
+
+  joined(regions, 12)
+}
+
+fn raw_differences(test: [Amount?], observed: [Amount?], errors: [Amount?]) -> Months {
+  claim result.size == test.size and every at in 0..test.size {
+    result[at]?.units
+      == if errors[at] is none { none } else { difference(test[at]?.units, observed[at]?.units) }
+  }
+
+  apart = monthly.minus(test, observed)
+  List.filled_by(test.size, at => if errors[at] is none { none } else { apart[at] })
 }
 
 // How one region's anomalies differ from the observed ones.

@@ -55,14 +55,32 @@ pub fn rate(design: Design, models: [Model]) -> Weighing {
 
 // The positions of the models that aren't copies. A copy may have biases of its own.
 fn originals(models: [Model]) -> List<Int> {
+  claim are_originals(result, models, models.size)
   claim identical(result.map(at => models[at]), firsts(models))
 
   var kept = List<Int>()
   for at, model in models {
+    invariant are_originals(kept, models, at)
+    invariant identical(kept.map(each => models[each]), firsts(models[..at]))
+
     if not models[..at].any(earlier => earlier.errors == model.errors) { kept.push(at) }
   }
 
   kept
+}
+
+// In order, they're the first model with each set of errors, among those before `end`.
+spec fn are_originals(kept: [Int], models: [Model], end: Int) -> Bool {
+  0 <= end <= models.size
+    and (every at in kept { 0 <= at < end and not is_copy(models, at) })
+    and (every b in 0..kept.size {
+      every a in 0..b { kept[a] < kept[b] }
+    })
+    and every at in 0..end {
+      any original in kept {
+        original <= at and models[original].errors == models[at].errors
+      }
+    }
 }
 
 pub spec fn is_copy(models: [Model], at: Int) -> Bool {
@@ -116,8 +134,12 @@ fn rate_distinct(design: Design, models: [Model]) -> Weighing {
 
 // The errors that a model's skill comes from. A block's mean has little of the weather left in it.
 fn scored(design: Design, errors: Frozen<Months>) -> Frozen<Months> {
+  claim monthly.given(result).size == monthly.given(errors).size
+
   climate = design.climate else return errors
-  Frozen.of(series.by_block(design, climate.block_years, errors))
+  replaced = series.by_block(design, climate.block_years, errors)
+  proof monthly.same_gaps_leave_as_many(errors, replaced)
+  Frozen.of(replaced)
 }
 
 // The error that's published comes from just the months that have one.

@@ -58,6 +58,11 @@ pub proof fn a_family_gains_nothing(design: Design, models: [Model], only_best: 
     family = together.ratings.map(rating => rating.family)
     apart = alone.ratings.map(rating => rating.family)
     labels = best.map(at => family[at])
+    families.pairs_stand_for_models(family, families.compare_all(models, design), models, design)
+    prove every b in 0..best.size {
+      every a in 0..b { not families.is_related(only_best[a], only_best[b], design) }
+    }
+
     prove families.keeps_related_together(labels, families.compare_all(only_best, design))
     prove every b in 0..apart.size {
       every a in 0..b { apart[a] != apart[b] }
@@ -83,7 +88,9 @@ proof fn rated_without_copies(design: Design, models: [Model]) {
   require not models.is_empty() and has_no_copies(models)
   claim if rate(design, models) returns weighing {
     family = families.group(models.size, families.compare_all(models, design))
-    weighing.ratings.map(rating => rating.family) == family
+    families.compare_all(models, design) returns _
+      and families.group(models.size, families.compare_all(models, design)) returns _
+      and weighing.ratings.map(rating => rating.family) == family
       and weighing.ratings.map(rating => rating.weight)
         == shares.by_family(skills_of(design, models), family)
   }
