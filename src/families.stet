@@ -79,18 +79,7 @@ spec fn are_pairs_before(positions: [(Int, Int)], count: Int, end: (Int, Int)) -
 // links them. Families are numbered from 1, in the order of their first members.
 pub fn group(count: Size, pairs: [Pair]) -> List<Int> {
   require pairs.all(pair => 0 <= pair.a < pair.b < count)
-  claim result.size == count and keeps_related_together(result, pairs)
-
-  // No way of labeling the models that keeps related ones together splits a family.
-  claim every labels: List<Int> {
-    if labels.size == count and keeps_related_together(labels, pairs) {
-      every a in 0..count {
-        every b in 0..count {
-          if result[a] == result[b] { labels[a] == labels[b] }
-        }
-      }
-    }
-  }
+  claim result.size == count and are_chains(result, pairs)
 
   var linked = graph.UnionFind.new()
   for at, pair in pairs {
@@ -107,6 +96,19 @@ pub fn group(count: Size, pairs: [Pair]) -> List<Int> {
   }
 
   numbered(linked.labels(count))
+}
+
+// The families keep related models together, and no way of labeling them that does splits a family.
+pub spec fn are_chains(family: [Int], pairs: [Pair]) -> Bool {
+  keeps_related_together(family, pairs) and every labels: List<Int> {
+    if labels.size == family.size and keeps_related_together(labels, pairs) {
+      every a in 0..family.size {
+        every b in 0..family.size {
+          if family[a] == family[b] { labels[a] == labels[b] }
+        }
+      }
+    }
+  }
 }
 
 pub spec fn keeps_related_together(labels: [Int], pairs: [Pair]) -> Bool {

@@ -67,6 +67,9 @@ pub fn assess(design: Design, measured: [Measured]) -> Findings {
       and result.outcome[at].rating == weighed.ratings[at]
   }
 
+  claim weights.pairs_each_two_originals(result.outcome.map(model => model.rating), result.pairs)
+  claim weights.families_are_chains(result.outcome.map(model => model.rating), result.pairs)
+
   Weighing { ratings, pairs } = weights.rate(design, measured.map(each => each.model))
   outcome = List.filled_by(measured.size, at => Assessed {
     submission: measured[at].submission,
@@ -74,6 +77,7 @@ pub fn assess(design: Design, measured: [Measured]) -> Findings {
     changes: measured[at].changes,
   })
 
+  prove outcome.map(model => model.rating) == ratings
   Findings { outcome, pairs }
 }
 

@@ -38,6 +38,18 @@ pub fn rate(design: Design, models: [Model]) -> Weighing {
   }
 
   claim every at, model in models { result.ratings[at].is_about(design, model.errors) }
+  claim every at, rating in result.ratings {
+    match rating.copy_of {
+      some(original) => 0 <= original < at
+        and not is_copy(models, original)
+        and models[original].errors == models[at].errors
+      none => not is_copy(models, at)
+    }
+  }
+
+  claim every pair in result.pairs { pair.compares(models, design) }
+  claim pairs_each_two_originals(result.ratings, result.pairs)
+  claim families_are_chains(result.ratings, result.pairs)
 
   kept = originals(models)
   distinct = kept.map(at => models[at])
@@ -50,7 +62,40 @@ pub fn rate(design: Design, models: [Model]) -> Weighing {
   })
 
   pairs = weighing.pairs.map(pair => Pair { ..pair, a: kept[pair.a], b: kept[pair.b] })
+  proof copies_rejoin(kept, weighing, ratings, pairs)
   Weighing { ratings, pairs }
+}
+
+// There's one pair for each two models that aren't copies, in order, and no other.
+pub spec fn pairs_each_two_originals(ratings: [Rating], pairs: [Pair]) -> Bool {
+  families.are_in_order(pairs) and every b in 0..ratings.size {
+    every a in 0..b {
+      families.has_pair(pairs, a, b) == (ratings[a].copy_of is none and ratings[b].copy_of is none)
+    }
+  }
+}
+
+// The families keep each related pair together, and each copy with its original. No other way of
+// labeling the models does that and splits a family.
+pub spec fn families_are_chains(ratings: [Rating], pairs: [Pair]) -> Bool {
+  keeps_kin_together(ratings.map(rating => rating.family), ratings, pairs)
+    and every labels: List<Int> {
+      if keeps_kin_together(labels, ratings, pairs) {
+        every a in 0..ratings.size {
+          every b in 0..ratings.size {
+            if ratings[a].family == ratings[b].family { labels[a] == labels[b] }
+          }
+        }
+      }
+    }
+}
+
+spec fn keeps_kin_together(labels: [Int], ratings: [Rating], pairs: [Pair]) -> Bool {
+  labels.size == ratings.size
+    and families.keeps_related_together(labels, pairs)
+    and every at, rating in ratings {
+      if rating.copy_of is some(original) { 0 <= original < at and labels[at] == labels[original] }
+    }
 }
 
 // The positions of the models that aren't copies. A copy may have biases of its own.
@@ -134,6 +179,11 @@ fn rate_distinct(design: Design, models: [Model]) -> Weighing {
 
 // The errors that a model's skill comes from. A block's mean has little of the weather left in it.
 fn scored(design: Design, errors: Frozen<Months>) -> Frozen<Months> {
+  claim match design.climate {
+    some(climate) => result.value == series.by_block(design, climate.block_years, errors)
+    none => result == errors
+  }
+
   claim monthly.given(result).size == monthly.given(errors).size
 
   climate = design.climate else return errors

@@ -1,4 +1,4 @@
-// Proofs that neither a copy nor a family of near copies gains any weight.
+// Proofs that neither a copy nor a family of near copies gains any weight, and about who is in one.
 part of weights
 
 // A copy gets no weight and changes nobody else's weight or family, whatever its biases, and
@@ -107,4 +107,46 @@ proof fn copy_is_dropped(earlier: [Model], model: Model, later: [Model]) {
   claim firsts(earlier + [model] + later) == firsts(earlier + later)
 
   if not later.is_empty() { copy_is_dropped(earlier, model, later[..later.size - 1]) }
+}
+
+// The pairs and families of the models that were kept are those of all, once the copies are back.
+proof fn copies_rejoin(kept: [Int], distinct: Weighing, ratings: [Rating], pairs: [Pair]) {
+  require distinct.ratings.size == kept.size and pairs.size == distinct.pairs.size
+  require every place, at in kept {
+    0 <= at < ratings.size
+      and ratings[at].copy_of is none
+      and ratings[at].family == distinct.ratings[place].family
+  }
+
+  require every b in 0..kept.size {
+    every a in 0..b {
+      kept[a] < kept[b] and families.has_pair(distinct.pairs, a, b)
+    }
+  }
+
+  require every at, rating in ratings {
+    kept.has(rating.copy_of else at)
+      and if rating.copy_of is some(original) {
+        0 <= original < at and rating.family == ratings[original].family
+      }
+  }
+
+  require families.are_in_order(distinct.pairs) and every at, pair in distinct.pairs {
+    0 <= pair.a < pair.b < kept.size
+      and pairs[at] == Pair { ..pair, a: kept[pair.a], b: kept[pair.b] }
+  }
+
+  require families.are_chains(distinct.ratings.map(rating => rating.family), distinct.pairs)
+  claim pairs_each_two_originals(ratings, pairs)
+  claim families_are_chains(ratings, pairs)
+
+  prove every b in 0..kept.size {
+    every a in 0..b { families.has_pair(pairs, kept[a], kept[b]) }
+  }
+
+  prove every labels: List<Int> {
+    if keeps_kin_together(labels, ratings, pairs) {
+      families.keeps_related_together(kept.map(at => labels[at]), distinct.pairs)
+    }
+  }
 }
