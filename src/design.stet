@@ -68,3 +68,7 @@ pub data Design {
     "must have its climate's block_years at most half of the test period's years"
 
 pub Design is Json { writes_null = true }
+
+pub spec fn Design.is_without_climate(self, other: Design) -> Bool {
+  self == Design { ..other, climate: none }
+}

@@ -274,3 +274,24 @@ pub proof fn a_gap_is_skipped(left: [Amount?], right: [Amount?], gap: Size) {
     in_both(left, right, end + 1) == in_both(left.without(gap), right.without(gap), end)
   }
 }
+
+// Two models that are related with no climate are related with any, whatever their biases are then.
+pub proof fn a_climate_only_adds(
+  design: Design,
+  with_climate: Design,
+  one: (Model, Model),
+  other: (Model, Model),
+) {
+  require design.is_without_climate(with_climate)
+  require one.0.errors == other.0.errors and one.1.errors == other.1.errors
+  claim if compare(one.0, one.1, design) returns before
+      and compare(other.0, other.1, with_climate) returns after {
+    if before.related { after.related }
+  }
+
+  (left, right) = (one.0.errors, one.1.errors)
+  if left.size == right.size == design.regions.size * design.test_period.months() {
+    series.gaps_ignore_climate(design, with_climate, left, right)
+    series.gaps_ignore_climate(design, with_climate, right, left)
+  }
+}

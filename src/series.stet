@@ -343,3 +343,21 @@ fn within(months: [Amount?], whole: Years, part: Years) -> [Amount?] {
 fn months_needed(design: Design, period: Years) -> Int {
   (period.months() * design.min_coverage_percent).ceil_div(100)
 }
+
+pub proof fn errors_ignore_climate(design: Design, other: Design, test: Series, observed: Series) {
+  require design.is_without_climate(other)
+  require fits(design, design.test_period, test) and fits(design, design.test_period, observed)
+  claim if errors(design, test, observed) returns one
+      and errors(other, test, observed) returns two {
+    one == two
+  }
+}
+
+pub proof fn gaps_ignore_climate(design: Design, other: Design, left: [Amount?], right: [Amount?]) {
+  require design.is_without_climate(other)
+  require left.size == right.size == design.regions.size * design.test_period.months()
+  claim if with_gaps_of(design, left, right) returns one
+      and with_gaps_of(other, left, right) returns two {
+    one == two
+  }
+}

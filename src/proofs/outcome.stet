@@ -62,3 +62,43 @@ pub proof fn a_copy_gains_nothing(
   prove all == rest[..repeat] + [all[repeat]] + rest[repeat..]
   weights.a_copy_gains_nothing(design, rest, all, original, repeat)
 }
+
+// Two submissions that are one family in a study with no climate still are if it's given one.
+pub proof fn a_climate_parts_nobody(
+  design: Design,
+  with_climate: Design,
+  observed: Series,
+  sealed: [Projection],
+  measured: [Measured],
+  other_measured: [Measured],
+) {
+  require design.is_without_climate(with_climate)
+  require series.fits(design, design.test_period, observed)
+  require every model in sealed { series.fits(design, design.test_period, model.test) }
+  require are_measured(design, observed, sealed, measured)
+  require are_measured(with_climate, observed, sealed, other_measured)
+
+  claim if assess(design, measured) returns before
+      and assess(with_climate, other_measured) returns after {
+    every a in 0..sealed.size {
+      every b in 0..sealed.size {
+        if before.outcome[a].rating.family == before.outcome[b].rating.family {
+          after.outcome[a].rating.family == after.outcome[b].rating.family
+        }
+      }
+    }
+  }
+
+  prove every at, model in sealed {
+    measured[at].model.errors == other_measured[at].model.errors
+  } by {
+    series.errors_ignore_climate(design, with_climate, model.test, observed)
+  }
+
+  weights.a_climate_parts_nobody(
+    design,
+    with_climate,
+    measured.map(each => each.model),
+    other_measured.map(each => each.model),
+  )
+}

@@ -150,3 +150,44 @@ proof fn copies_rejoin(kept: [Int], distinct: Weighing, ratings: [Rating], pairs
     }
   }
 }
+
+// Whatever their biases, models that are one family with no climate are one with any.
+pub proof fn a_climate_parts_nobody(
+  design: Design,
+  with_climate: Design,
+  models: [Model],
+  others: [Model],
+) {
+  require design.is_without_climate(with_climate)
+  require models.size == others.size
+    and every at, model in models { model.errors == others[at].errors }
+
+  claim if rate(design, models) returns before and rate(with_climate, others) returns after {
+    every a in 0..models.size {
+      every b in 0..models.size {
+        if before.ratings[a].family == before.ratings[b].family {
+          after.ratings[a].family == after.ratings[b].family
+        }
+      }
+    }
+  }
+
+  if rate(design, models) returns before and rate(with_climate, others) returns after {
+    labels = after.ratings.map(rating => rating.family)
+    prove every at in 0..models.size { before.ratings[at].copy_of == after.ratings[at].copy_of }
+    prove every pair in before.pairs { families.has_pair(after.pairs, pair.a, pair.b) }
+
+    prove every pair in before.pairs {
+      if pair.likeness.related { labels[pair.a] == labels[pair.b] }
+    } by {
+      families.a_climate_only_adds(
+        design,
+        with_climate,
+        (models[pair.a], models[pair.b]),
+        (others[pair.a], others[pair.b]),
+      )
+    }
+
+    prove keeps_kin_together(labels, before.ratings, before.pairs)
+  }
+}
