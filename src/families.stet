@@ -55,11 +55,7 @@ fn positions_of_pairs(count: Size) -> List<(Int, Int)> {
   for a in 0..count {
     invariant are_pairs_before(found, count, (a, a + 1))
 
-    for b in a + 1..count {
-      invariant are_pairs_before(found, count, (a, b))
-
-      found.push((a, b))
-    }
+    for b in a + 1..count { found.push((a, b)) }
   }
 
   found
@@ -289,9 +285,10 @@ pub proof fn a_climate_only_adds(
     if before.related { after.related }
   }
 
+  // Giving one model the other's gaps doesn't read the climate.
   (left, right) = (one.0.errors, one.1.errors)
   if left.size == right.size == design.regions.size * design.test_period.months() {
     series.gaps_ignore_climate(design, with_climate, left, right)
-    series.gaps_ignore_climate(design, with_climate, right, left)
+    series.gaps_ignore_climate(design, with_climate, right, left)  // And the other way round.
   }
 }

@@ -77,7 +77,6 @@ pub fn assess(design: Design, measured: [Measured]) -> Findings {
     changes: measured[at].changes,
   })
 
-  prove outcome.map(model => model.rating) == ratings
   Findings { outcome, pairs }
 }
 

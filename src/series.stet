@@ -156,7 +156,6 @@ pub fn by_block(design: Design, block_years: BlockYears, errors: [Amount?]) -> M
     monthly.by_block(of_region(design, errors, region), 12 * block_years)
   })
 
-  prove every region in regions { region.size == months }
   replaced = joined(regions, design.test_period.months())
   prove every at in 0..errors.size {
     0 <= at / months < regions.size

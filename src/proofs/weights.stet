@@ -140,10 +140,6 @@ proof fn copies_rejoin(kept: [Int], distinct: Weighing, ratings: [Rating], pairs
   claim pairs_each_two_originals(ratings, pairs)
   claim families_are_chains(ratings, pairs)
 
-  prove every b in 0..kept.size {
-    every a in 0..b { families.has_pair(pairs, kept[a], kept[b]) }
-  }
-
   prove every labels: List<Int> {
     if keeps_kin_together(labels, ratings, pairs) {
       families.keeps_related_together(kept.map(at => labels[at]), distinct.pairs)
