@@ -1,7 +1,14 @@
 # Notes
 
 ## Open questions
-None.
+- Do the pairs tell too much for rule 5? A center that seals a model with a huge error in one month
+  can read from its pairs, after closing, roughly what each other model's error was in that month, and
+  likewise for a bias. Its 20 submissions give some 20 such numbers for each model, which is little of
+  a real study but most of a very small one. For now that counts as gaming, which the method needn't
+  withstand (see below).
+- Should errors that never vary show a correlation? The test for families treats two such models as
+  alike, and one as unlike any other. Their pair shows null, and not 1 or 0, so it can be `related`
+  with no correlation to show for it.
 
 ## Rules that must always hold
 Each holds with a design's `climate` or without, and of the pairs as of the other results.

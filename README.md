@@ -47,6 +47,53 @@ curl -s $study/results/without/1; echo
 A gets a weight of 0.615, its copy 0 and B 0.385. The range runs from 2.455 to 4.5 K, and without A's
 family its median rises by 2.045.
 
+## Comparing climates
+
+**Give the design a `climate` when the models are free runs,** each with weather of its own. That
+weather swamps the monthly errors, so without one, relatives look unrelated, and a model with no
+weather looks best. With one, skill comes from the mean errors of blocks of years, and models are also
+related by their regional and seasonal biases. Choose blocks that are long enough to average the
+weather out, such as `"climate": {"block_years": 10, "bias_correlation": 0.9}`.
+
+**Biases tell relatives apart only where there are several regions, and centers send raw values,** not
+anomalies or bias-corrected ones. The observations have to be raw too, or every model's bias is mostly
+the climate itself, and they all look related.
+
+This goes on from the study above. Each value is a number for its region plus one for its year.
+
+```sh
+series() {
+  for region in x:$1 y:$2 z:$3; do
+    values=$(for year in $4; do yes $((${region#*:} + year)) | head -12; done | paste -sd, -)
+    echo "\"${region%:*}\":[$values]"
+  done | paste -sd, -
+}
+
+study=$url/studies/$(as $cora $url/studies --json '{
+  "title": "Three regions", "unit": "K", "regions": ["x", "y", "z"], "half_skill_error": 1,
+  "climate": {"block_years": 2},
+  "test_period": {"first": 2000, "last": 2003}, "baseline": {"first": 2000, "last": 2001},
+  "future_period": {"first": 2050, "last": 2050}, "windows": [{"first": 2050, "last": 2050}]
+}' | field id)
+as $cora $study/centers --json '{"name": "ann"}'
+as $cora -X PUT $study/observations --json "{\"test\":{$(series 0 0 0 '0 0 0 0')}}"
+
+seal() { as $ann $study/submissions --json \
+  "{\"model\":\"$1\", \"test\":{$(series $2 "$3")}, \"future\":{$(series $2 3)}}"; }
+seal P '1 2 3' '1 -1 1 -1'
+seal Q '1 2 4' '-1 1 2 0'
+seal R '3 1 2' '0 0 1 1'
+
+as $cora -X POST $study/close
+sleep 1
+curl -s $study/results; echo
+curl -s $study/results/pairs; echo
+```
+
+P and Q are one family, with weights of 0.36 and 0.24, and R gets 0.4. The first pair says why:
+
+    {"a": "…", "b": "…", "error_correlation": 0.000, "bias_correlation": 0.982, "related": true}
+
 ## Routes
 
 | Route | Who | What |
@@ -62,6 +109,7 @@ family its median rises by 2.045.
 | `POST /studies/:id/close` | coordinator | Fixes the inputs, and starts the weighing |
 | `GET /studies/:id/results` | anyone | Models, families and ranges. Until they're ready, 409 `open` or `weighing` |
 | `GET /studies/:id/results/without/:family` | anyone | The ranges without that family, and each one's `shift` |
+| `GET /studies/:id/results/pairs` | anyone | For each two submissions that aren't copies, their correlations and whether they're `related`. A correlation is null if there's none, as of biases in a study with no `climate` |
 
 Periods are whole years. A series is a list with one entry for each month of its period, from
 January: a number within ±1,000,000 with at most three decimals, or `null` if the month is missing.
@@ -84,12 +132,16 @@ to warm by 0.06 K less. A coverage of 100 rules that out.
 2. **Errors.** A model's errors are its differences from the observations, over the test months that
    both have, in all regions together. For this, both baseline means come from just the months that
    both have. Its `error` is their root mean square, and its skill is
-   1 / (1 + (error / `half_skill_error`)²).
-3. **Copies.** A submission with just the same errors as an earlier one gets no weight.
-4. **Families.** Models whose errors correlate by `family_correlation` (0.9 by default) or more are
-   one family, and so are chains of them. Two models are compared as if each had the other's gaps
-   too. A family is weighed by its best member's skill, and its members share that weight by skill.
-   The weights add up to 1.
+   1 / (1 + (error / `half_skill_error`)²). With a `climate`, the test period is cut into blocks of
+   `block_years` from its first year, and the last may be shorter. For `error`, each month's is then
+   replaced by the mean of those in its region and block.
+3. **Copies.** A submission with just the same monthly errors as an earlier one gets no weight.
+4. **Families.** Two models are related if their monthly errors correlate by `family_correlation`
+   (0.9 by default) or more. For that, they're compared as if each had the other's gaps too. With a
+   `climate`, they're also related if their biases correlate by `bias_correlation` (0.9 by default) or
+   more. A model has a bias for each region and calendar month, which is the mean of its value less
+   the observation. Families are the chains of related pairs, of either kind. A family is weighed by
+   its best member's skill, and its members share that weight by skill. The weights add up to 1.
 5. **Ranges.** For each region and window, a range has the weighted 5th, 50th and 95th percentiles
    and mean of the models' changes from the baseline, and lists the submissions in it. One with under
    `min_coverage_percent` of the window's months is left out of that range.
@@ -97,41 +149,43 @@ to warm by 0.06 K less. A coverage of 100 rules that out.
 ## What's proved, and what's tested
 
 The numbers are those of the rules in NOTES.md. Proofs cover calls that return, and trust Stet's store.
+They hold for every design, with a `climate` or without.
 
 1. **Copies.** Proved: a submission with an earlier one's test series gets no weight and changes
-   nobody else's, whatever else is sealed. Only tested: that it moves no range, and that submissions
-   are weighed in the order of sealing.
+   nobody else's, whatever else is sealed. Only tested: that it moves no range and no pair, and that
+   submissions are weighed in the order of sealing.
 2. **The test period.** Proved: with the same design, observations and test series, every model gets
-   the same error, family and weight, whatever the futures.
+   the same error, family and weight, and the pairs are the same, whatever the futures.
 3. **Missing months.** Proved: a null is accepted as a gap, and stays one when a baseline or the
-   observations are subtracted. Baseline means, errors' sizes, correlations and changes count only the
-   months that are given. A window has a change just when it has `min_coverage_percent` of its months.
-   No route or job stores a new submission with less than that share of the baseline in a region, and
-   the check for that passes every other. Only tested: the last step of an error's size or a
-   correlation, which is in floats; refusing a series with too few of the test period's months; how
-   far the gaps that are allowed move a change; and that no gaps give a right model an error, or part
-   a model from itself or a near copy.
-4. **Ranges.** Proved of what both results routes return: there's one range for each region and
+   observations are subtracted. Baseline means, blocks' means, biases, errors' sizes, correlations and
+   changes count only the months that are given, and a month with no error gets none from its block. A
+   window has a change just when it has `min_coverage_percent` of its months. No route or job stores a
+   new submission with less than that share of the baseline in a region, and the check for that passes
+   every other. Only tested: the last step of an error's size or a correlation, which is in floats;
+   refusing a series with too few of the test period's months; how far the gaps that are allowed move
+   a change; and that no gaps give a right model an error, or part a model from itself or a near copy.
+4. **Ranges.** Proved of what both routes with ranges return: there's one range for each region and
    window. It lists exactly the saved outcome's submissions that have a weight and a change there and
    aren't in the family left out, and its percentiles and mean are theirs. Only tested: the shifts, the
    list of families, and writing it all as JSON.
-5. **Secrecy.** Proved: a stored series is read only for its owner, or by the weighing. Other values in
-   someone else's series would change no reply or refusal of the GET routes for observations,
-   submissions, receipts and saved results, nor whether a submission is accepted. That trusts each
-   handler to pass on its real caller. That the weighing reads only closed studies is checked on every
-   call. Only tested: who sees receipts, and the other routes, by comparing two worlds with different
-   series or observations, before and after closing. Timing isn't checked. The results are meant to
-   depend on the series, and do tell something about them.
+5. **Secrecy.** Proved: a stored series is read only for its owner, or by the weighing. Other values
+   in someone else's series would change no reply or refusal of the GET routes for observations,
+   submissions, receipts, saved results and pairs, nor whether a submission is accepted. That trusts
+   each handler to pass on its real caller. That the weighing reads only closed studies is checked on
+   every call. Only tested: who sees receipts, and the other routes, by comparing two worlds with
+   different series or observations, before and after closing. Timing isn't checked. The results and
+   pairs are meant to depend on the series, and do tell something about them (see NOTES.md).
 6. **Sealing.** Proved: an accepted submission has just the values that were sent, and the stored one
    is what's measured. No route or job changes a design, edits a sealed series, seals or withdraws for
-   another center, or changes a closed study's inputs. Checked at every change: a coordinator isn't one
-   of their own centers, and a study's outcome is saved once, with exactly its submissions. Only
-   tested: that the routes store what they accept, and that the job hands on the study's own
-   observations and design, and saves what it worked out.
+   another center, or changes a closed study's inputs. Checked at every change: a coordinator isn't
+   one of their own centers, and a study's outcome is saved once, with exactly its submissions and
+   together with its pairs, which never change either. Only tested: that the routes store what they
+   accept, and that the job hands on the study's own observations and design, and saves what it worked
+   out.
 7. **Families.** Proved, of the models that aren't copies: a family weighs exactly what its best member
    would if only each family's best had been sealed, and the weights add up to 1. Families are just
-   the chains of pairs that pass the test against the design's `family_correlation`, and skills follow
-   the formula with its `half_skill_error`. Only tested: that test, which is in floats; how members
+   the chains of pairs that pass the test of being related, and skills follow the formula with the
+   design's `half_skill_error` and blocks. Only tested: that test, which is in floats; how members
    share their family's weight; and shrinking one family to its best while the others stay whole.
    Nothing limits copies that are blurred enough to fail that test, or what many near copies take from
    the rest of their own family (see NOTES.md).
@@ -140,7 +194,15 @@ The numbers are those of the rules in NOTES.md. Proofs cover calls that return, 
    just the values that were sent. Only tested: that the routes store what they accept, and which
    value a refusal names.
 9. **Refusals.** Only tested: a refused series leaves the receipts and observations as they were.
-10. **Old studies.** Only tested, on one open and one published study that an earlier version stored.
+10. **Old studies.** Only tested, on one open and one published study from each of two earlier
+    versions.
+11. **Pairs.** Proved: the weighing gives one pair for each two submissions that aren't copies, in
+    order, and its families are exactly the chains of the related ones, with each copy in its
+    original's. The route returns just the saved pairs, under their submissions' ids. Only tested: the
+    correlations that a pair shows, that the job saves what it worked out, and writing it as JSON.
+12. **Giving a climate.** Proved: with the same observations and submissions, two models that are one
+    family with no `climate` are one with any. Only tested: that it finds code bases through the
+    weather, on made-up runs.
 
 Drawn studies, with every setting varied, are compared with a plain version in floats, both directly
 and through the server's JSON. Also only tested: quotas, races with closing, crashes and disk faults,
