@@ -179,6 +179,7 @@ fn joined(regions: Series, length: Int) -> Months {
 
 fn of_region(design: Design, errors: [Amount?], region: Int) -> [Amount?] {
   claim result.size == design.test_period.months()
+    and every at, error in result { error == errors[region * design.test_period.months() + at] }
 
   months = design.test_period.months()
   errors[region * months..(region + 1) * months]
