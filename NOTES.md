@@ -1,14 +1,13 @@
 # Notes
 
 ## Open questions
-- Do the pairs tell too much for rule 5? A center that seals a model with a huge error in one month
-  can read from its pairs, after closing, roughly what each other model's error was in that month, and
-  likewise for a bias. Its 20 submissions give some 20 such numbers for each model, which is little of
-  a real study but most of a very small one. For now that counts as gaming, which the method needn't
-  withstand (see below).
-- Should errors that never vary show a correlation? The test for families treats two such models as
-  alike, and one as unlike any other. Their pair shows null, and not 1 or 0, so it can be `related`
-  with no correlation to show for it.
+- Should `repeats` ever look past the reader's own submissions? The ticket asks for the earliest in
+  the study, wherever a receipt is shown, but that breaks rule 5. A center could seal a guess, learn
+  that it's another's series, and withdraw it unseen. The coordinator would learn which series are
+  equal while still free to replace the observations. So a receipt names only its own center's
+  submissions, and the coordinator always sees null. That goes on after closing, since the results
+  call a series a copy without telling whether it's exactly the same. The cost is that a center isn't
+  warned when it repeats another center's series.
 
 ## Rules that must always hold
 Each holds with a design's `climate` or without, and of the pairs as of the other results.
@@ -30,6 +29,8 @@ Each holds with a design's `climate` or without, and of the pairs as of the othe
 11. The published families are exactly the chains of the published related pairs, with each copy in
     its original's family.
 12. Giving `climate` never parts two models that would be one family without it.
+13. In a closed study, a submission whose receipt names another in `repeats` has no weight.
+14. `repeats` only warns. It changes no weight, family, pair or range.
 
 ## Other rules
 - A design has up to 60 regions and 10 windows, and asks for at most 200,000 values in a submission.
@@ -51,11 +52,19 @@ Each holds with a design's `climate` or without, and of the pairs as of the othe
   account, which is why centers' names are public.
 - Centers are invited and named in public, so the method needn't withstand one that games it, as with
   noisy copies, many near copies, or blends that chain two families into one.
+- Decided: the pairs stay as they are, and don't break rule 5. A center that seals a model with a huge
+  error in one month can read from its pairs, after closing, roughly what each other model's error was
+  in that month, and likewise for a bias. Its 20 submissions give some 20 such numbers for each model.
+  That counts as gaming.
 - Series stay private after closing. Outsiders can recompute the ranges, but not the weights.
 - Observations can be replaced until closing. Closing needs them and one submission, and has no
   deadline.
 - A center can't have two submissions with one model name. To correct one, it withdraws it and seals
   again, which puts it last in the order of sealing.
+- A receipt's `repeats` is the earliest of its center's submissions in the study that was sealed
+  before it, hasn't been withdrawn, and has the same test series. The coordinator sees null.
+- A seal that's retried with the same `idempotency-key` gets its first reply, with `repeats` as it was
+  then.
 - A calendar month has a baseline mean only if it's given in at least half of the baseline's years.
   Otherwise that month counts as missing in every year of the series.
 - When two series are compared and no baseline year has a calendar month in both, all the test years
@@ -65,8 +74,9 @@ Each holds with a design's `climate` or without, and of the pairs as of the othe
 - `sparse_baseline` names the first region that falls short, and the months needed, rounded up. A
   thinner baseline that an earlier version accepted is still weighed, but couldn't be sealed again.
 - Regions count alike, month for month, whatever their area. A model has one weight for all of them.
-- Errors that never vary in the months that two models share have no correlation, so their pair shows
-  null. Their errors then relate the two only if that's so of both.
+- Decided: errors that never vary in the months that two models share have no correlation, so their
+  pair shows null. Their errors then relate the two only if that's so of both, so a pair can be
+  `related` with no correlation to show for it.
 - A bias comes from the values as they were sent, in just the test years in which its month has an
   error. With no such year it's missing. Two models are compared over the biases that both have. If
   either's never vary there, they have no bias correlation, and their biases don't relate them.
