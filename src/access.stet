@@ -6,6 +6,7 @@ import error
 import server/http { SignedIn }
 import server/private_rows { Private }
 import server/saved_state { Tx }
+import ./repeats { SealedTest }
 import ./series { Projection, Series }
 import ./state { Party, Receipt, State, Study }
 
@@ -39,6 +40,20 @@ pub fn receipts(state: State, caller: SignedIn<Text>, id: Str) -> List<(Text, Re
   state.receipts.all().under(id).to_list().filter_map((((_, submission), receipt)) => {
     if is_coordinator or receipt.center.id == caller.id { (submission, receipt) } else { none }
   })
+}
+
+// The caller's test series in a study, in the order of sealing. Repeats are looked for in just
+// these, even after closing, since a match with someone else's would tell the caller about that
+// series.
+pub fn own_tests(state: State, caller: SignedIn<Text>, id: Str) -> List<SealedTest> {
+  var own = List<SealedTest>()
+  for (key, receipt) in state.receipts.all().under(id).to_list() {
+    if receipt.center.id != caller.id { continue }
+    stored = state.projections.get(key) else panic("a receipt has a projection")
+    own.push(SealedTest { submission: key.1, test: read_own(caller, stored).test })
+  }
+
+  own
 }
 
 pub fn check_sealed_by_caller(state: State, tx: Tx, id: Str, submission: Str) {

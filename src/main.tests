@@ -565,11 +565,7 @@ fn empty_study(design: Design) -> (TestClient, TestClient, Text) {
 fn study_without_b(design: Design) -> (TestClient, TestClient, Text) {
   (cora, ann, study) = empty_study(design)
   _ = observe(cora, study, yearly([0, 1]))
-  test = yearly([0]) + List.filled_by(12, at => some(Amount.units(2_000 * (1 - at % 2))))
-  for model in ["A", "A-copy"] {
-    _ = ann.post("{study}/submissions", submission_body(model, test, with_gaps(yearly([3]), [11])))
-  }
-
+  for model in ["A", "A-copy"] { _ = seal_projection(ann, study, design, model, series_a()) }
   (cora, ann, study)
 }
 
@@ -943,6 +939,145 @@ test "a gap counts in no block, bias or correlation" with scenarios {
     expect of_models(study, "months_compared")[1] == "135"
     expect pairs_of(study)
       == ["P Q -0.099 0.984 true", "P R 0.000 -0.500 false", "Q R 0.395 -0.375 false"]
+  })
+}
+
+// README.md's A and B.
+fn series_a() -> Projection {
+  test = yearly([0]) + List.filled_by(12, at => some(Amount.units(2_000 * (1 - at % 2))))
+  Projection { test: [test], future: [with_gaps(yearly([3]), [11])] }
+}
+
+fn series_b() -> Projection { Projection { test: [yearly([0, 3])], future: [yearly([6])] } }
+
+fn seal_arctic(center: TestClient, study: Str, model: Str, sent: Projection) -> Reply {
+  seal_projection(center, study, bounded_design(), model, sent)
+}
+
+fn repeats_in(receipt: Reply) -> Text? { json.decode<Text?>(receipt.json_at("repeats")) }
+
+fn listed_repeats(reader: TestClient, study: Str) -> List<Text> {
+  column(reader.get("{study}/submissions"), "submissions", "repeats")
+}
+
+fn weights_at_closing(cora: TestClient, study: Str) -> List<Text> {
+  expect close(cora, study).status() == 202
+  column(await_results(study), "models", "weight")
+}
+
+test "a receipt names the submission that it repeats, also after a restart and after closing"
+    with scenarios {
+  with_server(() => {
+    (cora, ann, study) = empty_study(bounded_design())
+    _ = observe(cora, study, yearly([0, 1]))
+    first = seal_arctic(ann, study, "A", series_a())
+    a = first.text_at("id")
+    expect repeats_in(first) is none
+    expect repeats_in(seal_arctic(ann, study, "A-copy", series_a())) == some(a)
+    expect repeats_in(seal_arctic(ann, study, "B", series_b())) is none
+    expect listed_repeats(ann, study) == ["null", a, "null"]
+
+    power_loss()
+    start([])
+    expect listed_repeats(ann, study) == ["null", a, "null"]
+    expect weights_at_closing(cora, study) == ["0.615384615", "0.000000000", "0.384615385"]
+    expect listed_repeats(ann, study) == ["null", a, "null"]
+  })
+}
+
+test "only the test series' numbers make a repeat, and a withdrawal changes which is named"
+    with scenarios {
+  with_server(() => {
+    (cora, ann, study) = empty_study(bounded_design())
+    in_full = submission_body("A3", series_a().test[0], series_a().future[0])
+    plainly = in_full.replace("A3", "A").replace(".000", "")
+    expect in_full.contains("2.000,0.000") and plainly.contains("2,0")
+
+    a = ann.post("{study}/submissions", plainly).text_at("id")
+    a2 = seal_arctic(ann, study, "A2", Projection { ..series_b(), test: series_a().test })
+    a3 = ann.post("{study}/submissions", in_full)
+    c = seal_arctic(ann, study, "C", Projection { ..series_a(), test: series_b().test })
+    expect repeats_in(a2) == some(a) and repeats_in(a3) == some(a) and repeats_in(c) is none
+
+    expect ann.delete("{study}/submissions/{a}").status() == 204
+    expect listed_repeats(ann, study) == ["null", a2.text_at("id"), "null"]
+    expect repeats_in(seal_arctic(ann, study, "A", series_a())) == some(a2.text_at("id"))
+    _ = observe(cora, study, yearly([0, 1]))
+    expect weights_at_closing(cora, study)
+      == ["0.615384615", "0.000000000", "0.384615385", "0.000000000"]
+    expect of_models(study, "model") == ["A2", "A3", "C", "A"]
+  })
+}
+
+test "a thousandth tells two test series apart, and a null matches only a null" with scenarios {
+  with_server(() => {
+    (_, ann, study) = empty_study(bounded_design())
+    endings: List<(Text, Amount?)> = [("A", 0), ("D", 0.001), ("E", none), ("F", none)]
+    receipts = endings.map(((model, last_month)) => {
+      test = with_value(series_a().test[0], 23, last_month)
+      seal_arctic(ann, study, model, Projection { ..series_a(), test: [test] })
+    })
+
+    expect receipts[..3].all(receipt => repeats_in(receipt) is none)
+    expect repeats_in(receipts[3]) == some(receipts[2].text_at("id"))
+  })
+}
+
+test "a copy that differs by a bias gets no warning, and is still found at closing" with scenarios {
+  with_server(() => {
+    (cora, ann, study) = empty_study(bounded_design())
+    _ = observe(cora, study, yearly([0, 1]))
+    a = seal_arctic(ann, study, "A", series_a()).text_at("id")
+    warmer = series_a().test[0].map(month => month.map(value => value + 1))
+    g = seal_arctic(ann, study, "G", Projection { ..series_a(), test: [warmer] })
+    expect repeats_in(g) is none
+
+    expect weights_at_closing(cora, study) == ["1.000000000", "0.000000000"]
+    expect of_models(study, "copy_of") == ["null", a]
+    expect listed_repeats(ann, study) == ["null", "null"]
+  })
+}
+
+test "a repeat goes by the regions' names, and stays inside its study" with scenarios {
+  with_server(() => {
+    design = Design { ..bounded_design(), regions: ["x", "y"] }
+    (cora, ann, study) = empty_study(design)
+    (a, b) = (series_a(), series_b())
+    a_then_b = Projection { test: a.test + b.test, future: a.future + b.future }
+    b_then_a = Projection { test: b.test + a.test, future: b.future + a.future }
+
+    // `seal_projection` sends the last region first, so this sends A's series in x and then B's in
+    // y.
+    x_first = Design { ..design, regions: ["y", "x"] }
+    m = seal_projection(ann, study, x_first, "M", b_then_a).text_at("id")
+    expect repeats_in(seal_projection(ann, study, design, "N", a_then_b)) == some(m)
+    expect repeats_in(seal_projection(ann, study, design, "O", b_then_a)) is none
+
+    second = create_study(cora, design)
+    _ = invite(cora, second, "ann")
+    expect repeats_in(seal_projection(ann, second, x_first, "M", b_then_a)) is none
+  })
+}
+
+test "a receipt names only its own center's submissions, and only to that center" with scenarios {
+  with_server(() => {
+    Cast { cora, ann, bo, study } = ready_study()
+    anns = seal(ann, study, "A1", 1, 2).text_at("id")
+    bos = seal(bo, study, "B1", 1, 2)
+    expect repeats_in(bos) is none
+    expect repeats_in(seal(bo, study, "B2", 1, 2)) == some(bos.text_at("id"))
+    expect repeats_in(seal(ann, study, "A2", 1, 2)) == some(anns)
+
+    for is_closing in [false, true] {
+      if is_closing {
+        expect weights_at_closing(cora, study)
+          == ["1.000000000", "0.000000000", "0.000000000", "0.000000000"]
+      }
+
+      expect listed_repeats(ann, study) == ["null", anns]
+      expect listed_repeats(bo, study) == ["null", bos.text_at("id")]
+      expect listed_repeats(cora, study) == ["null", "null", "null", "null"]
+    }
   })
 }
 

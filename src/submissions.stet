@@ -8,6 +8,7 @@ import server/verbs { Verbs }
 import ./access
 import ./design { Label }
 import ./intake
+import ./repeats { SealedTest }
 import ./series { Projection, Sent }
 import ./state { database, max_submissions_per_center, max_submissions_per_study, Receipt, State }
 
@@ -19,15 +20,17 @@ pub fn add_routes(edit router: http.Router<Text>) {
 }
 
 pub data Submission is Json { model: Label, test: Sent, future: Sent }
-data ReceiptView is Json { id: Text, center: Text, model: Text, sealed_at: Moment }
+data ReceiptView { id: Text, center: Text, model: Text, sealed_at: Moment, repeats: Text? }
+ReceiptView is Json { writes_null = true }
 pub data ReceiptList is Json { submissions: List<ReceiptView> }
 
-fn view(id: Str, receipt: Receipt) -> ReceiptView {
+fn view(id: Str, receipt: Receipt, own: [SealedTest]) -> ReceiptView {
   ReceiptView {
     id,
     center: receipt.center.name,
     model: receipt.model,
     sealed_at: receipt.sealed_at,
+    repeats: repeats.original_of(id, own),
   }
 }
 
@@ -38,7 +41,7 @@ fn seal(caller: SignedIn<Text>, request: Request, id: Str, sent: Submission) -> 
     submission = tx.new_id()
     state.receipts.insert((id, submission), receipt)
     state.projections.insert((id, submission), Private(tx.user_id, projection))
-    Created(view(submission, receipt)).respond()
+    Created(view(submission, receipt, access.own_tests(state, caller, id))).respond()
   })
 }
 
@@ -78,7 +81,10 @@ fn list(caller: SignedIn<Text>, request: Request, id: Str) -> ReceiptList {
 
 pub fn receipt_list(state: State, caller: SignedIn<Text>, id: Str) -> ReceiptList {
   receipts = access.receipts(state, caller, id)
-  ReceiptList { submissions: receipts.map(((submission, receipt)) => view(submission, receipt)) }
+  own = access.own_tests(state, caller, id)
+  ReceiptList {
+    submissions: receipts.map(((submission, receipt)) => view(submission, receipt, own)),
+  }
 }
 
 fn show(caller: SignedIn<Text>, request: Request, id: Str, submission: Str) -> Submission {
