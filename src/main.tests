@@ -398,6 +398,28 @@ test "after closing, a center's series show only through the results" with scena
   })
 }
 
+test "even after closing, nobody else can tell if Ann repeated a series exactly" with scenarios {
+  set_time_limit(5m)
+  two_worlds.run(with_server, worlds => {
+    Cast { cora, ann, bo, study } = ready_study()
+    path = "{study}/submissions"
+    _ = ann.post(path, submission_body("A1", biased(3, 0), biased(2, 0)))
+    sealed = worlds.secretly_either(
+      owner: ann,
+      outsiders: [cora, bo],
+      () => ann.post(path, submission_body("A2", biased(3, 0), biased(2, 0))),
+      () => ann.post(path, submission_body("A2", biased(3, 7), biased(2, 7))),
+    )
+
+    // In one world, Bo has guessed A2.
+    _ = bo.post(path, submission_body("B1", biased(3, 7), biased(2, 7)))
+    _ = cora.get(path)
+    _ = close(cora, study)
+    _ = await_results(study)
+    for other in [cora, bo] { _ = other.delete("{path}/{sealed.text_at("id")}") }
+  })
+}
+
 test "after closing, the observations show only through the results" with scenarios {
   set_time_limit(5m)
   two_worlds.run(with_server, worlds => {
@@ -1077,6 +1099,71 @@ test "a receipt names only its own center's submissions, and only to that center
       expect listed_repeats(ann, study) == ["null", anns]
       expect listed_repeats(bo, study) == ["null", bos.text_at("id")]
       expect listed_repeats(cora, study) == ["null", "null", "null", "null"]
+    }
+  })
+}
+
+test "of repeats that are sealed at once, all but the first name the first" with scenarios {
+  with_server(() => {
+    Cast { ann, study, .. } = ready_study()
+    receipts = simulate(only: [], () => tasks.map_index(3, at => seal(ann, study, "A{at}", 1, 2)))
+    first = ann.get("{study}/submissions").text_at("submissions.0.id")
+    for receipt in receipts {
+      expect repeats_in(receipt) == if receipt.text_at("id") == first { none } else { some(first) }
+    }
+
+    expect listed_repeats(ann, study) == ["null", first, first]
+  })
+}
+
+// `kind` says which of a few different test series was sealed.
+data Standing { id: Text, center: Int, kind: Int }
+
+// A plain version of `repeats`, for one center's submissions in the order of sealing.
+fn expected_repeats(own: [Standing]) -> List<Text> {
+  var first_of_kind = Map<Int, Text>(), expected = List<Text>()
+  for sealed in own {
+    expected.push(first_of_kind.get(sealed.kind) else "null")
+    if not first_of_kind.has(sealed.kind) { first_of_kind[sealed.kind] = sealed.id }
+  }
+
+  expected
+}
+
+test "whatever is sealed and withdrawn, receipts match a plain version, and a repeat has no weight" (
+  seed: u64,
+) with scenarios {
+  set_time_limit(120s)
+  with_server(() => {
+    Cast { cora, ann, bo, study } = ready_study()
+    centers = [ann, bo]
+    kinds = [steady(), with_gaps(steady(), [35]), biased(3, 0), biased(3, 7)]
+    var rng = random.new(seed), standing = List<Standing>()
+    for step in 0..16 {
+      if standing.size > 1 and rng.below(3) == 0 {
+        gone = standing.remove(rng.below(standing.size))
+        expect centers[gone.center].delete("{study}/submissions/{gone.id}").status() == 204
+      } else {
+        (center, kind) = (rng.below(2), rng.below(kinds.size))
+        body = submission_body("m{step}", kinds[kind], biased(2, rng.below(3)))
+        receipt = centers[center].post("{study}/submissions", body)
+        standing.push(Standing { id: receipt.text_at("id"), center, kind })
+        expected = expected_repeats(standing.filter(sealed => sealed.center == center))
+        expect (repeats_in(receipt) else "null") == expected[expected.size - 1]
+      }
+
+      for center, reader in centers {
+        expect listed_repeats(reader, study)
+          == expected_repeats(standing.filter(sealed => sealed.center == center))
+      }
+    }
+
+    weights = weights_at_closing(cora, study)
+    for center, reader in centers {
+      places = List.filled_by(standing.size, at => at).filter(at => standing[at].center == center)
+      for at, named in listed_repeats(reader, study) {
+        if named != "null" { expect weights[places[at]] == "0.000000000" }
+      }
     }
   })
 }
