@@ -98,6 +98,36 @@ fn check_fill_value(center: web.Client, id: Str) {
   if reply.status != 422 or not reply.body.contains("2099-12") { panic("-999 wasn't refused") }
 }
 
+// Fills a center's quota with series that differ only in their last month, which take longest to
+// tell apart. The last repeats the one before it.
+fn check_repeats(coordinator: web.Client) {
+  id = json.parse(coordinator.post("/studies", :json(design())).body).at("id").text()
+  center = sign_up("repeater")
+  _ = coordinator.post("/studies/{id}/centers", :json(`{"name":"repeater"}`))
+  var test = noise(1, test_months), ids = List<Text>(), named = List<Text?>()
+  for model in 0..20 {
+    edit last_region = test.get(region_name(region_count - 1)) else panic("it has every region")
+    last_region[test_months - 1] = Kelvin.units(280_000 + min(model, 18))
+    body = json.object()
+      .put("model", "model {model}")
+      .put("test", test)
+      .put("future", noise(model, future_months))
+      .finish()
+    receipt = json.parse(center.post("/studies/{id}/submissions", :json(body)).body)
+    ids.push(receipt.at("id").text())
+    named.push(receipt.at("repeats").opt_text())
+  }
+
+  if named[..19].any(each => each is not none) or named[19] != some(ids[18]) {
+    panic("a receipt names the wrong submission")
+  }
+
+  listed = json.parse(center.get("/studies/{id}/submissions").body)
+  if listed.at("submissions").items().map(receipt => receipt.at("repeats").opt_text()) != named {
+    panic("the list of receipts doesn't show the same repeats")
+  }
+}
+
 fn main() {
   var server = start()
   coordinator = sign_up("cora")
@@ -146,5 +176,6 @@ fn main() {
     panic("a pair is missing")
   }
 
+  check_repeats(coordinator)
   if exec.stop(server, :term, 10s) is not :exited(0) { panic("the server didn't stop cleanly") }
 }

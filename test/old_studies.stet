@@ -4,7 +4,7 @@
 // It runs in an empty folder, with the program's path in PROGRAM and its address in URL.
 import exec
 import io
-import json
+import json { Json }
 import settings
 import tasks
 import web
@@ -21,8 +21,8 @@ fn anonymous() -> web.Client {
   web.Client { site: web.site(settings.url("URL") else panic("URL isn't set")) }
 }
 
-fn coordinator(password: Str) -> web.Client {
-  login = json.object().put("name", "cora").put("password", password).finish()
+fn log_in(name: Str, password: Str) -> web.Client {
+  login = json.object().put("name", name).put("password", password).finish()
   token = json.parse(anonymous().post("/login", :json(login)).body).at("token").text()
   url = settings.url("URL") else panic("URL isn't set")
   web.Client { ..anonymous(), auth: web.bearer_from_secret(copy token, url) }
@@ -67,7 +67,7 @@ fn check_before_bounds() {
     `"weight":0.384615385,"change":-79.250}`,
   ])
 
-  _ = coordinator("cora password").post("/studies/{open}/close", :empty)
+  _ = log_in("cora", "cora password").post("/studies/{open}/close", :empty)
   check_results(open, [
     `"model":"late","family":1,"weight":0.554677202,"error":0.204,"months_compared":576`,
     `"model":"filled","family":2,"weight":0.445322798,"error":0.545,"months_compared":720`,
@@ -88,7 +88,7 @@ fn check_before_pairs() {
   for (name, contents) in before_pairs { io.save("data/{name}", contents) }
   server = start()
 
-  _ = coordinator("a long password").post("/studies/{open}/close", :empty)
+  _ = log_in("cora", "a long password").post("/studies/{open}/close", :empty)
   for id in [published, open] {
     shown = anonymous().get("/studies/{id}").body
     if not shown.contains(`"climate":null`) { panic("an old design isn't shown without a climate") }
@@ -115,7 +115,37 @@ fn check_before_pairs() {
   stop(server)
 }
 
+// This is from before receipts warned of repeats. It has README.md's first study, still open.
+const before_repeats = embed "stored-before-repeats/"
+
+data Receipt is Json { id: Text, repeats: Text? }
+data ReceiptList is Json { submissions: List<Receipt> }
+
+fn check_before_repeats() {
+  path: Url = "/studies/066498a1413a087f0c7352029ac29448/submissions"
+  (a, b) = ("066498a141f9700e2b8633b2987aa2ac", "066498a1427e4000eddde1ec9a9067a6")
+  io.make_folders("data")
+  for (name, contents) in before_repeats { io.save("data/{name}", contents) }
+  server = start()
+
+  ann = log_in("ann", "a long password")
+  listed = json.decode<ReceiptList>(ann.get(path).body).submissions
+  if listed.map(receipt => receipt.repeats else "null") != ["null", a, "null"] {
+    panic("the old receipts don't show that A-copy repeats A")
+  }
+
+  like_b: Text =
+    `{"model":"B2","test":{"arctic":[0,0,0,0,0,0,0,0,0,0,0,0,3,3,3,3,3,3,3,3,3,3,3,3]},`
+      + `"future":{"arctic":[5,5,5,5,5,5,5,5,5,5,5,5]}}`
+  if json.decode<Receipt>(ann.post(path, :json(like_b)).body).repeats != some(b) {
+    panic("a new submission doesn't name the old one that it repeats")
+  }
+
+  stop(server)
+}
+
 fn main() {
   check_before_bounds()
   check_before_pairs()
+  check_before_repeats()
 }
