@@ -6,6 +6,7 @@ import error
 import server/http { SignedIn }
 import server/private_rows { Private }
 import server/saved_state { Tx }
+import server/store
 import ./repeats { SealedTest }
 import ./series { Projection, Series }
 import ./state { Party, Receipt, State, Study }
@@ -46,14 +47,69 @@ pub fn receipts(state: State, caller: SignedIn<Text>, id: Str) -> List<(Text, Re
 // these, even after closing, since a match with someone else's would tell the caller about that
 // series.
 pub fn own_tests(state: State, caller: SignedIn<Text>, id: Str) -> List<SealedTest> {
-  var own = List<SealedTest>()
-  for (key, receipt) in state.receipts.all().under(id).to_list() {
-    if receipt.center.id != caller.id { continue }
-    stored = state.projections.get(key) else panic("a receipt has a projection")
-    own.push(SealedTest { submission: key.1, test: read_own(caller, stored).test })
+  claim if succeeds {
+    sealed_by(state.receipts, caller.id, id) returns _
+      and result.map(sealed => sealed.submission) == sealed_by(state.receipts, caller.id, id)
+      and every sealed in result {
+        has_sealed(state, caller.id, id, sealed.submission, sealed.test)
+          and state.projections.row((id, sealed.submission))?.owner == some(caller.id)
+      }
   }
 
-  own
+  sealed_by(state.receipts, caller.id, id).map(submission => {
+    stored = state.projections.get((id, submission)) else panic("a receipt has a projection")
+    projection = read_own(caller, stored) catch _ { panic("its center owns a projection") }
+    SealedTest { submission, test: projection.test }
+  })
+}
+
+// Returns the ids of a member's submissions. They sort in the order of sealing.
+fn sealed_by(receipts: store.Table<(Text, Text), Receipt>, member_id: Str, id: Str) -> List<Text> {
+  claim every submission in result { receipts.row((id, submission))?.center.id == some(member_id) }
+  claim every submission: Text {
+    if receipts.row((id, submission))?.center.id == some(member_id) { result.has(submission) }
+  }
+
+  claim every b in 0..result.size {
+    every a in 0..b { result[a] < result[b] }
+  }
+
+  rows = receipts.all().under(id).to_list()
+  prove every (key, _) in rows { key.0 == id }
+  prove every submission: Text {
+    if receipts.row((id, submission)) is not none { rows.map(row => row.0).has((id, submission)) }
+  }
+
+  prove every submission: Text {
+    if receipts.row((id, submission)) is some(receipt) {
+      any row in rows { row.0.1 == submission and row.1 == receipt }
+    }
+  }
+
+  prove every (key, receipt) in rows { receipts.row((id, key.1)) == some(receipt) }
+  prove every b in 0..rows.size {
+    every a in 0..b { rows[a].0 < rows[b].0 }
+  }
+
+  prove every b in 0..rows.size {
+    every a in 0..b { rows[a].0.1 < rows[b].0.1 }
+  }
+
+  rows.filter(((_, receipt)) => receipt.center.id == member_id).map(((key, _)) => key.1)
+}
+
+// The member sealed this submission with this test series, and hasn't withdrawn it.
+pub spec fn has_sealed(
+  state: State,
+  member_id: Str,
+  id: Str,
+  submission: Str,
+  test: Series,
+) -> Bool {
+  state.receipts.row((id, submission)) is some(receipt)
+    and receipt.center.id == member_id
+    and contents(state.projections.row((id, submission))) is some(projection)
+    and projection.test == test
 }
 
 pub fn check_sealed_by_caller(state: State, tx: Tx, id: Str, submission: Str) {

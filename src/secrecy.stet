@@ -6,7 +6,7 @@ import server/private_rows { Private }
 import server/saved_state { Tx }
 import ./observations
 import ./series { Projection, Series }
-import ./state { State }
+import ./state { Receipt, State }
 import ./submissions { Submission }
 import ./results
 
@@ -90,6 +90,22 @@ pub fn sealing_tells_nothing(
   before = answer(() => submissions.accept(state, tx, id, sent))
   swap_hidden(edit state, tx.user_id, swap)
   after = answer(() => submissions.accept(state, tx, id, sent))
+  proof_only(identical(before, after))
+}
+
+pub fn a_new_receipt_tells_nothing(
+  edit state: State,
+  swap: Swap,
+  caller: SignedIn<Text>,
+  id: Str,
+  submission: Str,
+  receipt: Receipt,
+) -> ProofOnly<Bool> fails nothing {
+  claim result
+
+  before = answer(() => submissions.new_receipt(state, caller, id, submission, receipt))
+  swap_hidden(edit state, caller.id, swap)
+  after = answer(() => submissions.new_receipt(state, caller, id, submission, receipt))
   proof_only(identical(before, after))
 }
 

@@ -1,4 +1,6 @@
 // The routes for sealing a model's projection, reading it back and withdrawing it.
+part proofs/submissions
+
 import error
 import json { Json }
 import server/http { Created, Reply, Request, Response, SignedIn }
@@ -6,10 +8,11 @@ import server/private_rows { Private }
 import server/saved_state { Tx }
 import server/verbs { Verbs }
 import ./access
-import ./design { Label }
+import ./design { Design, Label }
 import ./intake
+import ./outcome { Measured }
 import ./repeats { SealedTest }
-import ./series { Projection, Sent }
+import ./series { Projection, Sent, Series }
 import ./state { database, max_submissions_per_center, max_submissions_per_study, Receipt, State }
 
 pub fn add_routes(edit router: http.Router<Text>) {
@@ -20,8 +23,8 @@ pub fn add_routes(edit router: http.Router<Text>) {
 }
 
 pub data Submission is Json { model: Label, test: Sent, future: Sent }
-data ReceiptView { id: Text, center: Text, model: Text, sealed_at: Moment, repeats: Text? }
-ReceiptView is Json { writes_null = true }
+pub data ReceiptView { id: Text, center: Text, model: Text, sealed_at: Moment, repeats: Text? }
+pub ReceiptView is Json { writes_null = true }
 pub data ReceiptList is Json { submissions: List<ReceiptView> }
 
 fn view(id: Str, receipt: Receipt, own: [SealedTest]) -> ReceiptView {
@@ -41,8 +44,23 @@ fn seal(caller: SignedIn<Text>, request: Request, id: Str, sent: Submission) -> 
     submission = tx.new_id()
     state.receipts.insert((id, submission), receipt)
     state.projections.insert((id, submission), Private(tx.user_id, projection))
-    Created(view(submission, receipt, access.own_tests(state, caller, id))).respond()
+    Created(new_receipt(state, caller, id, submission, receipt)).respond()
   })
+}
+
+// The reply to sealing, once the submission is in `state`.
+pub fn new_receipt(
+  state: State,
+  caller: SignedIn<Text>,
+  id: Str,
+  submission: Str,
+  receipt: Receipt,
+) -> ReceiptView {
+  claim if succeeds {
+    result.id == submission and result.warns_rightly(state, caller.id, id)
+  }
+
+  view(submission, receipt, access.own_tests(state, caller, id))
 }
 
 // Returns what to store for a submission, or fails with the reason that it's refused.
@@ -80,11 +98,31 @@ fn list(caller: SignedIn<Text>, request: Request, id: Str) -> ReceiptList {
 }
 
 pub fn receipt_list(state: State, caller: SignedIn<Text>, id: Str) -> ReceiptList {
+  claim if succeeds {
+    every shown in result.submissions { shown.warns_rightly(state, caller.id, id) }
+  }
+
   receipts = access.receipts(state, caller, id)
   own = access.own_tests(state, caller, id)
   ReceiptList {
     submissions: receipts.map(((submission, receipt)) => view(submission, receipt, own)),
   }
+}
+
+// The receipt names the reader's earliest submission with its test series, unless that's itself.
+spec fn ReceiptView.warns_rightly(self, state: State, reader: Str, id: Str) -> Bool {
+  (if @repeats is some(named) { is_repeat(state, reader, id, named, @id) })
+    and every earlier: Text {
+      if is_repeat(state, reader, id, earlier, @id) { @repeats is some(named) and named <= earlier }
+    }
+}
+
+// The member sealed both with one test series, in this order, and has withdrawn neither.
+spec fn is_repeat(state: State, member_id: Str, id: Str, earlier: Str, later: Str) -> Bool {
+  earlier < later
+    and access.contents(state.projections.row((id, later))) is some(sealed)
+    and access.has_sealed(state, member_id, id, later, sealed.test)
+    and access.has_sealed(state, member_id, id, earlier, sealed.test)
 }
 
 fn show(caller: SignedIn<Text>, request: Request, id: Str, submission: Str) -> Submission {

@@ -2,7 +2,7 @@
 part of outcome
 
 // `measured` is what closing makes of these submissions. closing.stet proves that it is.
-spec fn are_measured(
+pub spec fn are_measured(
   design: Design,
   observed: Series,
   sealed: [Projection],
