@@ -7,7 +7,8 @@ on withheld observations and discounting models that are near copies.
 
 It listens on `HOST` and `PORT` (127.0.0.1:8080), and keeps its data in the folder `DATA` (data/).
 The largest study needs about 400 MB of memory while it's weighed. That takes under 10 seconds, or up
-to a minute if every model has gaps of its own.
+to a minute if every model has gaps of its own. In such a study, a center with 20 submissions takes
+about 40 MB and up to a tenth of a second each time that it seals or lists its receipts.
 
 Anyone who can reach the service can sign up and store studies, so **whoever runs it has to limit who
 can reach it.**
@@ -46,6 +47,28 @@ curl -s $study/results/without/1; echo
 
 A gets a weight of 0.615, its copy 0 and B 0.385. The range runs from 2.455 to 4.5 K, and without A's
 family its median rises by 2.045.
+
+## Repeated test series
+
+It's easy to seal one test series twice, by picking the wrong file or by sending one historical run
+with two futures. The later submission then gets no weight, so its receipt warns of that at once.
+Above, A-copy's `repeats` is A's id:
+
+    {"id": "…", "center": "ann", "model": "A-copy", "sealed_at": "…", "repeats": "…"}
+
+`repeats` is the id of your earliest submission in the study that was sealed before this one, hasn't
+been withdrawn, and has the same test series, or null if there's none. Two are the same if each month
+of each region has the same number in both, or is null in both. Futures and observations play no part.
+It's worked out for each request, so a withdrawal can change it, and it's still shown after closing.
+
+It only warns: the submission is accepted, counted and weighed like any other. Until the study closes,
+you can withdraw it and seal the right file. If it's the later one's future that should count,
+withdraw the earlier one instead.
+
+**Null doesn't promise that a submission is no copy.** One that differs only by a bias, or in months
+that weren't observed, is found only at closing. So is one that repeats another center's series, since
+a warning would tell you what they had sealed. For the same reason, `repeats` is always null in the
+coordinator's list.
 
 ## Comparing climates
 
@@ -103,8 +126,8 @@ P and Q are one family, with weights of 0.36 and 0.24, and R gets 0.4. The first
 | `GET /studies`, `GET /studies/:id` | anyone | Designs and centers, newest first. Pass a page's `next` as `?from=` |
 | `POST /studies/:id/centers` | coordinator | Invites a member by `name` |
 | `PUT`, `GET /studies/:id/observations` | coordinator | The withheld `test` series |
-| `POST /studies/:id/submissions` | a center | Seals a `model` with its `test` and `future` series |
-| `GET /studies/:id/submissions` | coordinator, centers | Receipts, with no values. A center sees only its own |
+| `POST /studies/:id/submissions` | a center | Seals a `model` with its `test` and `future` series, and returns its receipt |
+| `GET /studies/:id/submissions` | coordinator, centers | Receipts, with no values. A center sees only its own, each with what it `repeats` |
 | `GET`, `DELETE /studies/:id/submissions/:submission` | its center | Reads it back, or withdraws it before closing |
 | `POST /studies/:id/close` | coordinator | Fixes the inputs, and starts the weighing |
 | `GET /studies/:id/results` | anyone | Models, families and ranges. Until they're ready, 409 `open` or `weighing` |
@@ -170,11 +193,12 @@ They hold for every design, with a `climate` or without.
    list of families, and writing it all as JSON.
 5. **Secrecy.** Proved: a stored series is read only for its owner, or by the weighing. Other values
    in someone else's series would change no reply or refusal of the GET routes for observations,
-   submissions, receipts, saved results and pairs, nor whether a submission is accepted. That trusts
-   each handler to pass on its real caller. That the weighing reads only closed studies is checked on
-   every call. Only tested: who sees receipts, and the other routes, by comparing two worlds with
-   different series or observations, before and after closing. Timing isn't checked. The results and
-   pairs are meant to depend on the series, and do tell something about them (see NOTES.md).
+   submissions, receipts, saved results and pairs, nor whether a submission is accepted, nor the
+   receipt that it gets. That trusts each handler to pass on its real caller. That the weighing reads
+   only closed studies is checked on every call. Only tested: who sees receipts, and the other routes,
+   by comparing two worlds with different series or observations, before and after closing. Timing
+   isn't checked. The results and pairs are meant to depend on the series, and do tell something about
+   them (see NOTES.md).
 6. **Sealing.** Proved: an accepted submission has just the values that were sent, and the stored one
    is what's measured. No route or job changes a design, edits a sealed series, seals or withdraws for
    another center, or changes a closed study's inputs. Checked at every change: a coordinator isn't
@@ -195,7 +219,7 @@ They hold for every design, with a `climate` or without.
    value a refusal names.
 9. **Refusals.** Only tested: a refused series leaves the receipts and observations as they were.
 10. **Old studies.** Only tested, on one open and one published study from each of two earlier
-    versions.
+    versions, and on the repeats in an open study from a third.
 11. **Pairs.** Proved: the weighing gives one pair for each two submissions that aren't copies, in
     order, and its families are exactly the chains of the related ones, with each copy in its
     original's. The route returns just the saved pairs, under their submissions' ids. Only tested: the
@@ -203,6 +227,13 @@ They hold for every design, with a `climate` or without.
 12. **Giving a climate.** Proved: with the same observations and submissions, two models that are one
     family with no `climate` are one with any. Only tested: that it finds code bases through the
     weather, on made-up runs.
+13. **Repeats.** Proved, of a list of receipts and of the reply to sealing: `repeats` names the
+    reader's earliest stored submission with that test series, and is null just if there's no earlier
+    one or the receipt isn't the reader's own. If a study's stored submissions are weighed in the order
+    of their ids, one whose receipt names another gets no weight. Only tested: that ids are in the order
+    of sealing, that the job weighs them so, and writing receipts as JSON.
+14. **Only a warning.** Only tested: studies with repeats get the same results as before there were
+    warnings.
 
 Drawn studies, with every setting varied, are compared with a plain version in floats, both directly
 and through the server's JSON. Also only tested: quotas, races with closing, crashes and disk faults,
