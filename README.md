@@ -171,70 +171,71 @@ to warm by 0.06 K less. A coverage of 100 rules that out.
 
 ## What's proved, and what's tested
 
-The numbers are those of the rules in NOTES.md. Proofs cover calls that return, and trust Stet's store.
-They hold for every design, with a `climate` or without.
+The numbers are those of the rules in NOTES.md. The proofs hold for every design, with a `climate` or
+without. They trust Stet's store, and don't rule out a crash.
 
-1. **Copies.** Proved: a submission with an earlier one's test series gets no weight and changes
-   nobody else's, whatever else is sealed. Only tested: that it moves no range and no pair, and that
-   submissions are weighed in the order of sealing.
-2. **The test period.** Proved: with the same design, observations and test series, every model gets
-   the same error, family and weight, and the pairs are the same, whatever the futures.
-3. **Missing months.** Proved: a null is accepted as a gap, and stays one when a baseline or the
-   observations are subtracted. Baseline means, blocks' means, biases, errors' sizes, correlations and
-   changes count only the months that are given, and a month with no error gets none from its block. A
-   window has a change just when it has `min_coverage_percent` of its months. No route or job stores a
-   new submission with less than that share of the baseline in a region, and the check for that passes
-   every other. Only tested: the last step of an error's size or a correlation, which is in floats;
-   refusing a series with too few of the test period's months; how far the gaps that are allowed move
-   a change; and that no gaps give a right model an error, or part a model from itself or a near copy.
-4. **Ranges.** Proved of what both routes with ranges return: there's one range for each region and
-   window. It lists exactly the saved outcome's submissions that have a weight and a change there and
-   aren't in the family left out, and its percentiles and mean are theirs. Only tested: the shifts, the
-   list of families, and writing it all as JSON.
-5. **Secrecy.** Proved: a stored series is read only for its owner, or by the weighing. Other values
-   in someone else's series would change no reply or refusal of the GET routes for observations,
-   submissions, receipts, saved results and pairs, nor whether a submission is accepted, nor the
-   receipt that it gets. That trusts each handler to pass on its real caller. That the weighing reads
-   only closed studies is checked on every call. Only tested: who sees receipts, and the other routes,
-   by comparing two worlds with different series or observations, before and after closing. Timing
-   isn't checked. The results and pairs are meant to depend on the series, and do tell something about
-   them (see NOTES.md).
-6. **Sealing.** Proved: an accepted submission has just the values that were sent, and the stored one
-   is what's measured. No route or job changes a design, edits a sealed series, seals or withdraws for
-   another center, or changes a closed study's inputs. Checked at every change: a coordinator isn't
-   one of their own centers, and a study's outcome is saved once, with exactly its submissions and
-   together with its pairs, which never change either. Only tested: that the routes store what they
-   accept, and that the job hands on the study's own observations and design, and saves what it worked
-   out.
-7. **Families.** Proved, of the models that aren't copies: a family weighs exactly what its best member
-   would if only each family's best had been sealed, and the weights add up to 1. Families are just
-   the chains of pairs that pass the test of being related, and skills follow the formula with the
-   design's `half_skill_error` and blocks. Only tested: that test, which is in floats; how members
-   share their family's weight; and shrinking one family to its best while the others stay whole.
-   Nothing limits copies that are blurred enough to fail that test, or what many near copies take from
-   the rest of their own family (see NOTES.md).
-8. **Bounds.** Proved: no route or job stores a series with a value outside its study's bounds, and
-   the check against them passes every other series. Accepted observations, like a submission, have
-   just the values that were sent. Only tested: that the routes store what they accept, and which
-   value a refusal names.
+**The steps that join the proved parts are only tested,** for all of the rules:
+- A route acts for its real caller, accepts a sound request, and stores what it accepted.
+- Closing weighs a study's submissions in the order of sealing, with that study's design and
+  observations, and saves what it worked out.
+- Requests and replies are read and written correctly as JSON.
+
+The rules:
+
+1. **Copies.** Proved: a submission with exactly an earlier one's test series gets no weight, and
+   changes nobody else's. Only tested: that it moves no range and no pair. For near copies, see rule 7.
+2. **The test period.** Proved: no future series affects any error, family, weight or pair.
+3. **Missing months.** Proved:
+   - A null is kept as a gap. It's left out of baseline means, errors, blocks' means, biases and changes.
+   - A model has a change for a window just when it has `min_coverage_percent` of the window's months.
+     **A month that was sent still counts as missing if its calendar month has no baseline mean,** which
+     takes half of the baseline's years.
+   - No new submission is stored with less than that share of the baseline in any region.
+
+   Only tested: that the correlations leave gaps out (just their sums are proved); the last step of
+   working out an `error`; refusing a test series with too few months; how far the allowed gaps move
+   a change; and that gaps neither give a right model an error nor part it from a near copy. **Nothing
+   stops gaps from raising a weight:** a model isn't scored on the months that it lacks, even if they'd
+   be its worst.
+4. **Ranges.** Proved: there's one range for each region and window. It lists exactly the submissions
+   that have a weight and a change there, less any family that's left out. Its percentiles and mean
+   come from just those. Only tested: the shifts, the list of families, and all that the results show of
+   a model besides its id, family and weight, such as its name and center.
+5. **Secrecy.** Proved: a stored series is read only for its owner, or by the weighing. The values in
+   someone else's series make no difference to what you're told when you seal, or when you ask for
+   observations, submissions or receipts. Checked on every call: the weighing reads only closed
+   studies. Only tested: who sees which receipts, and that the other routes tell nothing. Timing isn't
+   checked. The results and pairs are proved to come from what the weighing saved, but that does tell
+   something about the series (see NOTES.md).
+6. **Sealing.** Proved: an accepted submission has just the values that were sent, and its errors and
+   changes come from the stored values. Nothing changes a design, edits a sealed series, seals or
+   withdraws for another center, or changes a closed study's inputs. Checked at every change: a
+   coordinator isn't one of their own centers, and a study's results and pairs are saved once, for
+   exactly its submissions, and never change.
+7. **Families.** Proved, with copies set aside: a family weighs exactly what its best member would if
+   only each family's best had been sealed. Skills follow the method's formula, and the weights add up
+   to 1. Only tested: whether two models are related; how a family's members share its weight; and
+   that a family weighs the same if it alone is cut down to its best. Nothing limits a copy that's
+   blurred enough to look unrelated, or what many near copies take from the rest of their own family
+   (see NOTES.md).
+8. **Bounds.** Proved: no series is stored with a value outside its study's bounds, and the bounds
+   refuse no other series. Accepted observations have just the values that were sent. Only tested:
+   which value a refusal names.
 9. **Refusals.** Only tested: a refused series leaves the receipts and observations as they were.
-10. **Old studies.** Only tested, on one open and one published study from each of two earlier
-    versions, and on the repeats in an open study from a third.
-11. **Pairs.** Proved: the weighing gives one pair for each two submissions that aren't copies, in
-    order, and its families are exactly the chains of the related ones, with each copy in its
-    original's. The route returns just the saved pairs, under their submissions' ids. Only tested: the
-    correlations that a pair shows, that the job saves what it worked out, and writing it as JSON.
+10. **Old studies.** Only tested, on five studies that three earlier versions stored.
+11. **Pairs.** Proved: there's one pair for each two submissions that aren't copies, in order. The
+    families are exactly the chains of the related pairs, with each copy in its original's family. The
+    route shows just the saved pairs, under their submissions' ids. Only tested: a pair's correlations.
 12. **Giving a climate.** Proved: with the same observations and submissions, two models that are one
     family with no `climate` are one with any. Only tested: that it finds code bases through the
     weather, on made-up runs.
-13. **Repeats.** Proved, of a list of receipts and of the reply to sealing: `repeats` names the
-    reader's earliest stored submission with that test series, and is null just if there's no earlier
-    one or the receipt isn't the reader's own. If a study's stored submissions are weighed in the order
-    of their ids, one whose receipt names another gets no weight. Only tested: that ids are in the order
-    of sealing, that the job weighs them so, and writing receipts as JSON.
+13. **Repeats.** Proved: on your own receipts, `repeats` names the first of your earlier submissions
+    that has the same test series and isn't withdrawn, or is null if there's none. On anyone else's
+    it's null. A submission whose receipt names another gets no weight. A seal that's retried with the
+    same `idempotency-key` gets its first reply, whose `repeats` may be out of date.
 14. **Only a warning.** Only tested: studies with repeats get the same results as before there were
     warnings.
 
-Drawn studies, with every setting varied, are compared with a plain version in floats, both directly
-and through the server's JSON. Also only tested: quotas, races with closing, crashes and disk faults,
+The tests compare random studies, with every setting varied, with a plain version of the method, both
+directly and through the server. Also only tested: quotas, races with closing, crashes and disk faults,
 and the largest study, on the built server.
