@@ -1,5 +1,66 @@
 # Reviews
 
+## 2027-01-09, at ccbf903
+A second review of the same code, which looked where the first didn't. **One bug found.**
+
+### Bug: a center that signs up under an email address can never be invited
+**Input.** Cora coordinates an open study. Then:
+
+    POST /join                  {"name": "ann@example.org", "password": "a long password"}
+    POST /studies/:id/centers   {"name": "ann@example.org"}      (as Cora)
+
+**Right answer.** 200, with `ann@example.org` among the study's centers. NOTES.md says that signing up
+is open "under any name that's free", and README.md that the coordinator "invites a member by `name`".
+Neither makes an exception for an address, which is a usual thing to sign up with.
+
+**What it did.** Signing up gave 200 and a token. The invitation got 422 `no_such_member`, "Nobody has
+signed up with that name.", which is false: she can log in and create a study, and signing up with
+that name again gets 409 `taken`. Her seal then got 403 `not_invited`, so she can't take part in any
+study. Restarting didn't help, nor did inviting her by her id, and no route renames an account. Her
+only hint is `"unconfirmed": true` in the reply to signing up, and no route confirms one.
+`Climate@Leeds` and `a@b` fare the same, while `@ann`, `Met Office` and `Météo-France` are invited.
+
+### What else I tried, on the built server
+- Accounts: 28 names, with case, accents, spaces and other scripts, each followed by an invitation.
+  Logging out and then a kill, and many logins.
+- Bodies that were chunked, compressed, cut short, doubled or not UTF-8, and numbers in quotes. A
+  design, observations and a submission were read back and sent to another study. A submission's id
+  and an `idempotency-key` were used in the wrong study. No password or refused value was logged.
+- Upgrades from four earlier versions, built from 4f47c1a, b4627c3, 1a265f4 and 513c9b4, each killed
+  with one study open, one being weighed and one published. The published results stayed the same,
+  and the rest matched a fresh study's. Going back either worked or refused to start, and lost nothing.
+- A disk that stops taking writes, by a limit on file size. Seals and a close got 507, and after a
+  kill, just the accepted submissions were there.
+- A flipped bit in each data file, and each one removed, with 240 submissions stored. The server
+  refused to start, gave 500 for the one damaged submission, or was unharmed. No value was wrong.
+- The largest study in three shapes: 8,332 test years, 60 regions with a fifth of the months missing,
+  and 275 future years. The first two took 36 s each. With 400 MB of memory I closed all three at
+  once, while centers listed their receipts. One weighing ran out of memory and was tried again, and
+  all were published in under 80 s. Another study was published after eight kills in a row.
+
+### For the owner to decide
+These are numbered on from the first review's list, below.
+
+8. **A near copy with no future takes its family's weight out of a range.** In the small study, seal
+   A and B, and then A again with 0.001 in its last test month and a null future. A's family still
+   weighs 0.615, but has only 0.444 of the range. The median goes from 2.455 to 4.5 K, though nobody
+   added a projection. NOTES.md has this rule, but it would apply whenever just some of a family's
+   runs reach a late window. Should the weight of one that's left out stay in its family?
+9. **With a `climate` and few regions, unrelated models become families by chance.** README.md asks
+   for "several regions", and its example has three. I drew 30 independent, equally good models, with
+   biases of 1.5 K by region and 0.3 K by month, five times for each number of regions. Three regions
+   gave 14 to 20 families, and weights that differed 5 to 8 times. Four gave 22 to 27 families, five
+   gave 26 to 29, and eight gave all 30. Should README.md give a number, or a design need one?
+10. **Sealing again under a used `idempotency-key` says 201 and stores nothing.** Ann sealed A with a
+    key, withdrew it, and sent the same request. She got the withdrawn receipt, and her list was
+    empty. NOTES.md allows that, but a client that makes its key from the file would lose a submission.
+11. **Names can look just alike.** `ann` and `аnn`, with a Cyrillic first letter, are two centers, as
+    are `Met Office` with one space and with two. NOTES.md relies on public names to deter gaming, and
+    an invitation can't be taken back.
+12. **A token can end before NOTES.md's 30 days,** since an account's 21st login ends its least
+    recently used one. There's also no way to change a password, so whoever learns a center's can read
+    its series for good, and withdraw them until closing.
+
 ## 2027-01-09, at ff977cd
 **No bug found.**
 
