@@ -144,8 +144,53 @@ fn check_before_repeats() {
   stop(server)
 }
 
+// This is from when a range always used its models' own weights, and runs could end early or lack a
+// season. It has an account named ann@example.org, and four studies. Two are README.md's first with
+// A, B and a near copy of A that has no future, of which one is published. In the third, a model
+// lacks January and February in 16 of its 30 baseline years. In the last, one ends six years early.
+const before_family_parts = embed "stored-before-family-parts/"
+
+fn check_before_family_parts() {
+  (published, open) = ("06649a00829d08450dd7a1a6280fd1c9", "06649a0082b478a915de2f3a8b223cbb")
+  (winterless, early) = ("06649a0082c41894f6e87348ba09b659", "06649a0082cfd0c35ca4574813cd2982")
+  io.make_folders("data")
+  for (name, contents) in before_family_parts { io.save("data/{name}", contents) }
+  server = start()
+
+  cora = log_in("cora", "a long password")
+  for id in [open, winterless, early] { _ = cora.post("/studies/{id}/close", :empty) }
+  for id in [published, open] {
+    check_results(id, [
+      `"model":"A","family":1,"weight":0.307691125,`,
+      `"model":"B","family":2,"weight":0.384607503,`,
+      `"model":"A2","family":1,"weight":0.307701372,`,
+    ])
+  }
+
+  check_results(winterless, [`"weight":1.000000000,"change":3.000}`])
+  check_results(early, [`"weight":0.592624907,"change":4.000}`, `"mean":2.778}`])
+  check_ranges_are_kept(published)
+  stop(server)
+}
+
+fn check_ranges_are_kept(id: Str) {
+  a = `{"submission":"06649a0082a8c0657a4741deb4ed466a","weight":0.307691125,"change":2.455}`
+  b = `{"submission":"06649a0082aca8798c48ce3ceeade22f","weight":0.384607503,"change":4.500}`
+  check_results(id, [`{"low":2.455,"median":4.500,"high":4.500,"mean":3.591}`, "[{a},{b}]"])
+  for (family, shift, listed) in [
+    (1, `{"low":2.045,"median":0.000,"high":0.000,"mean":0.909}`, b),
+    (2, `{"low":0.000,"median":-2.045,"high":-2.045,"mean":-1.136}`, a),
+  ] {
+    body = anonymous().get("/studies/{id}/results/without/{family}").body
+    if not body.contains("\"shift\":{shift},\"submissions\":[{listed}]") {
+      panic("the published range without family {family} has changed")
+    }
+  }
+}
+
 fn main() {
   check_before_bounds()
   check_before_pairs()
   check_before_repeats()
+  check_before_family_parts()
 }
