@@ -1,13 +1,7 @@
 # Notes
 
 ## Open questions
-- Should `repeats` ever look past the reader's own submissions? The ticket asks for the earliest in
-  the study, wherever a receipt is shown, but that breaks rule 5. A center could seal a guess, learn
-  that it's another's series, and withdraw it unseen. The coordinator would learn which series are
-  equal while still free to replace the observations. So a receipt names only its own center's
-  submissions, and the coordinator always sees null. That goes on after closing, since the results
-  call a series a copy without telling whether it's exactly the same. The cost is that a center isn't
-  warned when it repeats another center's series.
+None.
 
 ## Rules that must always hold
 Each holds with a design's `climate` or without, and of the pairs as of the other results.
@@ -63,6 +57,9 @@ Each holds with a design's `climate` or without, and of the pairs as of the othe
   again, which puts it last in the order of sealing.
 - A receipt's `repeats` is the earliest of its center's submissions in the study that was sealed
   before it, hasn't been withdrawn, and has the same test series. The coordinator sees null.
+- Decided: `repeats` names only the reader's own submissions, before and after closing. Looking
+  further would break rule 5, since a center could seal a guess, learn that it's another's series, and
+  withdraw it unseen. So a center isn't warned when it repeats another center's series.
 - A seal that's retried with the same `idempotency-key` gets its first reply, with `repeats` as it was
   then.
 - A calendar month has a baseline mean only if it's given in at least half of the baseline's years.
