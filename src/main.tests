@@ -18,13 +18,16 @@ import ./samples { climate, small_design, with_gaps }
 
 fn with_server(scenario: fn()) { scenarios.run(main, scenario) }
 
+fn credentials(name: Str) -> Text {
+  json.object().put("name", name).put("password", "{name} password").finish()
+}
+
 fn sign_up(name: Str) -> TestClient {
-  as_user(name).with_login(anonymous().post("/join", "name={name}&password={name}+password", :form))
+  as_user(name).with_login(anonymous().post("/join", credentials(name)))
 }
 
 fn log_in(name: Str) -> TestClient {
-  as_user(name)
-    .with_login(anonymous().post("/login", "name={name}&password={name}+password", :form))
+  as_user(name).with_login(anonymous().post("/login", credentials(name)))
 }
 
 // Returns the new study's path.
@@ -198,6 +201,23 @@ test "only the coordinator invites centers, and can't be one" with scenarios {
     for name in ["ann", "ANN"] {
       expect invite(cora, study, name).json_at("centers") == `["ann"]`
     }
+  })
+}
+
+test "an email address is invited like any other name" with scenarios {
+  with_server(() => {
+    cora = sign_up("cora@example.org")
+    study = create_study(cora)
+    for name in ["ann@example.org", "a@b"] {
+      center = sign_up(name)
+      expect invite(cora, study, name).status() == 200
+      expect seal(center, study, "A1", 1, 2).text_at("center") == name
+    }
+
+    again = invite(cora, study, "ANN@example.org")
+    expect again.status() == 200 and again.json_at("centers") == `["ann@example.org","a@b"]`
+    expect_refusal(invite(cora, study, "nobody@example.org"), "no_such_member", [])
+    expect_refusal(invite(cora, study, "cora@example.org"), "coordinator_as_center", [])
   })
 }
 

@@ -158,6 +158,9 @@ fn check_before_family_parts() {
   server = start()
 
   cora = log_in("cora", "a long password")
+  invited = cora.post("/studies/{open}/centers", :json(`{"name":"ann@example.org"}`)).body
+  if not invited.contains(`"centers":["ann","ann@example.org"]`) { panic("she wasn't invited") }
+
   for id in [open, winterless, early] { _ = cora.post("/studies/{id}/close", :empty) }
   for id in [published, open] {
     check_results(id, [
