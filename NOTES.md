@@ -25,6 +25,7 @@ Each holds with a design's `climate` or without, and of the pairs as of the othe
 12. Giving `climate` never parts two models that would be one family without it.
 13. In a closed study, a submission whose receipt names another in `repeats` has no weight.
 14. `repeats` only warns. It changes no weight, family, pair or range.
+15. Whoever can sign up under a name can be invited by it.
 
 ## Other rules
 - A design has up to 60 regions and 10 windows, and asks for at most 200,000 values in a submission.

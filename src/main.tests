@@ -221,6 +221,39 @@ test "an email address is invited like any other name" with scenarios {
   })
 }
 
+test "whoever can sign up under a name can be invited by it" (seed: u64) with scenarios {
+  with_server(() => {
+    cora = sign_up("cora")
+    study = create_study(cora)
+    pieces = [
+      "ann",
+      "B",
+      "7",
+      "@",
+      "@example.org",
+      ".",
+      "+",
+      "/",
+      " ",
+      "%40",
+      `"`,
+      "é",
+      "İ",
+      "気象庁",
+    ]
+    var rng = random.new(seed), joined = List<Text>()
+    for _ in 0..20 {
+      name = List.filled_by(1 + rng.below(8), _ => pieces[rng.below(pieces.size)]).join("")
+      if anonymous().post("/join", credentials(name)).status() != 200 { continue }
+      joined.push(name)
+      expect invite(cora, study, name).status() == 200
+      expect log_in(name).get("{study}/submissions").status() == 200
+    }
+
+    expect json.decode<List<Text>>(anonymous().get(study).json_at("centers")) == joined
+  })
+}
+
 test "a study has at most 100 centers" with scenarios {
   set_time_limit(120s)
   with_server(() => {
