@@ -13,6 +13,9 @@ about 40 MB and up to a tenth of a second each time that it seals or lists its r
 Anyone who can reach the service can sign up and store studies, so **whoever runs it has to limit who
 can reach it.**
 
+A name may be an email address, but **an address is public and unchecked, like any name.** Anyone can
+sign up under one that's free, so ask a center what it signed up as before you invite it.
+
 ## A whole study
 
 ```sh
@@ -235,6 +238,7 @@ The rules:
     same `idempotency-key` gets its first reply, whose `repeats` may be out of date.
 14. **Only a warning.** Only tested: studies with repeats get the same results as before there were
     warnings.
+15. **Invitations.** Only tested, on drawn names: whoever can sign up under a name can be invited by it.
 
 The tests compare random studies, with every setting varied, with a plain version of the method, both
 directly and through the server. Also only tested: quotas, races with closing, crashes and disk faults,

@@ -70,7 +70,9 @@ fn invite(caller: SignedIn<Text>, request: Request, id: Str, invitation: Invitat
   database.write(request, caller, (state, tx) => {
     var study = access.study_to_manage(state, tx, id)
     study.check_open()
-    member = tx.members.by_name(invitation.name)
+
+    // An email address is only a name here. Nothing confirms one, so `by_name` would never find it.
+    member = tx.members.any_by_name(invitation.name)
       else fail error.new(422, "Nobody has signed up with that name.", code: "no_such_member")
     if member.id == study.coordinator.id {
       fail error.new(422, "The coordinator knows the observations.", code: "coordinator_as_center")
