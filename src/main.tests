@@ -15,6 +15,7 @@ import ./plain { Entries }
 import ./published
 import ./series { Projection, Series }
 import ./samples { climate, small_design, with_gaps }
+import ./weights { Weight }
 
 fn with_server(scenario: fn()) { scenarios.run(main, scenario) }
 
@@ -1027,6 +1028,77 @@ fn series_b() -> Projection { Projection { test: [yearly([0, 3])], future: [year
 
 fn seal_arctic(center: TestClient, study: Str, model: Str, sent: Projection) -> Reply {
   seal_projection(center, study, bounded_design(), model, sent)
+}
+
+test "a near copy with no future leaves the range as it was" with scenarios {
+  with_server(() => {
+    (cora, ann, study) = empty_study(bounded_design())
+    _ = observe(cora, study, yearly([0, 1]))
+    a2 = Projection {
+      test: [with_value(series_a().test[0], 23, 0.001)],
+      future: [List.filled(12, none)],
+    }
+
+    for (model, sent) in [("A", series_a()), ("B", series_b()), ("A2", a2)] {
+      _ = seal_arctic(ann, study, model, sent)
+    }
+
+    expect weights_at_closing(cora, study) == ["0.307691125", "0.384607503", "0.307701372"]
+    results = await_results(study)
+    expect results.json_at("ranges.0.spread")
+      == `{"low":2.455,"median":2.455,"high":4.500,"mean":3.242}`
+    expect weights_in(results, "ranges.0.submissions") == [0.615372, 0.384608]
+    expect results.json_at("ranges.0.submissions.1.weight") == "0.384607503"
+
+    power_loss()
+    start([])
+    expect await_results(study).body == results.body
+  })
+}
+
+// To six decimals.
+fn weights_in(reply: Reply, list: Str) -> List<Weight> {
+  column(reply, list, "weight").filter_map(text => json.decode<Weight>(text).round(6, :half_even))
+}
+
+// Twelve 0s, and then `high` and `low` by turns.
+fn zigzag(high: Amount, low: Amount) -> Months {
+  yearly([0]) + List.filled_by(12, at => some(if at % 2 == 0 { high } else { low }))
+}
+
+test "in a window that its best member lacks, a family counts as the best of the rest would"
+    with scenarios {
+  with_server(() => {
+    design = Design { ..small_design(), test_period: bounded_design().test_period }
+    (cora, ann, study) = empty_study(design)
+    _ = observe(cora, study, yearly([0, 1]))
+    for (model, test, future) in [
+      ("A", zigzag(2, 0), yearly([3]) + List.filled(12, none)),
+      ("B", yearly([0, 3]), yearly([6, 6])),
+      ("C", zigzag(5, -3), yearly([3, 3])),
+      ("D", zigzag(7, -5), yearly([4, 4])),
+    ] {
+      _ = ann.post("{study}/submissions", submission_body(model, test, future))
+    }
+
+    own = weights_at_closing(cora, study)
+    results = await_results(study)
+    expect weights_in(results, "models") == [0.447552, 0.384615, 0.111888, 0.055944]
+    expect of_models(study, "family") == ["1", "2", "1", "1"]
+    expect column(results, "ranges.0.submissions", "weight") == own
+    expect results.json_at("ranges.0.spread.mean") == "3.325"
+
+    late = "ranges.1.submissions"
+    expect column(results, late, "submission") == of_models(study, "submission")[1..]
+    expect weights_in(results, late) == [0.384615, 0.102564, 0.051282]
+    expect results.json_at("ranges.1.spread.mean") == "4.024"
+
+    without = anonymous().get("{study}/results/without/2")
+    expect column(without, late, "submission") == of_models(study, "submission")[2..]
+    expect column(without, late, "weight") == column(results, late, "weight")[1..]
+    expect without.json_at("ranges.1.spread.mean") == "2.833"
+    expect without.json_at("ranges.1.shift.mean") == "-1.191"
+  })
 }
 
 fn repeats_in(receipt: Reply) -> Text? { json.decode<Text?>(receipt.json_at("repeats")) }

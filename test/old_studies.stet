@@ -170,6 +170,7 @@ fn check_before_family_parts() {
     ])
   }
 
+  check_results(open, [`"spread":{"low":2.455,"median":2.455,"high":4.500,"mean":3.242}`])
   check_results(winterless, [`"weight":1.000000000,"change":3.000}`])
   check_results(early, [`"weight":0.592624907,"change":4.000}`, `"mean":2.778}`])
   check_ranges_are_kept(published)
