@@ -26,6 +26,8 @@ Each holds with a design's `climate` or without, and of the pairs as of the othe
 13. In a closed study, a submission whose receipt names another in `repeats` has no weight.
 14. `repeats` only warns. It changes no weight, family, pair or range.
 15. Whoever can sign up under a name can be invited by it.
+16. In each range, a family counts for no more than its best member in that range would alone, but for
+    rounding. A study that was published before this rule keeps its ranges (rule 10).
 
 ## Other rules
 - A design has up to 60 regions and 10 windows, and asks for at most 200,000 values in a submission.

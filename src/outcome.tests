@@ -60,6 +60,29 @@ test "each range has the changes that a plain version finds" (seed: u64) {
   }
 }
 
+// It's compared with a second study, in which nobody else was sealed.
+test "in each range, a family counts as its best member there would alone" (seed: u64) {
+  study = entries(seed)
+  outcome = close(study)
+  for region in 0..study.design.regions.size {
+    for window in 0..study.design.windows.size {
+      members = range(outcome, region, window, none).members
+      families = members.group_by(member => outcome[position(member)].rating.family).values()
+      best = families.filter_map(family => {
+        family.map(position).max_by(at => outcome[at].rating.weight.units)
+      })
+
+      whole = members.sum(member => member.weight.units)
+      for at, alone in close(Entries { ..study, models: best.map(at => study.models[at]) }) {
+        share = F64(families[at].sum(member => member.weight.units)) / F64(whole)
+        expect (share - F64(alone.rating.weight.units) / 1e9).abs() < 1e-6
+      }
+    }
+  }
+}
+
+fn position(member: Member) -> Int { member.submission.to_int() else panic("it's a position") }
+
 test "other futures leave every rating and pair as it was" (seed: u64) {
   study = entries(seed)
   var rng = random.new(~seed)

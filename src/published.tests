@@ -96,12 +96,17 @@ fn check_ranges(study: Entries, models: [Model], ranges: [Range], left_out: Int?
     (region, window) = (place / windows.size, windows[place % windows.size])
     expect range.region == study.design.regions[region] and range.window == window
 
+    taking_part = List
+      .filled_by(models.size, at => at)
+      .filter(at => study.change(at, region, window) is not none)
+      .map(at => models[at])
     var count = 0
     for at, model in models {
       if model.weight == 0 or left_out == some(model.family) { continue }
       change = study.change(at, region, window) else continue
       listed = range.submissions[count]
-      expect listed.submission == model.submission and listed.weight == model.weight
+      expect listed.submission == model.submission
+      check_weight(listed.weight, model, models, taking_part)
       expect (F64(listed.change.units) - change).abs() < 0.501
       count += 1
     }
@@ -109,6 +114,23 @@ fn check_ranges(study: Entries, models: [Model], ranges: [Range], left_out: Int?
     expect range.submissions.size == count
     expect range.spread == numbers(range.submissions)
   }
+}
+
+// The family's part is rounded, and then the model's share of that.
+fn check_weight(listed: Weight, model: Model, models: [Model], taking_part: [Model]) {
+  (family, present) = (weights_of_kin(model, models), weights_of_kin(model, taking_part))
+  if present == family {
+    expect listed == model.weight
+  } else {
+    part = family.sum() * (present.max() else 0) / (family.max() else 0)
+    expect (F64(listed.units) - part * F64(model.weight.units) / present.sum()).abs() < 2
+  }
+}
+
+fn weights_of_kin(model: Model, among: [Model]) -> List<F64> {
+  among
+    .filter(other => other.family == model.family and other.weight > 0)
+    .map(other => F64(other.weight.units))
 }
 
 fn numbers(listed: [Listed]) -> Numbers? {
