@@ -89,8 +89,13 @@ Each holds with a design's `climate` or without, and of the pairs as of the othe
 - Copies are found from the monthly errors, even with `climate`. A copy is in no pair, and its own
   bias relates it to nothing.
 - A copy is listed in its original's family. Families are numbered in the order of first sealing.
-- A range treats its submissions' weights as relative to each other. The weight of one that's left out
-  goes to all the rest, and not just to its family. A range with no submissions has a null `spread`.
+- A range treats the weights that it lists as relative to each other, so they needn't add up to 1. A
+  range with no submissions has a null `spread`.
+- Where a family lacks some of its members, its part of the range is rounded down to nine decimals,
+  and then shared. A share that would round to 0 is 0.000000001, so that its model stays in the range.
+  A copy has no weight, so it neither counts as lacking nor stands in for its original.
+- A study that was published before rule 16 lists the models' own weights in every range. One that had
+  only closed by then gets the new ranges.
 - A percentile is always one submission's change: the smallest with that share of the weight at or
   below it. Where equal models would split just there, the rounding of their weights decides, and
   that favors those sealed first.

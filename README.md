@@ -170,7 +170,11 @@ to warm by 0.06 K less. A coverage of 100 rules that out.
    its best member's skill, and its members share that weight by skill. The weights add up to 1.
 5. **Ranges.** For each region and window, a range has the weighted 5th, 50th and 95th percentiles
    and mean of the models' changes from the baseline, and lists the submissions in it. One with under
-   `min_coverage_percent` of the window's months is left out of that range.
+   `min_coverage_percent` of the window's months is left out of that range. Where that leaves only some
+   of a family, it counts as the best of those would alone: its weight, times the largest weight among
+   those, over the largest in the family. They share that by their weights. A range lists the weights
+   that it used, which are the models' own wherever their family is whole. The ranges without a family
+   follow the same rule. A study that an earlier version published keeps the ranges that it had.
 
 ## What's proved, and what's tested
 

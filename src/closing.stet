@@ -9,7 +9,7 @@ import server/saved_state { Tx }
 import server/store
 import server/verbs { Verbs }
 import ./access
-import ./outcome { Findings, Measured }
+import ./outcome { Findings, Measured, Published }
 import ./series { Series }
 import ./state { database, State }
 import ./studies
@@ -75,6 +75,6 @@ fn measure(state: State, id: Str, submission: Str, observed: Series) -> Measured
 }
 
 fn publish(edit state: State, edit _tx: Tx, id: Text, findings: Findings) {
-  state.outcomes.insert(id, findings.outcome)
+  state.outcomes.insert(id, Published { outcome: findings.outcome, rule: :best_present })
   state.pairs.insert(id, findings.pairs)
 }

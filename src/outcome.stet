@@ -1,11 +1,13 @@
 // What closing works out about each submission. The ranges all follow from that.
 part proofs/outcome
 
+import server/store
 import ./design { Amount, Design }
 import ./families { Model, Pair }
 import ./ranges { Candidate, Member, Range }
 import ./series { Projection, Series }
-import ./weights { Rating, Weighing }
+import ./shares
+import ./weights { Rating, Weighing, Weight }
 
 // A mean change for each region and then each window.
 pub type Changes = List<List<Amount?>>
@@ -17,6 +19,18 @@ pub data Assessed { submission: Text, rating: Rating, changes: Changes }
 
 // The submissions, in the order that they were sealed.
 pub type Outcome = List<Assessed>
+
+// What a range does with a family that lacks some of its members there. Either the rest keep their
+// own weights, or the family counts as the best of them would alone.
+pub type RangeRule = own_weights | best_present
+
+// Ranges are worked out for each request, so a study keeps the rule that it was published under.
+pub data Published { outcome: Outcome, rule: RangeRule }
+
+pub Published is store.Row {
+  version = 2
+  fn upgrade(take old: Outcome) -> Published { Published { outcome: old, rule: :own_weights } }
+}
 
 // The pairs name their submissions by position in the outcome.
 pub data Findings { outcome: Outcome, pairs: List<Pair> }
@@ -81,30 +95,49 @@ pub fn assess(design: Design, measured: [Measured]) -> Findings {
 }
 
 // `region` and `window` are positions in the design's lists.
-pub fn range(outcome: Outcome, region: Int, window: Int, left_out_family: Int?) -> Range {
-  claim result.members == taking_part(outcome, region, window, left_out_family)
+pub fn Published.range(self, region: Int, window: Int, left_out_family: Int?) -> Range {
+  claim @is_listed(result.members, region, window, left_out_family)
   claim ranges.is_spread(result.members, result.spread)
 
-  candidates = outcome.map(model => Candidate {
-    submission: model.submission,
-    family: model.rating.family,
-    weight: model.rating.weight,
-    change: model.changes[region][window],
+  used = @weights_in(region, window)
+  candidates = List.filled_by(@outcome.size, at => Candidate {
+    submission: @outcome[at].submission,
+    family: @outcome[at].rating.family,
+    weight: used[at],
+    change: @outcome[at].changes[region][window],
   })
 
   ranges.combine(candidates, left_out_family)
 }
 
-// Each submission that has a weight and a change for this region and window, and isn't left out.
-pub spec fn taking_part(
-  outcome: Outcome,
+fn Published.weights_in(self, region: Int, window: Int) -> List<Weight> {
+  own = @outcome.map(model => model.rating.weight)
+  match @rule {
+    :own_weights => own
+    :best_present => shares.in_range(
+      own,
+      @outcome.map(model => model.rating.family),
+      @outcome.map(model => model.changes[region][window] is not none),
+    )
+  }
+}
+
+// The members are each submission that has a weight and a change for this region and window, and
+// isn't left out, with the weight that it has there.
+pub spec fn Published.is_listed(
+  self,
+  members: [Member],
   region: Int,
   window: Int,
   left_out_family: Int?,
-) -> [Member] {
-  outcome.filter_map(model => {
-    if model.rating.weight <= 0 or left_out_family == some(model.rating.family) { return none }
-    change = try try (try model.changes.get(region)).get(window)
-    Member { submission: model.submission, weight: model.rating.weight, change }
-  })
+) -> Bool {
+  if not (@weights_in(region, window) returns _) { return false }
+  used = @weights_in(region, window)
+  used.size == @outcome.size
+    and members == range_list(0, @outcome.size).filter_map(at => {
+      model = @outcome[at]
+      if model.rating.weight <= 0 or left_out_family == some(model.rating.family) { return none }
+      change = try try (try model.changes.get(region)).get(window)
+      Member { submission: model.submission, weight: used[at], change }
+    })
 }

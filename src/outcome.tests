@@ -10,6 +10,10 @@ import ./monthly { Months }
 
 fn close(study: Entries) -> Outcome { findings(study).outcome }
 
+fn range(outcome: Outcome, region: Int, window: Int, left_out_family: Int?) -> Range {
+  Published { outcome, rule: :best_present }.range(region, window, left_out_family)
+}
+
 fn findings(study: Entries) -> Findings {
   Entries { design, observed, models } = study
   assess(design, List.filled_by(models.size, at => measure(design, observed, "{at}", models[at])))

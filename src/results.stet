@@ -7,7 +7,7 @@ import server/verbs { Verbs }
 import ./access
 import ./design { Amount, Design, Years }
 import ./families { Coefficient, Pair }
-import ./outcome { Outcome }
+import ./outcome { Outcome, Published }
 import ./ranges { Member, Spread }
 import ./state { database, Receipt, State }
 import ./weights { Weight }
@@ -80,15 +80,15 @@ pub fn of_study(state: State, id: Str) -> Results {
       and state.outcomes.row(id) is some(saved)
       and shows_ranges(result.ranges, study.design, saved, none)
       and result.models.map(model => (model.submission, model.family, model.weight))
-        == saved.map(model => (model.submission, model.rating.family, model.rating.weight))
+        == saved.outcome.map(model => (model.submission, model.rating.family, model.rating.weight))
   }
 
   design = access.study(state, id).design
-  assessed = published(state, id)
+  found = published(state, id)
   Results {
-    models: model_views(state.receipts, id, assessed),
-    families: family_views(assessed),
-    ranges: range_views(design, assessed, none),
+    models: model_views(state.receipts, id, found.outcome),
+    families: family_views(found.outcome),
+    ranges: range_views(design, found, none),
   }
 }
 
@@ -102,10 +102,10 @@ pub fn without_family(state: State, id: Str, family: Int) -> ResultsWithout {
   }
 
   design = access.study(state, id).design
-  assessed = published(state, id)
-  families = family_views(assessed)
+  found = published(state, id)
+  families = family_views(found.outcome)
   left_out = families.first_where(view => view.family == family) else fail error.not_found()
-  ResultsWithout { left_out, ranges: range_views(design, assessed, family) }
+  ResultsWithout { left_out, ranges: range_views(design, found, family) }
 }
 
 pub fn pair_list(state: State, id: Str) -> PairList {
@@ -114,11 +114,11 @@ pub fn pair_list(state: State, id: Str) -> PairList {
       and state.outcomes.row(id) is some(saved)
       and state.pairs.row(id) is some(compared)
       and result.pairs.size == compared.size
-      and every at, view in result.pairs { view.shows(compared[at], saved) }
+      and every at, view in result.pairs { view.shows(compared[at], saved.outcome) }
   }
 
   _ = access.study(state, id)
-  assessed = published(state, id)
+  assessed = published(state, id).outcome
   pairs = state.pairs.get(id)
     else fail error.conflict("The study was published before pairs were kept.", code: "no_pairs")
   PairList {
@@ -145,19 +145,19 @@ spec fn PairView.shows(self, pair: Pair, assessed: Outcome) -> Bool {
 spec fn shows_ranges(
   views: [RangeView],
   design: Design,
-  assessed: Outcome,
+  saved: Published,
   left_out_family: Int?,
 ) -> Bool {
   views.size == design.regions.size * design.windows.size and every place, view in views {
     (region, window) = (place / design.windows.size, place % design.windows.size)
     design.regions.get(region) == some(view.region)
       and view.window == design.windows[window]
-      and view.submissions == outcome.taking_part(assessed, region, window, left_out_family)
+      and saved.is_listed(view.submissions, region, window, left_out_family)
       and ranges.is_spread(view.submissions, view.spread)
   }
 }
 
-fn published(state: State, id: Str) -> Outcome {
+fn published(state: State, id: Str) -> Published {
   if not state.is_closed(id) {
     fail error.conflict("The study hasn't closed.", code: "open")
   }
@@ -194,18 +194,18 @@ fn family_views(assessed: Outcome) -> List<FamilyView> {
   })
 }
 
-fn range_views(design: Design, assessed: Outcome, left_out_family: Int?) -> List<RangeView> {
-  claim shows_ranges(result, design, assessed, left_out_family)
+fn range_views(design: Design, saved: Published, left_out_family: Int?) -> List<RangeView> {
+  claim shows_ranges(result, design, saved, left_out_family)
 
   List.filled_by(design.regions.size * design.windows.size, place => {
     (region, window) = (place / design.windows.size, place % design.windows.size)
-    range = outcome.range(assessed, region, window, left_out_family)
+    range = saved.range(region, window, left_out_family)
     RangeView {
       region: design.regions[region],
       window: design.windows[window],
       spread: range.spread,
       shift: left_out_family.map(
-        _ => shift(outcome.range(assessed, region, window, none).spread, range.spread)
+        _ => shift(saved.range(region, window, none).spread, range.spread)
       ),
       submissions: range.members,
     }

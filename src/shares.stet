@@ -77,6 +77,46 @@ fn split(whole: Weight, skills: [Int]) -> List<Weight> {
   whole.split_by_weights(skills) else panic("every model has some skill")
 }
 
+// The weights for a range in which only some models have a change. The others get 0.
+//
+// A family's weight was earned by its best member, so one that lacks some of its members counts as
+// the best of the rest would alone, and they share that.
+pub fn in_range(weights: [Weight], family: [Int], has_change: [Bool]) -> List<Weight> {
+  require weights.size == family.size == has_change.size
+
+  offered = List.filled_by(weights.size, at => if has_change[at] { weights[at] } else { 0 })
+  var thinned = Map<Int, List<Weight>>()
+  for at, which in family {
+    if offered[at] != weights[at] and not thinned.has(which) {
+      thinned[which] =
+        share_out(of_family(weights, family, which), of_family(offered, family, which))
+    }
+  }
+
+  List.filled_by(weights.size, at => {
+    if thinned.get(family[at]) is some(shares) { shares[at] } else { offered[at] }
+  })
+}
+
+// One family's weights in units, with 0 for every other model.
+fn of_family(weights: [Weight], family: [Int], which: Int) -> List<Int> {
+  List.filled_by(weights.size, at => if family[at] == which { weights[at].units } else { 0 })
+}
+
+// `all` has one family's weights, and `present` has just those of the members that have a change.
+fn share_out(all: [Int], present: [Int]) -> List<Weight> {
+  if largest(present) == 0 { return List.filled(present.size, Weight.units(0)) }
+  part = Weight.units(all.sum() * largest(present) / largest(all))
+  shares = split(part, present)
+
+  // The least of shares is rounded up, so that rounding takes nobody out of a range.
+  List.filled_by(present.size, at => {
+    if present[at] > 0 and shares[at] == 0 { Weight.units(1) } else { shares[at] }
+  })
+}
+
+fn largest(units: [Int]) -> Int { units.max() else 0 }
+
 // The position of each family's most skillful member, or of the first of several that tie.
 pub fn best_members(skills: [Int], family: [Int]) -> List<Int> {
   require skills.size == family.size

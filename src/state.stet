@@ -6,7 +6,7 @@ import server/store
 import ./access
 import ./design { Design, Label }
 import ./families { Pair }
-import ./outcome { Outcome }
+import ./outcome { Published }
 import ./series { Projection, Series }
 
 pub const max_studies_per_coordinator = 100
@@ -52,7 +52,7 @@ pub type State {
   pub projections: store.Table<(Text, Text), Private<Projection>, store.OnDisk> = store.Table(),
 
   // By study, once it has closed and been weighed.
-  pub outcomes: store.Table<Text, Outcome, store.OnDisk> = store.Table(),
+  pub outcomes: store.Table<Text, Published, store.OnDisk> = store.Table(),
 
   // By study, beside its outcome. One that an earlier version published has none.
   pub pairs: store.Table<Text, List<Pair>, store.OnDisk> = store.Table(),
@@ -150,8 +150,8 @@ pub State is saved_state.Stored {
     published_once = outcomes.all_changes(before.outcomes, (id, earlier, later) => {
       earlier is none
         and before.is_closed(id)
-        and later is some(assessed)
-        and assessed.map(model => model.submission)
+        and later is some(published)
+        and published.outcome.map(model => model.submission)
           == receipts.all().under(id).keys().map(key => key.1)
     })
 

@@ -110,7 +110,8 @@ test "a closed study's inputs never change" {
 
 fn State.publish(edit self, submissions: [Text], error: Amount = 1) {
   rating = Rating { error, months_compared: 36, family: 1, weight: 1 }
-  @outcomes.put("s", submissions.map(submission => Assessed { submission, rating, changes: [] }))
+  outcome = submissions.map(submission => Assessed { submission, rating, changes: [] })
+  @outcomes.put("s", Published { outcome, rule: :best_present })
   if not @pairs.has("s") { @pairs.insert("s", []) }
 }
 
