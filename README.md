@@ -206,8 +206,8 @@ The rules:
    be its worst.
 4. **Ranges.** Proved: there's one range for each region and window. It lists exactly the submissions
    that have a weight and a change there, less any family that's left out. Its percentiles and mean
-   come from just those. Only tested: the shifts, the list of families, and all that the results show of
-   a model besides its id, family and weight, such as its name and center.
+   come from just those, by the weights that it lists. Only tested: the shifts, the list of families, and
+   all that the results show of a model besides its id, family and weight, such as its name and center.
 5. **Secrecy.** Proved: a stored series is read only for its owner, or by the weighing. The values in
    someone else's series make no difference to what you're told when you seal, or when you ask for
    observations, submissions or receipts. Checked on every call: the weighing reads only closed
@@ -229,7 +229,7 @@ The rules:
    refuse no other series. Accepted observations have just the values that were sent. Only tested:
    which value a refusal names.
 9. **Refusals.** Only tested: a refused series leaves the receipts and observations as they were.
-10. **Old studies.** Only tested, on five studies that three earlier versions stored.
+10. **Old studies.** Only tested, on nine studies that four earlier versions stored.
 11. **Pairs.** Proved: there's one pair for each two submissions that aren't copies, in order. The
     families are exactly the chains of the related pairs, with each copy in its original's family. The
     route shows just the saved pairs, under their submissions' ids. Only tested: a pair's correlations.
@@ -243,6 +243,10 @@ The rules:
 14. **Only a warning.** Only tested: studies with repeats get the same results as before there were
     warnings.
 15. **Invitations.** Only tested, on drawn names: whoever can sign up under a name can be invited by it.
+16. **Families in ranges.** Proved, of a study that's saved under this rule: a range's weights follow
+    the method's formula, and a whole family's are exactly its models' own. No family has more than the
+    formula gives it, but for a billionth for each member. Only tested: that closing saves a study under
+    this rule, and that the formula gives what the best member would get if it alone had been sealed.
 
 The tests compare random studies, with every setting varied, with a plain version of the method, both
 directly and through the server. Also only tested: quotas, races with closing, crashes and disk faults,

@@ -107,10 +107,13 @@ pub fn Published.range(self, region: Int, window: Int, left_out_family: Int?) ->
     change: @outcome[at].changes[region][window],
   })
 
+  proof lists_each(candidates, @outcome, used, region, window, left_out_family)
   ranges.combine(candidates, left_out_family)
 }
 
 fn Published.weights_in(self, region: Int, window: Int) -> List<Weight> {
+  claim @are_used(result, region, window)
+
   own = @outcome.map(model => model.rating.weight)
   match @rule {
     :own_weights => own
@@ -120,6 +123,21 @@ fn Published.weights_in(self, region: Int, window: Int) -> List<Weight> {
       @outcome.map(model => model.changes[region][window] is not none),
     )
   }
+}
+
+spec fn Published.are_used(self, used: [Weight], region: Int, window: Int) -> Bool {
+  own = @outcome.map(model => model.rating.weight)
+  family = @outcome.map(model => model.rating.family)
+  has_change = @outcome.map(model => model.change(region, window) is not none)
+  match @rule {
+    :own_weights => used == own
+    :best_present => shares.follow_range_rule(own, family, has_change, used)
+      and shares.no_family_gains(own, family, has_change, used)
+  }
+}
+
+spec fn Assessed.change(self, region: Int, window: Int) -> Amount? {
+  try try (try @changes.get(region)).get(window)
 }
 
 // The members are each submission that has a weight and a change for this region and window, and
@@ -134,10 +152,22 @@ pub spec fn Published.is_listed(
   if not (@weights_in(region, window) returns _) { return false }
   used = @weights_in(region, window)
   used.size == @outcome.size
-    and members == range_list(0, @outcome.size).filter_map(at => {
-      model = @outcome[at]
-      if model.rating.weight <= 0 or left_out_family == some(model.rating.family) { return none }
-      change = try try (try model.changes.get(region)).get(window)
-      Member { submission: model.submission, weight: used[at], change }
-    })
+    and members == taking_part(@outcome, used, region, window, left_out_family)
+}
+
+spec fn taking_part(
+  outcome: [Assessed],
+  used: [Weight],
+  region: Int,
+  window: Int,
+  left_out_family: Int?,
+) -> [Member] {
+  require used.size == outcome.size
+
+  model = outcome.last() else return []
+  last = outcome.size - 1
+  earlier = taking_part(outcome[..last], used[..last], region, window, left_out_family)
+  if model.rating.weight <= 0 or left_out_family == some(model.rating.family) { return earlier }
+  change = model.change(region, window) else return earlier
+  earlier + [Member { submission: model.submission, weight: used[last], change }]
 }

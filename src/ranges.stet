@@ -69,7 +69,7 @@ pub spec fn is_spread(members: [Member], spread: Spread?) -> Bool {
     and is_mean(members, found.mean)
 }
 
-fn Candidate.member(self, left_out_family: Int?) -> Member? {
+pub fn Candidate.member(self, left_out_family: Int?) -> Member? {
   if @weight <= 0 or left_out_family == some(@family) { return none }
   Member { submission: @submission, weight: @weight, change: try @change }
 }

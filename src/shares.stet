@@ -82,40 +82,77 @@ fn split(whole: Weight, skills: [Int]) -> List<Weight> {
 // A family's weight was earned by its best member, so one that lacks some of its members counts as
 // the best of the rest would alone, and they share that.
 pub fn in_range(weights: [Weight], family: [Int], has_change: [Bool]) -> List<Weight> {
-  require weights.size == family.size == has_change.size
+  require weights.size == family.size == has_change.size and weights.all(weight => weight >= 0)
+  claim follow_range_rule(weights, family, has_change, result)
+  claim no_family_gains(weights, family, has_change, result)
 
   offered = List.filled_by(weights.size, at => if has_change[at] { weights[at] } else { 0 })
-  var thinned = Map<Int, List<Weight>>()
-  for at, which in family {
-    if offered[at] != weights[at] and not thinned.has(which) {
-      thinned[which] =
-        share_out(of_family(weights, family, which), of_family(offered, family, which))
+  prove offered == with_change(weights, has_change)
+  lacking = List.filled_by(weights.size, at => at).filter(at => offered[at] != weights[at])
+  thinned = Set.of(lacking.map(at => family[at])).keys()
+  prove every at in 0..weights.size {
+    if offered[at] != weights[at] { lacking.has(at) }
+  }
+
+  prove every at in 0..weights.size {
+    if offered[at] != weights[at] { thinned.has(family[at]) }
+  }
+
+  prove every which in thinned { not is_whole(weights, family, has_change, which) }
+  shares = thinned.map(which => {
+    share_out(of_family(weights, family, which), of_family(offered, family, which))
+  })
+
+  used = List.filled_by(weights.size, at => {
+    if thinned.find(family[at]) is some(place) { shares[place][at] } else { offered[at] }
+  })
+
+  prove every which in family {
+    if not thinned.has(which) {
+      units_in(offered, family, which) == units_in(weights, family, which)
+        and units_in(used, family, which) == units_in(weights, family, which)
     }
   }
 
-  List.filled_by(weights.size, at => {
-    if thinned.get(family[at]) is some(shares) { shares[at] } else { offered[at] }
-  })
+  prove every which in family {
+    if thinned.find(which) is some(place) {
+      units_in(used, family, which) == shares[place].map(share => share.units)
+    }
+  }
+
+  used
 }
 
 // One family's weights in units, with 0 for every other model.
 fn of_family(weights: [Weight], family: [Int], which: Int) -> List<Int> {
+  require weights.size == family.size
+  claim result == units_in(weights, family, which)
+
   List.filled_by(weights.size, at => if family[at] == which { weights[at].units } else { 0 })
 }
 
 // `all` has one family's weights, and `present` has just those of the members that have a change.
 fn share_out(all: [Int], present: [Int]) -> List<Weight> {
-  if largest(present) == 0 { return List.filled(present.size, Weight.units(0)) }
-  part = Weight.units(all.sum() * largest(present) / largest(all))
+  require all.size == present.size and every at, own in present { 0 <= own <= all[at] }
+  claim are_shared_out(all, present, result)
+  claim is_within_best(all, present, result.map(share => share.units))
+
+  (best, best_present) = (all.max() else 0, present.max() else 0)
+  prove best == largest(all) and best_present == largest(present)
+  if best_present == 0 { return List.filled(present.size, Weight.units(0)) }
+  part = Weight.units(all.sum() * best_present / best)
   shares = split(part, present)
 
   // The least of shares is rounded up, so that rounding takes nobody out of a range.
-  List.filled_by(present.size, at => {
+  raised = List.filled_by(present.size, at => {
     if present[at] > 0 and shares[at] == 0 { Weight.units(1) } else { shares[at] }
   })
-}
 
-fn largest(units: [Int]) -> Int { units.max() else 0 }
+  proof raised_by_one(shares, raised, present)
+  prove raised.map(share => share.units).sum() - present.count(own => own > 0) <= part.units
+  prove part.units * best <= all.sum() * best_present
+  raised
+}
 
 // The position of each family's most skillful member, or of the first of several that tie.
 pub fn best_members(skills: [Int], family: [Int]) -> List<Int> {
