@@ -779,6 +779,51 @@ test "a submission with a fill value and a thin baseline is refused for the valu
   })
 }
 
+fn long_design() -> Design {
+  Design {
+    ..bounded_design(),
+    test_period: Years { first: 1961, last: 2020 },
+    baseline: Years { first: 1961, last: 1990 },
+    plausible: none,
+  }
+}
+
+// Sixty years of 0, but for the gaps.
+fn long_run(is_gap: fn(Int) -> Bool) -> Months {
+  List.filled_by(720, at => if is_gap(at) { none } else { some(Amount.units(0)) })
+}
+
+fn seal_run(center: TestClient, study: Str, test: Months, future: Months = yearly([3])) -> Reply {
+  center.post("{study}/submissions", submission_body("m", test, future))
+}
+
+test "a submission needs a value in the test period's last year, and the observations don't"
+    with scenarios {
+  with_server(() => {
+    (cora, ann, study) = empty_study(long_design())
+    for (missing, code) in [(72, "ends_early"), (12, "ends_early"), (145, "too_sparse")] {
+      refused = seal_run(ann, study, long_run(at => at >= 720 - missing))
+      expect_refusal(refused, code, ["regions[0]"])
+    }
+
+    expect seal_run(ann, study, long_run(at => at >= 720 - 11)).status() == 201
+    expect observe(cora, study, long_run(at => at >= 720 - 72)).status() == 204
+  })
+}
+
+test "the region that ends early is named" with scenarios {
+  with_server(() => {
+    design = Design { ..long_design(), regions: ["x", "y"] }
+    (_, ann, study) = empty_study(design)
+    sent = Projection {
+      test: [long_run(_ => false), long_run(at => at >= 720 - 12)],
+      future: [yearly([3]), yearly([3])],
+    }
+
+    expect_refusal(seal_projection(ann, study, design, "m", sent), "ends_early", ["regions[1]"])
+  })
+}
+
 fn try_drawn_observations(edit rng: random.Rng, cora: TestClient, study: Str, design: Design) {
   path = "{study}/observations"
   sound = plain.any_test(edit rng, design)
