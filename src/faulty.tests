@@ -13,8 +13,9 @@ pub fn spoiled(edit rng: random.Rng, design: Design, take series: Series) -> Ser
   for _ in 0..rng.below(4) {
     edit months = series[rng.below(series.size)]
     at = rng.below(months.size)
-    match rng.below(12) {
+    match rng.below(13) {
       0 => months.truncate(months.size - 1)
+      12 => for gap in months.size - 11 - rng.below(3)..months.size { months[gap] = none }
       1..=4 => for gap in at..months.size.clamp(at, at + 1 + rng.below(10)) { months[gap] = none }
       else => months[at] = values[rng.below(values.size)]
     }
@@ -41,7 +42,10 @@ pub fn refusal(design: Design, test: Series, future: Series?) -> Refusal? {
     }
   }
 
-  if future is not none and found.is_empty() { found += sparse_baselines(design, test) }
+  if future is not none and found.is_empty() {
+    found += sparse_baselines(design, test) + early_ends(test)
+  }
+
   try found.first()
 }
 
@@ -88,6 +92,16 @@ fn sparse_baselines(design: Design, test: Series) -> List<Refusal> {
   for region, months in test {
     if plain.covers_baseline(design, months) { continue }
     found.push(Refusal { code: "sparse_baseline", named: ["regions[{region}]", " {needed} "] })
+  }
+
+  found
+}
+
+fn early_ends(test: Series) -> List<Refusal> {
+  var found = List<Refusal>()
+  for region, months in test {
+    if not plain.ends_early(months) { continue }
+    found.push(Refusal { code: "ends_early", named: ["regions[{region}]"] })
   }
 
   found

@@ -1,6 +1,7 @@
 import json
 import random
 import ./design { Years }
+import ./faulty
 import ./monthly { Months }
 import ./plain
 import ./samples { climate, with_gaps }
@@ -41,5 +42,31 @@ test "no gap that's accepted moves a change by more than the design's coverage a
     gaps = List.filled_by(length, at => 12 * (first - 1961) + offset + at)
     change = change_of(design, with_gaps(whole, gaps)) else continue
     expect (change - true_change).abs() <= allowed + 1  // The means are rounded.
+  }
+}
+
+fn by_region(design: Design, values: Series) -> Sent {
+  regions = List.filled_by(values.size, at => (design.regions[at], values[at]))
+  json.decode<Sent>(json.encode(Map.of_pairs(regions)))
+}
+
+fn refusal_of(design: Design, test: Series, future: Series) -> error.Error? {
+  (sent_test, sent_future) = (by_region(design, test), by_region(design, future))
+  _ = projection(design, sent_test, sent_future) catch e { return e }
+  none
+}
+
+// Its test period is long, so that a series can lack a year and still have enough months.
+test "a drawn submission is refused for just the first fault that a plain version finds" (
+  seed: u64,
+) {
+  var rng = random.new(seed)
+  design = Design { ..plain.any_design(edit rng), test_period: Years { first: 1986, last: 2009 } }
+  (whole, future) = (plain.any_whole_test(edit rng, design), plain.any_future(edit rng, design))
+  test = faulty.spoiled(edit rng, design, whole)
+  (refused, expected) = (refusal_of(design, test, future), faulty.refusal(design, test, future))
+  expect refused.map(e => Text(e.client_code())) == expected.map(fault => fault.code)
+  if refused is some(e) and expected is some(fault) {
+    expect fault.named.all(words => e.public_message().contains(words))
   }
 }

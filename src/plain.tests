@@ -109,12 +109,17 @@ pub fn sealable(design: Design, take test: Series) -> Series {
   for edit months in test {
     for at in baseline_positions(design) {
       if covers_baseline(design, months) { break }
-      if months[at] is none { months[at] = Amount.units(282_000 + 900 * (at % 12)) }
+      if months[at] is none { months[at] = typical(at) }
     }
+
+    last = months.size - 1
+    if ends_early(months) { months[last] = typical(last) }
   }
 
   test
 }
+
+fn typical(at: Int) -> Amount { Amount.units(282_000 + 900 * (at % 12)) }
 
 pub fn sealable_entries(seed: u64) -> Entries {
   var drawn = entries(seed)
@@ -172,6 +177,8 @@ fn baseline_positions(design: Design) -> List<Int> {
 pub fn covers_baseline(design: Design, test: Months) -> Bool {
   is_covered(design, baseline_positions(design).map(at => test[at].map(value => F64(value.units))))
 }
+
+pub fn ends_early(test: Months) -> Bool { test.last_items(12) == List.filled(12, none) }
 
 fn anomalies(design: Design, test: Months, months: Months) -> List<F64?> {
   List.filled_by(months.size, at => {

@@ -96,6 +96,13 @@ pub spec fn covers_baseline(design: Design, test: Series) -> Bool {
   }
 }
 
+// Each region has a value in one of its last twelve months.
+pub spec fn reaches_last_year(test: Series) -> Bool {
+  every months in test {
+    any at in 0..months.size { at >= months.size - 12 and months[at] is not none }
+  }
+}
+
 // The reverse of `arrange`.
 pub fn as_sent(design: Design, series: Series) -> Sent {
   var sent = Sent()
