@@ -37,7 +37,8 @@ Each holds with a design's `climate` or without, and of the pairs as of the othe
 - A design's `climate` needs `block_years`, a whole number from 1 to half of the test period's years.
   Its `bias_correlation`, like `family_correlation`, is above 0 and at most 1, with up to three
   decimals. It's shown as null if none was given.
-- Every other refusal comes before `implausible`, and that comes before `sparse_baseline`.
+- A submission's last refusals are `implausible`, `sparse_baseline` and `ends_early`, in that order.
+  Each is tried in every region before the next, and names the first region that fails it.
 - `implausible` names the first value that's out of bounds: test before future, then regions in the
   design's order, then the earliest month. Its year has four digits.
 - A coordinator has up to 100 studies. A study has up to 100 centers and 100 submissions, of which
@@ -71,8 +72,8 @@ Each holds with a design's `climate` or without, and of the pairs as of the othe
   that do stand in for that month's baseline.
 - A test series, observed or modeled, is refused unless each region has `min_coverage_percent` (75
   to 100) of its months. A future series may be all null.
-- `sparse_baseline` names the first region that falls short, and the months needed, rounded up. A
-  thinner baseline that an earlier version accepted is still weighed, but couldn't be sealed again.
+- `sparse_baseline` names the first region that falls short, and the months needed, rounded up.
+- A submission that an earlier version accepted is still weighed, even if it couldn't be sealed again.
 - Regions count alike, month for month, whatever their area. A model has one weight for all of them.
 - Decided: errors that never vary in the months that two models share have no correlation, so their
   pair shows null. Their errors then relate the two only if that's so of both, so a pair can be

@@ -151,6 +151,11 @@ of the baseline's months. That isn't asked of the observations. **The gaps that 
 move a change:** a model that warms 0.02 K a year, and lacks the first 6 of 30 baseline years, seems
 to warm by 0.06 K less. A coverage of 100 rules that out.
 
+A submission gets 422 `ends_early` if a region's test series is null throughout the test period's last
+year. Historical runs often end in 2014, so **continue such a run with its scenario** to the end of the
+test period. **Other gaps can still raise a weight,** since a model isn't scored on the months that it
+lacks.
+
 ## The method
 
 1. **Baseline.** Each series, in each region, has its own baseline mean for each calendar month
@@ -197,12 +202,13 @@ The rules:
    - A model has a change for a window just when it has `min_coverage_percent` of the window's months.
      **A month that was sent still counts as missing if its calendar month has no baseline mean,** which
      takes half of the baseline's years.
-   - No new submission is stored with less than that share of the baseline in any region.
+   - No new submission is stored with less than that share of the baseline in any region, or with no
+     value in the test period's last year.
 
    Only tested: that the correlations leave gaps out (just their sums are proved); the last step of
    working out an `error`; refusing a test series with too few months; how far the allowed gaps move
    a change; and that gaps neither give a right model an error nor part it from a near copy. **Nothing
-   stops gaps from raising a weight:** a model isn't scored on the months that it lacks, even if they'd
+   stops other gaps from raising a weight:** a model isn't scored on the months that it lacks, even if they'd
    be its worst.
 4. **Ranges.** Proved: there's one range for each region and window. It lists exactly the submissions
    that have a weight and a change there, less any family that's left out. Its percentiles and mean

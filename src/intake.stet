@@ -24,6 +24,7 @@ pub fn projection(design: Design, sent_test: Sent, sent_future: Sent) -> Project
   in_part(:test, () => series.check_plausible(design, design.test_period, test))
   in_part(:future, () => series.check_plausible(design, design.future_period, future))
   in_part(:test, () => series.check_baseline(design, test))
+  in_part(:test, () => series.check_last_year(test))
   Projection { test, future }
 }
 
@@ -63,6 +64,11 @@ fn refusal(part: Part, misfit: Misfit) -> error.Error {
       422,
       "The {part} series for regions[{region}] needs {needed} months with a value in the baseline.",
       code: "sparse_baseline",
+    )
+    :ends_early(region) => error.new(
+      422,
+      "The {part} series for regions[{region}] has no value in its last year. Continue it with its scenario.",
+      code: "ends_early",
     )
   }
 }

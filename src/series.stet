@@ -18,6 +18,7 @@ pub type Misfit =
   | too_sparse(region: Int, needed: Int)
   | implausible(region: Int, year: Int, month: Int)
   | sparse_baseline(region: Int, needed: Int)
+  | ends_early(region: Int)
 
 // Fails unless every region is there, with a value or a null for every month of the period.
 pub fn arrange(design: Design, period: Years, sent: Sent) -> Series {
@@ -93,6 +94,15 @@ pub spec fn covers_baseline(design: Design, test: Series) -> Bool {
     0 <= start <= end <= months.size
       and 100 * monthly.given(months[start..end]).size
         >= design.min_coverage_percent * (end - start)
+  }
+}
+
+// A model isn't scored on the months that it lacks, and one that drifts is at its worst at the end.
+pub fn check_last_year(test: Series) {
+  claim succeeds == reaches_last_year(test)
+
+  for region, months in test {
+    if months.last_items(12).all(month => month is none) { fail Misfit.ends_early(region) }
   }
 }
 
