@@ -824,6 +824,24 @@ test "the region that ends early is named" with scenarios {
   })
 }
 
+// Whether a month is a January or a February in the first `years` of a run.
+fn is_early_winter(at: Int, years: Int) -> Bool { at < 12 * years and at % 12 < 2 }
+
+test "a submission needs each calendar month in half of the baseline, and the observations don't"
+    with scenarios {
+  with_server(() => {
+    (cora, ann, study) = empty_study(long_design())
+    future = with_value(with_value(yearly([3]), 0, 9), 1, 9)
+    refused = seal_run(ann, study, long_run(at => is_early_winter(at, 16)), future)
+    expect_refusal(refused, "sparse_month", ["regions[0]", "January"])
+    expect seal_run(ann, study, long_run(at => is_early_winter(at, 15)), future).status() == 201
+
+    expect observe(cora, study, long_run(at => is_early_winter(at, 16))).status() == 204
+    expect close(cora, study).status() == 202
+    expect await_results(study).json_at("ranges.0.submissions.0.change") == "4.000"
+  })
+}
+
 fn try_drawn_observations(edit rng: random.Rng, cora: TestClient, study: Str, design: Design) {
   path = "{study}/observations"
   sound = plain.any_test(edit rng, design)
