@@ -13,9 +13,12 @@ pub fn spoiled(edit rng: random.Rng, design: Design, take series: Series) -> Ser
   for _ in 0..rng.below(4) {
     edit months = series[rng.below(series.size)]
     at = rng.below(months.size)
-    match rng.below(13) {
+    match rng.below(15) {
       0 => months.truncate(months.size - 1)
       12 => for gap in months.size - 11 - rng.below(3)..months.size { months[gap] = none }
+      13 | 14 => for gap in at % 12..months.size by 12 {
+        if rng.below(2) == 0 { months[gap] = none }
+      }
       1..=4 => for gap in at..months.size.clamp(at, at + 1 + rng.below(10)) { months[gap] = none }
       else => months[at] = values[rng.below(values.size)]
     }
@@ -43,7 +46,7 @@ pub fn refusal(design: Design, test: Series, future: Series?) -> Refusal? {
   }
 
   if future is not none and found.is_empty() {
-    found += sparse_baselines(design, test) + early_ends(test)
+    found += sparse_baselines(design, test) + early_ends(test) + sparse_months(design, test)
   }
 
   try found.first()
@@ -102,6 +105,19 @@ fn early_ends(test: Series) -> List<Refusal> {
   for region, months in test {
     if not plain.ends_early(months) { continue }
     found.push(Refusal { code: "ends_early", named: ["regions[{region}]"] })
+  }
+
+  found
+}
+
+fn sparse_months(design: Design, test: Series) -> List<Refusal> {
+  names = "January February March April May June July August September October November December"
+  var found = List<Refusal>()
+  for region, months in test {
+    for month, name in names.words().list() {
+      if plain.covers_month(design, months, month) { continue }
+      found.push(Refusal { code: "sparse_month", named: ["regions[{region}]", name] })
+    }
   }
 
   found

@@ -11,8 +11,8 @@ fn sent(months: Months) -> Sent {
 }
 
 // Returns none if the submission is refused.
-fn change_of(design: Design, test: Months) -> Int? {
-  future = climate(design.future_period.count(), _ => 5_000)
+fn change_of(design: Design, test: Months, warming: [Int; 12] = [5_000; 12]) -> Int? {
+  future = climate(design.future_period.count(), at => warming[at % 12])
   accepted = projection(design, sent(test), sent(future)) catch _ { return none }
   change = series.changes(design, accepted.test, accepted.future)[0][0] else panic("it's whole")
   change.units
@@ -43,6 +43,26 @@ test "no gap that's accepted moves a change by more than the design's coverage a
     change = change_of(design, with_gaps(whole, gaps)) else continue
     expect (change - true_change).abs() <= allowed + 1  // The means are rounded.
   }
+}
+
+test "no gaps that are accepted drop a season from a complete future's change" (seed: u64) {
+  var rng = random.new(seed), warming = [0; 12], gaps = List<Int>()
+  design = Design {
+    ..plain.any_design(edit rng),
+    regions: ["arctic"],
+    test_period: Years { first: 1961, last: 2020 },
+    baseline: Years { first: 1961, last: 1962 + rng.below(29) },
+    plausible: none,
+  }
+
+  for month in 0..12 {
+    warming[month] = 12 * rng.below(1_000)
+    lacking = if rng.below(6) == 0 { rng.below(design.baseline.count() + 1) } else { 0 }
+    gaps += List.filled_by(lacking, year => 12 * year + month)
+  }
+
+  change = change_of(design, with_gaps(climate(60, _ => 0), gaps), warming) else return
+  expect change == warming.sum() / 12
 }
 
 fn by_region(design: Design, values: Series) -> Sent {

@@ -67,7 +67,7 @@ fn yearly(months: [Amount?], month: Int) -> Months {
   List.filled_by(months.size / 12, year => months[12 * year + month])
 }
 
-spec fn in_each_year(months: [Amount?], month: Int) -> [Amount?] {
+pub spec fn in_each_year(months: [Amount?], month: Int) -> [Amount?] {
   require 0 <= month < 12
 
   range_list(0, months.size / 12).map(year => months[12 * year + month])

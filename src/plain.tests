@@ -112,6 +112,12 @@ pub fn sealable(design: Design, take test: Series) -> Series {
       if months[at] is none { months[at] = typical(at) }
     }
 
+    for at in baseline_positions(design) {
+      if months[at] is none and not covers_month(design, months, at % 12) {
+        months[at] = typical(at)
+      }
+    }
+
     last = months.size - 1
     if ends_early(months) { months[last] = typical(last) }
   }
@@ -176,6 +182,12 @@ fn baseline_positions(design: Design) -> List<Int> {
 
 pub fn covers_baseline(design: Design, test: Months) -> Bool {
   is_covered(design, baseline_positions(design).map(at => test[at].map(value => F64(value.units))))
+}
+
+// January is `month` 0.
+pub fn covers_month(design: Design, test: Months, month: Int) -> Bool {
+  years = baseline_positions(design).filter(at => at % 12 == month)
+  years.count(at => test[at] is not none) >= years.count(at => test[at] is none)
 }
 
 pub fn ends_early(test: Months) -> Bool { test.last_items(12) == List.filled(12, none) }

@@ -113,6 +113,18 @@ pub spec fn reaches_last_year(test: Series) -> Bool {
   }
 }
 
+// In each region, each calendar month is given in at least half of the baseline's years.
+pub spec fn covers_each_month(design: Design, test: Series) -> Bool {
+  start = 12 * (design.baseline.first - design.test_period.first)
+  end = 12 * (design.baseline.last + 1 - design.test_period.first)
+  every months in test {
+    0 <= start <= end <= months.size and every month in 0..12 {
+      2 * monthly.given(monthly.in_each_year(months[start..end], month)).size
+        >= design.baseline.count()
+    }
+  }
+}
+
 // The reverse of `arrange`.
 pub fn as_sent(design: Design, series: Series) -> Sent {
   var sent = Sent()
@@ -359,6 +371,15 @@ fn within(months: [Amount?], whole: Years, part: Years) -> [Amount?] {
 
 fn months_needed(design: Design, period: Years) -> Int {
   (period.months() * design.min_coverage_percent).ceil_div(100)
+}
+
+// With such a baseline, `changes` counts each month of the future that was sent.
+pub proof fn no_season_is_lost(design: Design, test: Series, future: Series, region: Size) {
+  require covers_each_month(design, test) and region < test.size == future.size
+  claim if normals(design, test[region]) returns usual
+      and monthly.anomalies(future[region], usual) returns counted {
+    every at, month in future[region] { (counted[at] is none) == (month is none) }
+  }
 }
 
 pub proof fn errors_ignore_climate(design: Design, other: Design, test: Series, observed: Series) {

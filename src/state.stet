@@ -193,6 +193,7 @@ spec fn new_projections_are_sound(before: State, after: State) -> Bool {
         and series.is_plausible(study.design, sealed.future)
         and series.covers_baseline(study.design, sealed.test)
         and series.reaches_last_year(sealed.test)
+        and series.covers_each_month(study.design, sealed.test)
     }
   }
 }
