@@ -37,8 +37,8 @@ Each holds with a design's `climate` or without, and of the pairs as of the othe
 - A design's `climate` needs `block_years`, a whole number from 1 to half of the test period's years.
   Its `bias_correlation`, like `family_correlation`, is above 0 and at most 1, with up to three
   decimals. It's shown as null if none was given.
-- A submission's last refusals are `implausible`, `sparse_baseline` and `ends_early`, in that order.
-  Each is tried in every region before the next, and names the first region that fails it.
+- A submission's last refusals are `implausible`, `sparse_baseline`, `ends_early` and `sparse_month`, in
+  that order. Each is tried in every region before the next, and names the first region that fails it.
 - `implausible` names the first value that's out of bounds: test before future, then regions in the
   design's order, then the earliest month. Its year has four digits.
 - A coordinator has up to 100 studies. A study has up to 100 centers and 100 submissions, of which

@@ -156,6 +156,11 @@ year. Historical runs often end in 2014, so **continue such a run with its scena
 test period. **Other gaps can still raise a weight,** since a model isn't scored on the months that it
 lacks.
 
+A submission gets 422 `sparse_month` unless, in each region, every calendar month is given in at least
+half of the baseline's years. The message names the first month that isn't, which would have no
+baseline and so drop out of every change. **A future's own gaps can still drop a season:** one that
+lacks every January and February has 83% of its months, and its change comes from the other ten.
+
 ## The method
 
 1. **Baseline.** Each series, in each region, has its own baseline mean for each calendar month
@@ -201,9 +206,11 @@ The rules:
    - A null is kept as a gap. It's left out of baseline means, errors, blocks' means, biases and changes.
    - A model has a change for a window just when it has `min_coverage_percent` of the window's months.
      **A month that was sent still counts as missing if its calendar month has no baseline mean,** which
-     takes half of the baseline's years.
-   - No new submission is stored with less than that share of the baseline in any region, or with no
-     value in the test period's last year.
+     takes half of the baseline's years. Only observations, and submissions that an earlier version
+     accepted, can lack one.
+   - No new submission is stored with less than that share of the baseline in any region, with no
+     value in the test period's last year, or with a calendar month that has no baseline mean. So each
+     month of its future that was sent counts.
 
    Only tested: that the correlations leave gaps out (just their sums are proved); the last step of
    working out an `error`; refusing a test series with too few months; how far the allowed gaps move

@@ -25,6 +25,7 @@ pub fn projection(design: Design, sent_test: Sent, sent_future: Sent) -> Project
   in_part(:future, () => series.check_plausible(design, design.future_period, future))
   in_part(:test, () => series.check_baseline(design, test))
   in_part(:test, () => series.check_last_year(test))
+  in_part(:test, () => series.check_each_month(design, test))
   Projection { test, future }
 }
 
@@ -70,8 +71,19 @@ fn refusal(part: Part, misfit: Misfit) -> error.Error {
       "The {part} series for regions[{region}] has no value in its last year. Continue it with its scenario.",
       code: "ends_early",
     )
+    :sparse_month(region, month) => error.new(
+      422,
+      "The {part} series for regions[{region}] needs {month_names[month - 1]} in half of the baseline's years.",
+      code: "sparse_month",
+    )
   }
 }
 
 // A Sentence takes numbers, but not the text that `zero_pad` returns.
 fn two_digits(number: Int) -> Sentence { "{number / 10}{number % 10}" }
+
+// A Sentence takes Literals, and those in `time.month_names` aren't.
+const month_names: [Literal; 12] = [
+  "January", "February", "March", "April", "May", "June", "July", "August", "September", "October",
+  "November", "December",
+]

@@ -19,6 +19,7 @@ pub type Misfit =
   | implausible(region: Int, year: Int, month: Int)
   | sparse_baseline(region: Int, needed: Int)
   | ends_early(region: Int)
+  | sparse_month(region: Int, month: Int)
 
 // Fails unless every region is there, with a value or a null for every month of the period.
 pub fn arrange(design: Design, period: Years, sent: Sent) -> Series {
@@ -110,6 +111,19 @@ pub fn check_last_year(test: Series) {
 pub spec fn reaches_last_year(test: Series) -> Bool {
   every months in test {
     any at in 0..months.size { at >= months.size - 12 and months[at] is not none }
+  }
+}
+
+// A calendar month with no normal would drop out of the future too, and so out of every change.
+pub fn check_each_month(design: Design, test: Series) {
+  require test.all(months => months.size == design.test_period.months())
+  claim succeeds == covers_each_month(design, test)
+
+  for region, months in test {
+    usual = normals(design, months)
+    for month in 0..12 {
+      if usual[month] is none { fail Misfit.sparse_month(region, month + 1) }
+    }
   }
 }
 
