@@ -37,6 +37,8 @@ Each holds with a design's `climate` or without, and of the pairs as of the othe
 - A design's `climate` needs `block_years`, a whole number from 1 to half of the test period's years.
   Its `bias_correlation`, like `family_correlation`, is above 0 and at most 1, with up to three
   decimals. It's shown as null if none was given.
+- A design's `max_change` is a number above 0 that a series could hold. It's shown as null if none was
+  given.
 - A submission's last refusals are `implausible`, `sparse_baseline`, `ends_early` and `sparse_month`, in
   that order. Each is tried in every region before the next, and names the first region that fails it.
 - `implausible` names the first value that's out of bounds: test before future, then regions in the

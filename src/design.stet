@@ -16,6 +16,7 @@ pub type Year = Int where 1 <= it <= 9999
 pub type Regions = List<Label> where 1 <= it.size <= 60
 pub type Windows = List<Years> where 1 <= it.size <= 10
 pub type ErrorScale = Amount where 0 < it <= 1_000_000
+pub type ChangeLimit = Amount where 0 < it <= 1_000_000
 pub type Correlation = Decimal(3) where 0 < it <= 1
 
 // From 75% up, any two submissions and the observations have a quarter of their months in common,
@@ -54,6 +55,7 @@ pub data Design {
   min_coverage_percent: Coverage = 80,
   plausible: Bounds? = none,
   climate: Climate? = none,
+  max_change: ChangeLimit? = none,  // How far from 0 a submission's changes may be.
 }
   where Set.of(regions).size == regions.size, "must not name a region twice",
     test_period.covers(baseline), "must have its baseline inside the test period",

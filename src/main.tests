@@ -168,6 +168,28 @@ test "a design may give a climate, with blocks of at most half its test period" 
   })
 }
 
+test "a design may give a max_change above 0 that a series could hold" with scenarios {
+  with_server(() => {
+    cora = sign_up("cora")
+    good = json.encode(small_design())
+    for (given, shown) in [
+      ("", "null"),
+      (`,"max_change":null`, "null"),
+      (`,"max_change":20`, "20.000"),
+      (`,"max_change":0.001`, "0.001"),
+      (`,"max_change":1000000`, "1000000.000"),
+    ] {
+      id = cora.post("/studies", good.replace(`,"max_change":null`, given)).text_at("id")
+      expect anonymous().get("/studies/{id}").json_at("design.max_change") == shown
+    }
+
+    for given in ["0", "-1", "0.0001", "1000000.001", "true"] {
+      refused = cora.post("/studies", good.replace(`"max_change":null`, `"max_change":` + given))
+      expect refused.status() == 400 and refused.contains("max_change")
+    }
+  })
+}
+
 test "a coordinator has at most 100 studies" with scenarios {
   with_server(() => {
     cora = sign_up("cora")

@@ -157,6 +157,11 @@ fn check_before_family_parts() {
   for (name, contents) in before_family_parts { io.save("data/{name}", contents) }
   server = start()
 
+  for id in [published, open, winterless, early] {
+    shown = anonymous().get("/studies/{id}").body
+    if not shown.contains(`"max_change":null`) { panic("an old design is shown with a max_change") }
+  }
+
   cora = log_in("cora", "a long password")
   invited = cora.post("/studies/{open}/centers", :json(`{"name":"ann@example.org"}`)).body
   if not invited.contains(`"centers":["ann","ann@example.org"]`) { panic("she wasn't invited") }
