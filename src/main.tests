@@ -8,7 +8,7 @@ import server/scenarios {
   Reply, TestClient, anonymous, as_user, becomes_true, power_loss, start, wait,
 }
 import server/two_worlds
-import ./design { Amount, BlockYears, Bounds, Climate, Correlation, Design, Years }
+import ./design { Amount, BlockYears, Bounds, ChangeLimit, Climate, Correlation, Design, Years }
 import ./faulty
 import ./monthly { Months }
 import ./plain { Entries }
@@ -861,6 +861,75 @@ test "a submission needs each calendar month in half of the baseline, and the ob
     expect observe(cora, study, long_run(at => is_early_winter(at, 16))).status() == 204
     expect close(cora, study).status() == 202
     expect await_results(study).json_at("ranges.0.submissions.0.change") == "4.000"
+  })
+}
+
+// It allows values in either Celsius or kelvins.
+fn wide_design(max_change: ChangeLimit?) -> Design {
+  Design { ..bounded_design(), plausible: Bounds { min: -50, max: 350 }, max_change }
+}
+
+fn in_kelvins(months: Months) -> Months { months.map(month => month.map(value => value + 280)) }
+
+test "a future on another scale than its test series is refused, if the design has a max_change"
+    with scenarios {
+  with_server(() => {
+    (cora, ann, study) = empty_study(wide_design(20))
+    (test, future) = (series_a().test[0], series_a().future[0])
+    refused = seal_run(ann, study, in_kelvins(test), future)
+    expect_refusal(refused, "implausible_change", [])
+    expect refused.text_at("message")
+      == "The change for regions[0] in windows[0] is further from 0 than max_change."
+    expect ann.get("{study}/submissions").int_at("submissions.size") == 0
+    expect seal_run(ann, study, in_kelvins(test), in_kelvins(future)).status() == 201
+
+    unlimited = create_study(cora, wide_design(none))
+    _ = invite(cora, unlimited, "ann")
+    expect seal_run(ann, unlimited, in_kelvins(test), future).status() == 201
+  })
+}
+
+test "a change may be max_change either way, and a window with no change isn't checked"
+    with scenarios {
+  with_server(() => {
+    (_, ann, study) = empty_study(wide_design(20))
+    test = yearly([0, 3])
+    for future in [yearly([21.501]), yearly([-18.501]), with_gaps(yearly([300]), [10, 11])] {
+      expect_refusal(seal_run(ann, study, test, future), "implausible_change", [])
+    }
+
+    for at, future in [yearly([21.5]), yearly([-18.5]), with_gaps(yearly([300]), [9, 10, 11])] {
+      expect ann.post("{study}/submissions", submission_body("B{at}", test, future)).status() == 201
+    }
+  })
+}
+
+test "the first implausible change is named: by region, and then by window" with scenarios {
+  with_server(() => {
+    design = Design { ..small_design(), regions: ["c", "b", "a"], max_change: 20 }
+    (_, ann, study) = empty_study(design)
+    sent = Projection {
+      test: List.filled(3, yearly([0, 0, 0])),
+      future: [yearly([3, 3]), yearly([3, 30]), yearly([30, 30])],
+    }
+
+    refused = seal_projection(ann, study, design, "m", sent)
+    expect_refusal(refused, "implausible_change", ["regions[1]", "windows[1]"])
+  })
+}
+
+test "a thin baseline is refused first, then an early end, a sparse month and a change"
+    with scenarios {
+  with_server(() => {
+    (_, ann, study) = empty_study(Design { ..long_design(), max_change: 20 })
+    for (test, code) in [
+      (long_run(at => at < 73 or at >= 708), "sparse_baseline"),
+      (long_run(at => is_early_winter(at, 16) or at >= 708), "ends_early"),
+      (long_run(at => is_early_winter(at, 16)), "sparse_month"),
+      (long_run(_ => false), "implausible_change"),
+    ] {
+      expect_refusal(seal_run(ann, study, test, yearly([30])), code, [])
+    }
   })
 }
 
