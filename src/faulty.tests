@@ -2,8 +2,8 @@
 // the code that it checks.
 import random
 import ./design { Amount, Bounds, Design, Years }
-import ./plain
-import ./series { Series }
+import ./plain { Entries }
+import ./series { Projection, Series }
 
 // Makes up to three changes, of which some are allowed.
 pub fn spoiled(edit rng: random.Rng, design: Design, take series: Series) -> Series {
@@ -45,8 +45,9 @@ pub fn refusal(design: Design, test: Series, future: Series?) -> Refusal? {
     }
   }
 
-  if future is not none and found.is_empty() {
+  if future is some(series) and found.is_empty() {
     found += sparse_baselines(design, test) + early_ends(test) + sparse_months(design, test)
+    found += implausible_changes(design, Projection { test, future: series })
   }
 
   try found.first()
@@ -117,6 +118,22 @@ fn sparse_months(design: Design, test: Series) -> List<Refusal> {
     for month, name in names.words().list() {
       if plain.covers_month(design, months, month) { continue }
       found.push(Refusal { code: "sparse_month", named: ["regions[{region}]", name] })
+    }
+  }
+
+  found
+}
+
+fn implausible_changes(design: Design, sent: Projection) -> List<Refusal> {
+  limit = design.max_change else return []
+  alone = Entries { design, observed: [], models: [sent] }
+  var found = List<Refusal>()
+  for region in 0..design.regions.size {
+    for window, years in design.windows {
+      change = alone.change(0, region, years) else continue
+      if (change + 0.5).floor().abs() <= F64(limit.units) { continue }
+      named: List<Text> = ["regions[{region}]", "windows[{window}]"]
+      found.push(Refusal { code: "implausible_change", named })
     }
   }
 

@@ -1,6 +1,6 @@
 import json
 import random
-import ./design { Years }
+import ./design { ChangeLimit, Years }
 import ./faulty
 import ./monthly { Months }
 import ./plain
@@ -76,12 +76,18 @@ fn refusal_of(design: Design, test: Series, future: Series) -> error.Error? {
   none
 }
 
-// Its test period is long, so that a series can lack a year and still have enough months.
+// Its test period is long, so that a series can lack a year and still have enough months. Its
+// `max_change` is about what the noise gives.
 test "a drawn submission is refused for just the first fault that a plain version finds" (
   seed: u64,
 ) {
   var rng = random.new(seed)
-  design = Design { ..plain.any_design(edit rng), test_period: Years { first: 1986, last: 2009 } }
+  design = Design {
+    ..plain.any_design(edit rng),
+    test_period: Years { first: 1986, last: 2009 },
+    max_change: ChangeLimit.units(1 + rng.below(1_500)),
+  }
+
   (whole, future) = (plain.any_whole_test(edit rng, design), plain.any_future(edit rng, design))
   test = faulty.spoiled(edit rng, design, whole)
   (refused, expected) = (refusal_of(design, test, future), faulty.refusal(design, test, future))

@@ -1,7 +1,7 @@
 // Random studies, and a plain version of README.md's method in floats to compare their results
 // with. It calls none of the code that it checks.
 import random
-import ./design { Amount, Bounds, Climate, Correlation, Design, Reading, Years }
+import ./design { Amount, Bounds, ChangeLimit, Climate, Correlation, Design, Reading, Years }
 import ./families { Coefficient }
 import ./monthly { Months }
 import ./series { Projection, Series }
@@ -54,6 +54,9 @@ pub fn any_design(edit rng: random.Rng) -> Design {
     min_coverage_percent: 75 + rng.below(26),
     plausible: if rng.below(4) == 0 { none } else { any_bounds(edit rng) },
     climate: if rng.below(2) == 0 { none } else { any_climate(edit rng) },
+
+    // It has room for every change that `entries` draws.
+    max_change: if rng.below(2) == 0 { none } else { ChangeLimit.units(50_000 + rng.below(50_000)) },
   }
 }
 
@@ -202,7 +205,7 @@ fn anomalies(design: Design, test: Months, months: Months) -> List<F64?> {
     }
 
     if 2 * baseline.size < design.baseline.count() { return none }
-    F64((try months[at]).units) - average(baseline).round()
+    F64((try months[at]).units) - (average(baseline) + 0.5).floor()
   })
 }
 

@@ -348,6 +348,16 @@ pub fn changes(design: Design, test: Series, future: Series) -> List<List<Amount
   })
 }
 
+// No change is further from 0 than the design's `max_change`, if it has one.
+pub spec fn changes_are_plausible(design: Design, test: Series, future: Series) -> Bool {
+  limit = design.max_change else return true
+  changes(design, test, future) returns _ and every by_window in changes(design, test, future) {
+    every change in by_window {
+      if change is some(value) { -limit.units <= value.units <= limit.units }
+    }
+  }
+}
+
 // The mean of the window's months that are given, if they're at least the design's percentage.
 spec fn is_change(design: Design, window: Years, anomalies: [Amount?], change: Amount?) -> Bool {
   start = 12 * (window.first - design.future_period.first)

@@ -194,6 +194,7 @@ spec fn new_projections_are_sound(before: State, after: State) -> Bool {
         and series.covers_baseline(study.design, sealed.test)
         and series.reaches_last_year(sealed.test)
         and series.covers_each_month(study.design, sealed.test)
+        and series.changes_are_plausible(study.design, sealed.test, sealed.future)
     }
   }
 }
