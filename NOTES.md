@@ -38,9 +38,11 @@ Each holds with a design's `climate` or without, and of the pairs as of the othe
   Its `bias_correlation`, like `family_correlation`, is above 0 and at most 1, with up to three
   decimals. It's shown as null if none was given.
 - A design's `max_change` is a number above 0 that a series could hold. It's shown as null if none was
-  given.
-- A submission's last refusals are `implausible`, `sparse_baseline`, `ends_early` and `sparse_month`, in
-  that order. Each is tried in every region before the next, and names the first region that fails it.
+  given. A change is compared with it as it would be published, to three decimals, and may equal it.
+  A copy's changes are checked too, though it goes into no range.
+- A submission's last refusals are `implausible`, `sparse_baseline`, `ends_early`, `sparse_month` and
+  `implausible_change`, in that order. Each is tried in every region before the next, and names the
+  first region that fails it. Only the first applies to observations.
 - `implausible` names the first value that's out of bounds: test before future, then regions in the
   design's order, then the earliest month. Its year has four digits.
 - A coordinator has up to 100 studies. A study has up to 100 centers and 100 submissions, of which

@@ -28,7 +28,7 @@ ann=$(join ann)
 
 study=$url/studies/$(as $cora $url/studies --json '{
   "title": "Arctic warming", "unit": "K", "regions": ["arctic"], "half_skill_error": 1,
-  "plausible": {"min": -50, "max": 50},
+  "plausible": {"min": -50, "max": 50}, "max_change": 20,
   "test_period": {"first": 2000, "last": 2001}, "baseline": {"first": 2000, "last": 2001},
   "future_period": {"first": 2050, "last": 2050}, "windows": [{"first": 2050, "last": 2050}]
 }' | field id)
@@ -146,6 +146,12 @@ request with a value outside them gets 422 `implausible`, which names the first 
 and month. **A fill value inside the bounds is still read as data,** and so is one in a study that
 has none, so send `null` in its place.
 
+A design may also give `max_change`, which catches a future on another scale than its test series, such
+as Celsius after kelvins. A submission gets 422 `implausible_change` if its change in any region and
+window is further than that from 0. The message names the first such region and window, and gives no
+value. A window in which it has no change isn't checked. **Without `max_change`, nothing checks a
+change.**
+
 A submission gets 422 `sparse_baseline` unless each region has `min_coverage_percent` (80 by default)
 of the baseline's months. That isn't asked of the observations. **The gaps that are still allowed can
 move a change:** a model that warms 0.02 K a year, and lacks the first 6 of 30 baseline years, seems
@@ -239,8 +245,9 @@ The rules:
    blurred enough to look unrelated, or what many near copies take from the rest of their own family
    (see NOTES.md).
 8. **Bounds.** Proved: no series is stored with a value outside its study's bounds, and the bounds
-   refuse no other series. Accepted observations have just the values that were sent. Only tested:
-   which value a refusal names.
+   refuse no other series. No submission is stored with a change past its study's `max_change`, and
+   that refuses no other. Accepted observations have just the values that were sent. Only tested: which
+   of several faults is reported, and which value, region, month or window a refusal names.
 9. **Refusals.** Only tested: a refused series leaves the receipts and observations as they were.
 10. **Old studies.** Only tested, on nine studies that four earlier versions stored.
 11. **Pairs.** Proved: there's one pair for each two submissions that aren't copies, in order. The

@@ -26,6 +26,7 @@ pub fn projection(design: Design, sent_test: Sent, sent_future: Sent) -> Project
   in_part(:test, () => series.check_baseline(design, test))
   in_part(:test, () => series.check_last_year(test))
   in_part(:test, () => series.check_each_month(design, test))
+  in_part(:future, () => series.check_changes(design, test, future))
   Projection { test, future }
 }
 
@@ -75,6 +76,11 @@ fn refusal(part: Part, misfit: Misfit) -> error.Error {
       422,
       "The {part} series for regions[{region}] needs {month_names[month - 1]} in half of the baseline's years.",
       code: "sparse_month",
+    )
+    :implausible_change(region, window) => error.new(
+      422,
+      "The change for regions[{region}] in windows[{window}] is further from 0 than max_change.",
+      code: "implausible_change",
     )
   }
 }

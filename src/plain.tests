@@ -56,7 +56,11 @@ pub fn any_design(edit rng: random.Rng) -> Design {
     climate: if rng.below(2) == 0 { none } else { any_climate(edit rng) },
 
     // It has room for every change that `entries` draws.
-    max_change: if rng.below(2) == 0 { none } else { ChangeLimit.units(50_000 + rng.below(50_000)) },
+    max_change: if rng.below(2) == 0 {
+      none
+    } else {
+      ChangeLimit.units(50_000 + rng.below(50_000))
+    },
   }
 }
 

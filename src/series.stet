@@ -10,7 +10,7 @@ pub type Series = List<Months>
 
 pub data Projection { test: Series, future: Series }
 
-// `region` is a position in the design's list, and January is `month` 1.
+// `region` and `window` are positions in the design's lists, and January is `month` 1.
 pub type Misfit =
   | unknown_region
   | missing_region(region: Int)
@@ -20,6 +20,7 @@ pub type Misfit =
   | sparse_baseline(region: Int, needed: Int)
   | ends_early(region: Int)
   | sparse_month(region: Int, month: Int)
+  | implausible_change(region: Int, window: Int)
 
 // Fails unless every region is there, with a value or a null for every month of the period.
 pub fn arrange(design: Design, period: Years, sent: Sent) -> Series {
@@ -346,6 +347,18 @@ pub fn changes(design: Design, test: Series, future: Series) -> List<List<Amount
       monthly.mean(within(anomalies, design.future_period, window), months_needed(design, window))
     })
   })
+}
+
+// Bounds can't tell that a future is on another scale than its test series, but its changes can.
+pub fn check_changes(design: Design, test: Series, future: Series) {
+  claim succeeds == changes_are_plausible(design, test, future)
+
+  limit = design.max_change else return
+  for region, by_window in changes(design, test, future) {
+    window =
+      by_window.find_where(change => change is some(value) and value.abs() > limit) else continue
+    fail Misfit.implausible_change(region, window)
+  }
 }
 
 // No change is further from 0 than the design's `max_change`, if it has one.
