@@ -24,7 +24,7 @@ fn design() -> Text {
   `{"title":"Largest","unit":"K","half_skill_error":1,"plausible":{"min":200,"max":350},"regions":`
     + regions
     + `,"test_period":{"first":1750,"last":2016},"baseline":{"first":1981,"last":2010}`
-    + `,"climate":{"block_years":10}`
+    + `,"climate":{"block_years":10},"max_change":20`
     + `,"future_period":{"first":2090,"last":2099},"windows":[`
     + windows
     + "]}"
@@ -82,20 +82,20 @@ fn check_ranges(reply: web.Response, members: Int) {
   if count != 10 * region_count { panic("a range is missing") }
 }
 
-// The fill value comes last, so that every other value is checked first.
-fn check_fill_value(center: web.Client, id: Str) {
+// Puts `value` in the very last `months`, so that everything else is checked first.
+fn check_refused(center: web.Client, id: Str, months: Int, value: Kelvin, named: Str) {
   var future = noise(0, future_months)
   edit last_region = future.get(region_name(region_count - 1)) else panic("it has every region")
-  last_region[future_months - 1] = -999
+  for at in future_months - months..future_months { last_region[at] = value }
   body = json.object()
-    .put("model", "filled")
+    .put("model", "faulty")
     .put("test", noise(0, test_months))
     .put("future", future)
     .finish()
   request = web.Request { method: "POST", body: :json(body) }
   :response(reply) =
     center.send("/studies/{id}/submissions", request) else panic("there was no reply")
-  if reply.status != 422 or not reply.body.contains("2099-12") { panic("-999 wasn't refused") }
+  if reply.status != 422 or not reply.body.contains(named) { panic("{value} wasn't refused") }
 }
 
 // Fills a center's quota with series that differ only in their last month, which take longest to
@@ -148,7 +148,11 @@ fn main() {
       "/studies/{id}/centers",
       :json(json.object().put("name", "center{number}").finish()),
     )
-    if number == 0 { check_fill_value(center, id) }
+    if number == 0 {
+      check_refused(center, id, 1, -999, "2099-12")
+      check_refused(center, id, 12, 340, "regions[59] in windows[9]")
+    }
+
     for model in 20 * number..20 * (number + 1) {
       body = json.object()
         .put("model", "model {model}")
