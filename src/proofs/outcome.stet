@@ -1,4 +1,4 @@
-// Proofs that compare two studies, given the series that were sealed in each.
+// Proofs that compare two studies, given the series that were sealed in each, and one about ranges.
 part of outcome
 
 // `measured` is what closing makes of these submissions. closing.stet proves that it is.
@@ -103,6 +103,7 @@ pub proof fn a_climate_parts_nobody(
   )
 }
 
+// The candidates that `ranges.combine` keeps are just the submissions that take part.
 proof fn lists_each(
   candidates: [Candidate],
   outcome: [Assessed],
