@@ -99,6 +99,8 @@ Each holds with a design's `climate` or without, and of the pairs as of the othe
 - Where a family lacks some of its members, its part of the range is rounded down to nine decimals,
   and then shared. A share that would round to 0 is 0.000000001, so that its model stays in the range.
   A copy has no weight, so it neither counts as lacking nor stands in for its original.
+- Families come from the test period alone, so a submission with no future can still move a range if
+  it chains two families into one.
 - A study that was published before rule 16 lists the models' own weights in every range. One that had
   only closed by then gets the new ranges.
 - A percentile is always one submission's change: the smallest with that share of the weight at or

@@ -221,8 +221,8 @@ The rules:
    Only tested: that the correlations leave gaps out (just their sums are proved); the last step of
    working out an `error`; refusing a test series with too few months; how far the allowed gaps move
    a change; and that gaps neither give a right model an error nor part it from a near copy. **Nothing
-   stops other gaps from raising a weight:** a model isn't scored on the months that it lacks, even if they'd
-   be its worst.
+   stops other gaps from raising a weight:** a model isn't scored on the months that it lacks, even if
+   they'd be its worst.
 4. **Ranges.** Proved: there's one range for each region and window. It lists exactly the submissions
    that have a weight and a change there, less any family that's left out. Its percentiles and mean
    come from just those, by the weights that it lists. Only tested: the shifts, the list of families, and
