@@ -14,7 +14,8 @@ Each holds with a design's `climate` or without, and of the pairs as of the othe
    of my values until the study has closed.
 6. What I sealed is what's weighed. Nobody else can change or withdraw it, and once a study has
    closed, neither its inputs nor its results change.
-7. A family of near copies counts for no more than its best member would alone.
+7. A family of near copies counts for no more than its best member would alone. In a range, that's its
+   best member in that range, but for rounding, and but for ranges that rule 10 keeps.
 8. Where a design has bounds, no value outside them is ever stored or weighed, nor turned into a gap
    or another number.
 9. A refused request changes nothing.
@@ -23,11 +24,9 @@ Each holds with a design's `climate` or without, and of the pairs as of the othe
 11. The published families are exactly the chains of the published related pairs, with each copy in
     its original's family.
 12. Giving `climate` never parts two models that would be one family without it.
-13. In a closed study, a submission whose receipt names another in `repeats` has no weight.
-14. `repeats` only warns. It changes no weight, family, pair or range.
-15. Whoever can sign up under a name can be invited by it.
-16. In each range, a family counts for no more than its best member in that range would alone, but for
-    rounding. A study that was published before this rule keeps its ranges (rule 10).
+13. `repeats` only warns, and changes no weight, family, pair or range. Its warning is true: in a
+    closed study, a submission whose receipt names another has no weight.
+14. Whoever can sign up under a name can be invited by it.
 
 ## Other rules
 - A design has up to 60 regions and 10 windows, and asks for at most 200,000 values in a submission.
@@ -101,8 +100,8 @@ Each holds with a design's `climate` or without, and of the pairs as of the othe
   A copy has no weight, so it neither counts as lacking nor stands in for its original.
 - Families come from the test period alone, so a submission with no future can still move a range if
   it chains two families into one.
-- A study that was published before rule 16 lists the models' own weights in every range. One that had
-  only closed by then gets the new ranges.
+- A study that was published before rule 7 applied to ranges lists the models' own weights in every
+  range. One that had only closed by then gets today's ranges.
 - A percentile is always one submission's change: the smallest with that share of the weight at or
   below it. Where equal models would split just there, the rounding of their weights decides, and
   that favors those sealed first.

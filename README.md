@@ -244,6 +244,11 @@ The rules:
    that a family weighs the same if it alone is cut down to its best. Nothing limits a copy that's
    blurred enough to look unrelated, or what many near copies take from the rest of their own family
    (see NOTES.md).
+
+   Proved, of a study that this version saves: a range's weights follow the method's formula, and a
+   whole family's are exactly its models' own. No family has more than the formula gives it, but for a
+   billionth for each member. Only tested: that closing saves a study under this rule, and that the
+   formula gives what the best member would get if it alone had been sealed.
 8. **Bounds.** Proved: no series is stored with a value outside its study's bounds, and the bounds
    refuse no other series. No submission is stored with a change past its study's `max_change`, and
    that refuses no other. Accepted observations have just the values that were sent. Only tested: which
@@ -260,13 +265,8 @@ The rules:
     that has the same test series and isn't withdrawn, or is null if there's none. On anyone else's
     it's null. A submission whose receipt names another gets no weight. A seal that's retried with the
     same `idempotency-key` gets its first reply, whose `repeats` may be out of date.
-14. **Only a warning.** Only tested: studies with repeats get the same results as before there were
-    warnings.
-15. **Invitations.** Only tested, on drawn names: whoever can sign up under a name can be invited by it.
-16. **Families in ranges.** Proved, of a study that's saved under this rule: a range's weights follow
-    the method's formula, and a whole family's are exactly its models' own. No family has more than the
-    formula gives it, but for a billionth for each member. Only tested: that closing saves a study under
-    this rule, and that the formula gives what the best member would get if it alone had been sealed.
+    Only tested: studies with repeats get the same results as before there were warnings.
+14. **Invitations.** Only tested, on drawn names: whoever can sign up under a name can be invited by it.
 
 The tests compare random studies, with every setting varied, with a plain version of the method, both
 directly and through the server. Also only tested: quotas, races with closing, crashes and disk faults,
