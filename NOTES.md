@@ -46,7 +46,7 @@ Each holds with a design's `climate` or without, and of the pairs as of the othe
   design's order, then the earliest month. Its year has four digits.
 - A coordinator has up to 100 studies. A study has up to 100 centers and 100 submissions, of which
   one center may have 20. Copies count toward those.
-- Titles, units, regions' names and models' names have up to 200 bytes. A token lasts 30 days.
+- Titles, units, regions' names and models' names have up to 200 bytes.
 - Signing up is open to anyone, under any name that's free.
 - Accounts and studies can't be deleted, and an invitation can't be taken back.
 - A coordinator can't be one of their own study's centers. Nothing can tell if they use a second

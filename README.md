@@ -14,7 +14,11 @@ Anyone who can reach the service can sign up and store studies, so **whoever run
 can reach it.**
 
 A name may be an email address, but **an address is public and unchecked, like any name.** Anyone can
-sign up under one that's free, so ask a center what it signed up as before you invite it.
+sign up under one that's free, so ask a center what it signed up as before you invite it. **Two names
+can look alike,** as `ann` does with a Latin or a Cyrillic first letter.
+
+A token lasts 30 days, but an account's 21st login ends its least recently used token early. **A
+password can't be changed,** so whoever learns a center's can read its series for good.
 
 ## A whole study
 
@@ -84,6 +88,12 @@ weather out, such as `"climate": {"block_years": 10, "bias_correlation": 0.9}`.
 **Biases tell relatives apart only where there are several regions, and centers send raw values,** not
 anomalies or bias-corrected ones. The observations have to be raw too, or every model's bias is mostly
 the climate itself, and they all look related.
+
+**With a `climate` and few regions, unrelated models become families by chance.** Thirty unrelated
+models made about twenty families with three regions, and thirty with eight.
+
+**Unrelated ensemble means can become one family,** with a `climate` or without, since their errors are
+mostly the observations' own weather.
 
 This goes on from the study above. Each value is a number for its region plus one for its year.
 
@@ -156,6 +166,10 @@ A submission gets 422 `sparse_baseline` unless each region has `min_coverage_per
 of the baseline's months. That isn't asked of the observations. **The gaps that are still allowed can
 move a change:** a model that warms 0.02 K a year, and lacks the first 6 of 30 baseline years, seems
 to warm by 0.06 K less. A coverage of 100 rules that out.
+
+**With a two-year baseline, a gap there makes that month's error 0 in the other year.**
+
+**Sealing again under a used `idempotency-key`, after a withdrawal, says 201 and stores nothing.**
 
 A submission gets 422 `ends_early` if a region's test series is null throughout the test period's last
 year. Historical runs often end in 2014, so **continue such a run with its scenario** to the end of the
