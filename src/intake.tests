@@ -1,19 +1,17 @@
-import json
 import random
 import ./design { ChangeLimit, Years }
 import ./faulty
 import ./monthly { Months }
 import ./plain
-import ./samples { climate, with_gaps }
-
-fn sent(months: Months) -> Sent {
-  json.decode<Sent>(json.encode(Map.of_pairs([("arctic", months)])))
-}
+import ./samples { seasonal, sent, steady, with_gaps }
 
 // Returns none if the submission is refused.
 fn change_of(design: Design, test: Months, warming: [Int; 12] = [5_000; 12]) -> Int? {
-  future = climate(design.future_period.count(), at => warming[at % 12])
-  accepted = projection(design, sent(test), sent(future)) catch _ { return none }
+  future = seasonal(design.future_period.count(), at => warming[at % 12])
+  accepted = projection(design, sent(design, [test]), sent(design, [future])) catch _ {
+    return none
+  }
+
   change = series.changes(design, accepted.test, accepted.future)[0][0] else panic("it's whole")
   change.units
 }
@@ -32,7 +30,7 @@ test "no gap that's accepted moves a change by more than the design's coverage a
   }
 
   per_year = 10 + rng.below(90)
-  whole = climate(60, at => per_year * (at / 12))
+  whole = seasonal(60, at => per_year * (at / 12))
   true_change = change_of(design, whole) else panic("a whole series is accepted")
   allowed = (per_year * years * (100 - design.min_coverage_percent)).ceil_div(200)
 
@@ -61,17 +59,12 @@ test "no gaps that are accepted drop a season from a complete future's change" (
     gaps += List.filled_by(lacking, year => 12 * year + month)
   }
 
-  change = change_of(design, with_gaps(climate(60, _ => 0), gaps), warming) else return
+  change = change_of(design, with_gaps(steady(60), gaps), warming) else return
   expect change == warming.sum() / 12
 }
 
-fn by_region(design: Design, values: Series) -> Sent {
-  regions = List.filled_by(values.size, at => (design.regions[at], values[at]))
-  json.decode<Sent>(json.encode(Map.of_pairs(regions)))
-}
-
 fn refusal_of(design: Design, test: Series, future: Series) -> error.Error? {
-  (sent_test, sent_future) = (by_region(design, test), by_region(design, future))
+  (sent_test, sent_future) = (sent(design, test), sent(design, future))
   _ = projection(design, sent_test, sent_future) catch e { return e }
   none
 }

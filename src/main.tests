@@ -14,7 +14,7 @@ import ./monthly { Months }
 import ./plain { Entries }
 import ./published
 import ./series { Projection, Series }
-import ./samples { climate, small_design, with_gaps }
+import ./samples { by_region, seasonal, small_design, steady, with_gaps }
 import ./weights { Weight }
 
 fn with_server(scenario: fn()) { scenarios.run(main, scenario) }
@@ -44,8 +44,6 @@ fn arctic(months: Months) -> Map<Text, Months> { Map.of_pairs([("arctic", months
 
 fn observations_body(months: Months) -> Text { json.object().put("test", arctic(months)).finish() }
 
-fn steady() -> Months { climate(3, _ => 0) }
-
 fn observe(coordinator: TestClient, study: Str, months: Months) -> Reply {
   coordinator.put("{study}/observations", observations_body(months))
 }
@@ -57,7 +55,7 @@ fn ready_study() -> Cast {
   (cora, ann, bo) = (sign_up("cora"), sign_up("ann"), sign_up("bo"))
   study = create_study(cora)
   for name in ["ann", "bo"] { _ = invite(cora, study, name) }
-  _ = observe(cora, study, steady())
+  _ = observe(cora, study, steady(3))
   Cast { cora, ann, bo, study }
 }
 
@@ -67,12 +65,12 @@ fn submission_body(model: Str, test: Months, future: Months) -> Text {
 
 // Right in the baseline, and then off by `size`, with a sign that flips every `run` months.
 fn wobbling(run: Int, size: Int) -> Months {
-  climate(3, at => if at < 24 { 0 } else { 1_000 * size * (1 - 2 * (at / run % 2)) })
+  seasonal(3, at => if at < 24 { 0 } else { 1_000 * size * (1 - 2 * (at / run % 2)) })
 }
 
 // Models with different runs of 1, 2 or 6 months are unrelated, and are equally good.
 fn seal(center: TestClient, study: Str, model: Str, run: Int, warming: Int) -> Reply {
-  body = submission_body(model, wobbling(run, 3), climate(2, _ => 1_000 * warming))
+  body = submission_body(model, wobbling(run, 3), seasonal(2, _ => 1_000 * warming))
   center.post("{study}/submissions", body)
 }
 
@@ -294,8 +292,8 @@ test "only the coordinator sets and sees the observations" with scenarios {
     (cora, ann) = (sign_up("cora"), sign_up("ann"))
     study = create_study(cora)
     _ = invite(cora, study, "ann")
-    expect observe(ann, study, steady()).status() == 403
-    for months in [steady(), with_gaps(steady(), [3])] {
+    expect observe(ann, study, steady(3)).status() == 403
+    for months in [steady(3), with_gaps(steady(3), [3])] {
       expect observe(cora, study, months).status() == 204
       expect cora.get("{study}/observations").body == observations_body(months)
     }
@@ -309,11 +307,11 @@ test "a series that doesn't fit the design is refused with the reason" with scen
   with_server(() => {
     cora = sign_up("cora")
     study = create_study(cora)
-    good = observations_body(steady())
+    good = observations_body(steady(3))
     for (body, code) in [
       (good.replace("arctic", "sahel"), "unknown_region"),
       (`{"test":{}}`, "missing_region"),
-      (observations_body(climate(2, _ => 0)), "wrong_length"),
+      (observations_body(steady(2)), "wrong_length"),
       (observations_body(List.filled(36, none)), "too_sparse"),
     ] {
       refused = cora.put("{study}/observations", body)
@@ -332,7 +330,7 @@ test "only its center reads or withdraws a submission, and the coordinator sees 
     with scenarios {
   with_server(() => {
     Cast { cora, ann, bo, study } = ready_study()
-    body = submission_body("A1", with_gaps(steady(), [30]), List.filled(24, none))
+    body = submission_body("A1", with_gaps(steady(3), [30]), List.filled(24, none))
     eve = sign_up("eve")
     expect eve.get("{study}/submissions").status() == 403
     for other in [cora, eve] {
@@ -352,7 +350,7 @@ test "only its center reads or withdraws a submission, and the coordinator sees 
     expect seal(ann, study, "A1", 1, 2).text_at("error") == "already_sealed"
     expect ann.delete(sealed).status() == 204 and ann.get(sealed).status() == 404
     expect seal(ann, study, "A1", 1, 2).status() == 201
-    short = submission_body("A2", steady(), climate(1, _ => 0))
+    short = submission_body("A2", steady(3), steady(1))
     expect ann.post("{study}/submissions", short).text_at("error") == "wrong_length"
   })
 }
@@ -411,8 +409,8 @@ test "until closing, no center can tell what's observed, even by sealing the sam
 
     // In one world A1 is perfect, and in the other B1 has few months to be compared in.
     _ = seal(ann, study, "A1", 1, 2)
-    gappy = with_gaps(steady(), [0, 1, 2, 3, 33, 34, 35])
-    body = submission_body("B1", gappy, climate(2, _ => 0))
+    gappy = with_gaps(steady(3), [0, 1, 2, 3, 33, 34, 35])
+    body = submission_body("B1", gappy, steady(2))
     expect bo.post("{study}/submissions", body).status() == 201
   })
 }
@@ -452,7 +450,7 @@ fn await_results(study: Str) -> Reply {
 }
 
 // The baseline takes out a bias, so two worlds that differ only in that have the same results.
-fn biased(years: Int, bias: Int) -> Months { climate(years, at => 1_000 * bias + 10 * at) }
+fn biased(years: Int, bias: Int) -> Months { seasonal(years, at => 1_000 * bias + 10 * at) }
 
 test "after closing, a center's series show only through the results" with scenarios {
   set_time_limit(5m)
@@ -532,10 +530,10 @@ test "closing publishes weights, families, ranges and shifts" with scenarios {
     exact = seal(bo, study, "A1 again", 1, 4).text_at("id")
 
     // Its errors are twice A1's, so its skill is 1/13 to A1's 1/4.
-    near_body = submission_body("A2", wobbling(1, 6), climate(2, _ => 6_000))
+    near_body = submission_body("A2", wobbling(1, 6), seasonal(2, _ => 6_000))
     near = ann.post("{study}/submissions", near_body).text_at("id")
     gappy_body =
-      submission_body("B1", wobbling(2, 3), with_gaps(climate(2, _ => 1_000), [12, 13, 14]))
+      submission_body("B1", wobbling(2, 3), with_gaps(seasonal(2, _ => 1_000), [12, 13, 14]))
     gappy = bo.post("{study}/submissions", gappy_body).text_at("id")
     expect anonymous().get("{study}/results").text_at("error") == "open"
     _ = close(cora, study)
@@ -572,13 +570,6 @@ test "closing publishes weights, families, ranges and shifts" with scenarios {
     start([])
     expect anonymous().get("{study}/results").body == results.body
   })
-}
-
-// The regions are sent in the opposite of the design's order.
-fn by_region(design: Design, series: Series) -> Map<Text, Months> {
-  var regions = Map<Text, Months>()
-  for at, name in reverse design.regions { regions[name] = series[at] }
-  regions
 }
 
 fn seal_projection(
@@ -749,12 +740,12 @@ test "the first implausible value is named: by part, then region, then month" wi
 
 // It warms by 0.02 K a year, and its first `missing` months are null.
 fn starting_late(period: Years, missing: Int) -> Months {
-  with_gaps(climate(period.count(), at => 20 * (at / 12)), List.filled_by(missing, at => at))
+  with_gaps(seasonal(period.count(), at => 20 * (at / 12)), List.filled_by(missing, at => at))
 }
 
 fn seal_late(center: TestClient, study: Str, design: Design, missing: Int) -> Reply {
   test = starting_late(design.test_period, missing)
-  center.post("{study}/submissions", submission_body("from {missing}", test, climate(2, _ => 0)))
+  center.post("{study}/submissions", submission_body("from {missing}", test, steady(2)))
 }
 
 test "a submission needs 80% of the baseline's months, and the observations don't" with scenarios {
@@ -793,9 +784,9 @@ test "a submission with a fill value and a thin baseline is refused for the valu
   with_server(() => {
     (_, ann, study) =
       empty_study(Design { ..small_design(), plausible: Bounds { min: 0, max: 400 } })
-    thin = with_gaps(steady(), [0, 1, 2, 3, 4])
+    thin = with_gaps(steady(3), [0, 1, 2, 3, 4])
     for (value, code) in [(-999_000, "implausible"), (300_000, "sparse_baseline")] {
-      future = with_value(climate(2, _ => 0), 23, Amount.units(value))
+      future = with_value(steady(2), 23, Amount.units(value))
       expect_refusal(ann.post("{study}/submissions", submission_body("m", thin, future)), code, [])
     }
   })
@@ -1416,7 +1407,7 @@ test "whatever is sealed and withdrawn, receipts match a plain version, and a re
   with_server(() => {
     Cast { cora, ann, bo, study } = ready_study()
     centers = [ann, bo]
-    kinds = [steady(), with_gaps(steady(), [35]), biased(3, 0), biased(3, 7)]
+    kinds = [steady(3), with_gaps(steady(3), [35]), biased(3, 0), biased(3, 7)]
     var rng = random.new(seed), standing = List<Standing>()
     for step in 0..16 {
       if standing.size > 1 and rng.below(3) == 0 {
@@ -1509,8 +1500,8 @@ test "whatever fails, an accepted submission is weighed and a closed study is pu
 fn set_up_customer(name: Str) -> Customer {
   (coordinator, spare, center) = (sign_up(name), log_in(name), sign_up("{name}-lab"))
   design = with_climate(Design { ..small_design(), regions: ["north", "south"] }, 1)
-  test = Map.of_pairs([("north", steady()), ("south", steady())])
-  future = Map.of_pairs([("north", climate(2, _ => 1_000)), ("south", climate(2, _ => 0))])
+  test = Map.of_pairs([("north", steady(3)), ("south", steady(3))])
+  future = Map.of_pairs([("north", seasonal(2, _ => 1_000)), ("south", steady(2))])
   body = json.object().put("model", "{name}-1").put("test", test).put("future", future).finish()
 
   // One study stays open, and one is published.

@@ -4,7 +4,7 @@ import ./plain {
   Entries, any_climate, any_design, any_future, any_whole_test, entries, is_rounded, nudged,
   thinned,
 }
-import ./samples { climate, small_design, with_gaps }
+import ./samples { seasonal, small_design, steady, with_gaps }
 import ./design { Climate, Years }
 import ./monthly { Months }
 
@@ -120,15 +120,15 @@ test "a copy moves no range and is in no pair, even if a constant is added to it
 }
 
 fn ratings_in_small_study(observed: Months, tests: [Months]) -> List<Rating> {
-  models = tests.map(test => Projection { test: [test], future: [climate(2, _ => 0)] })
+  models = tests.map(test => Projection { test: [test], future: [steady(2)] })
   close(Entries { design: small_design(), observed: [observed], models }).map(model => model.rating)
 }
 
 test "a model that matches every observation is the best, though the observations start late" {
-  exact = climate(3, at => 1_000 * (at / 12))
+  exact = seasonal(3, at => 1_000 * (at / 12))
 
   // It's too warm in the months that weren't observed, and by 0.2 in the last year.
-  off = climate(3, at => 1_000 * (at / 12) + if at < 6 { 1_000 } else { 200 * (at / 24) })
+  off = seasonal(3, at => 1_000 * (at / 12) + if at < 6 { 1_000 } else { 200 * (at / 24) })
   ratings = ratings_in_small_study(with_gaps(exact, [0, 1, 2, 3, 4, 5]), [exact, off])
   expect ratings.map(rating => rating.error) == [0, 0.126]
   expect ratings[0].weight > ratings[1].weight
@@ -176,12 +176,12 @@ test "what models say of months that weren't observed changes no rating or pair"
 }
 
 test "a model that's sealed again with gaps in its baseline joins its own family" {
-  rival = climate(3, at => if at < 24 { 0 } else { 1_000 })
-  model = climate(3, at => [1_000, -1_000, 0][at / 12] * (1 - 2 * (at % 2)))
+  rival = seasonal(3, at => if at < 24 { 0 } else { 1_000 })
+  model = seasonal(3, at => [1_000, -1_000, 0][at / 12] * (1 - 2 * (at % 2)))
   again = with_gaps(model, [0, 1, 2, 3, 4, 5])
-  ratings = ratings_in_small_study(climate(3, _ => 0), [rival, model, again])
+  ratings = ratings_in_small_study(steady(3), [rival, model, again])
   expect ratings.map(rating => rating.family) == [1, 2, 2]
-  expect ratings[0].weight == ratings_in_small_study(climate(3, _ => 0), [rival, again])[0].weight
+  expect ratings[0].weight == ratings_in_small_study(steady(3), [rival, again])[0].weight
 }
 
 // Seals two whole test series, each with gaps of its own, in a study whose observations have
@@ -228,7 +228,7 @@ test "giving a climate never parts two models" (seed: u64) {
 fn code_base(edit rng: random.Rng, warming: Int) -> Series {
   List.filled_by(8, _ => {
     bias = List.filled_by(12, _ => rng.below(4_001) - 2_000)
-    climate(40, at => bias[at % 12] + warming * at / 480)
+    seasonal(40, at => bias[at % 12] + warming * at / 480)
   })
 }
 
@@ -245,8 +245,8 @@ test "a climate finds code bases through the weather, and doesn't reward having 
   }
 
   tests.push(code_base(edit rng, 0))
-  observed = with_weather(edit rng, List.filled(8, climate(40, at => 1_000 * at / 480)))
-  models = tests.map(test => Projection { test, future: List.filled(8, climate(2, _ => 0)) })
+  observed = with_weather(edit rng, List.filled(8, seasonal(40, at => 1_000 * at / 480)))
+  models = tests.map(test => Projection { test, future: List.filled(8, steady(2)) })
   by_months = Design {
     ..small_design(),
     regions: List.filled_by(8, at => "region {at}"),

@@ -1,7 +1,9 @@
 // Sample data that the tests share.
+import json
 import ./design { Amount, Design, Years }
 import ./families { Model }
 import ./monthly { Months }
+import ./series { Sent, Series }
 
 // One region, with three years to test on, of which two are the baseline, and two future years.
 pub fn small_design() -> Design {
@@ -17,13 +19,28 @@ pub fn small_design() -> Design {
   }
 }
 
-// Far from zero and strongly seasonal, so that a gap that's read as zero or left in a season shows.
-pub fn climate(years: Int, anomaly: fn(Int) -> Int) -> Months {
+// Monthly values that are far from zero and strongly seasonal, so that a gap that's read as zero or
+// left in a season shows. `anomaly` gives the thousandths to add to each month.
+pub fn seasonal(years: Int, anomaly: fn(Int) -> Int) -> Months {
   List.filled_by(12 * years, at => some(Amount.units(260_000 + 3_000 * (at % 12) + anomaly(at))))
 }
 
+pub fn steady(years: Int) -> Months { seasonal(years, _ => 0) }
+
 pub fn with_gaps(months: Months, gaps: [Int]) -> Months {
   List.filled_by(months.size, at => if gaps.has(at) { none } else { months[at] })
+}
+
+// The regions come in the opposite of the design's order, so that it shows if their order is used.
+pub fn by_region(design: Design, series: Series) -> Map<Text, Months> {
+  var regions = Map<Text, Months>()
+  for at, name in reverse design.regions { regions[name] = series[at] }
+  regions
+}
+
+// What a route would read from a request that has this series.
+pub fn sent(design: Design, series: Series) -> Sent {
+  json.decode<Sent>(json.encode(by_region(design, series)))
 }
 
 // A model whose errors and biases are given in whole units.

@@ -1,81 +1,64 @@
-import json
-import ./samples { climate, small_design, with_gaps }
+import ./samples { seasonal, sent, small_design, steady, with_gaps }
 
-fn sent(regions: [(Text, Months)]) -> Sent { json.decode<Sent>(json.encode(Map.of_pairs(regions))) }
+fn two_regions() -> Design { Design { ..small_design(), regions: ["arctic", "sahel"] } }
 
-fn steady(years: Int) -> Months { climate(years, _ => 0) }
+fn arranged(design: Design, test: Series) -> Series { arrange_test(design, sent(design, test)) }
 
 test "regions are put in the design's order, and have to match it" {
-  two = Design { ..small_design(), regions: ["arctic", "sahel"] }
-  (arctic, sahel) = (steady(3), climate(3, _ => 40_000))
-  expect arrange_test(two, sent([("sahel", sahel), ("arctic", arctic)])) == [arctic, sahel]
-  expect arrange_test(two, sent([("arctic", arctic)])) fails :missing_region(1)
-  expect arrange_test(
-    small_design(),
-    sent([("arctic", arctic), ("sahel", sahel)]),
-  ) fails :unknown_region
-  expect arrange_test(
-    small_design(),
-    sent([("arctic", steady(each(0, 2, 4)))]),
-  ) fails :wrong_length(0, 36)
+  (one, two) = (small_design(), two_regions())
+  (arctic, sahel) = (steady(3), seasonal(3, _ => 40_000))
+  expect arranged(two, [arctic, sahel]) == [arctic, sahel]
+  expect arrange_test(two, sent(one, [arctic])) fails :missing_region(1)
+  expect arrange_test(one, sent(two, [arctic, sahel])) fails :unknown_region
+  expect arranged(one, [steady(each(0, 2, 4))]) fails :wrong_length(0, 36)
 }
 
 test "a test series needs 80% of its months" {
   enough = with_gaps(steady(3), [24, 25, 26, 27, 28, 29, 30])
-  expect arrange_test(small_design(), sent([("arctic", enough)])) == [enough]
-  expect arrange_test(
-    small_design(),
-    sent([("arctic", with_gaps(enough, [31]))]),
-  ) fails :too_sparse(0, 29)
+  expect arranged(small_design(), [enough]) == [enough]
+  expect arranged(small_design(), [with_gaps(enough, [31])]) fails :too_sparse(0, 29)
 }
 
 test "a design sets how many months a test series needs" {
   (percent, needed) = each((75, 27), (76, 28), (97, 35), (100, 36))
   custom = Design { ..small_design(), min_coverage_percent: percent }
   enough = with_gaps(steady(3), List.filled_by(36 - needed, at => 35 - at))
-  expect arrange_test(custom, sent([("arctic", enough)])) == [enough]
-  expect arrange_test(custom, sent([("arctic", with_gaps(enough, [0]))])) fails :too_sparse(0, _)
+  expect arranged(custom, [enough]) == [enough]
+  expect arranged(custom, [with_gaps(enough, [0])]) fails :too_sparse(0, _)
 }
 
 test "each region needs its own 80%" {
-  two = Design { ..small_design(), regions: ["arctic", "sahel"] }
   sparse = with_gaps(steady(3), [24, 25, 26, 27, 28, 29, 30, 31])
-  expect arrange_test(two, sent([("arctic", steady(3)), ("sahel", sparse)])) fails :too_sparse(
-    1,
-    29,
-  )
+  expect arranged(two_regions(), [steady(3), sparse]) fails :too_sparse(1, 29)
 }
 
 test "a month with no normal doesn't count toward the 80%" {
   no_winter_normals = with_gaps(steady(3), [0, 1, 2, 12, 13, 14])
-  expect arrange_test(small_design(), sent([("arctic", no_winter_normals)])) fails :too_sparse(
-    0,
-    29,
-  )
+  expect arranged(small_design(), [no_winter_normals]) fails :too_sparse(0, 29)
 }
 
 test "a bias, even a seasonal one, isn't an error" {
-  biased = climate(3, at => 5_000 - 700 * (at % 12))
+  biased = seasonal(3, at => 5_000 - 700 * (at % 12))
   expect errors(small_design(), [biased], [steady(3)]).all(error => error == some(0))
 }
 
 test "errors are measured from the baseline, where both sides have the month" {
   later_baseline = Design { ..small_design(), baseline: Years { first: 2001, last: 2002 } }
-  warming = with_gaps(climate(3, at => 1_000 * (at / 12)), [1])
+  warming = with_gaps(seasonal(3, at => 1_000 * (at / 12)), [1])
   found = errors(later_baseline, [warming], [with_gaps(steady(3), [2])])
   expect found[..4] == [some(-1.5), none, none, some(-1.5)]
   expect found[12] == some(-0.5) and found[35] == some(0.5)
 }
 
 test "with no baseline year in common, a month's errors are measured from all the years" {
-  warming = with_gaps(climate(4, at => 1_000 * (at / 12)), [0])
+  warming = with_gaps(seasonal(4, at => 1_000 * (at / 12)), [0])
   longer = Design { ..small_design(), test_period: Years { first: 2000, last: 2003 } }
   found = errors(longer, [warming], [with_gaps(steady(4), [12])])
   expect [0, 12, 24, 36].map(at => found[at]) == [none, none, some(-0.5), some(0.5)]
 }
 
 test "a gap in a window doesn't move its change, and a long one leaves it with none" {
-  future = climate(2, at => if at < 12 { 2_000 } else { 3_000 })
+  future = seasonal(2, at => if at < 12 { 2_000 } else { 3_000 })
   expect changes(small_design(), [steady(3)], [future]) == [[some(2), some(3)]]
   expect changes(
     small_design(),
@@ -95,7 +78,7 @@ test "a block's mean skips its gaps, stays in its region and rounds halves up" {
 }
 
 test "a bias is measured as sent, in just the years in which its month has an error" {
-  model = with_gaps(climate(3, at => 5_000 + 1_000 * (at / 12)), [24, 2, 14])
+  model = with_gaps(seasonal(3, at => 5_000 + 1_000 * (at / 12)), [24, 2, 14])
   observed = with_gaps(steady(3), [1])
   found =
     raw_biases(small_design(), [model], [observed], errors(small_design(), [model], [observed]))
