@@ -1,8 +1,8 @@
 import random
 import ./design { ChangeLimit, Years }
-import ./faulty
+import ./draw
 import ./monthly { Months }
-import ./plain
+import ./plain_refusals
 import ./samples { seasonal, sent, steady, with_gaps }
 
 // Returns none if the submission is refused.
@@ -22,7 +22,7 @@ test "no gap that's accepted moves a change by more than the design's coverage a
   var rng = random.new(seed)
   (first, years) = (1961 + rng.below(31), 10 + rng.below(21))
   design = Design {
-    ..plain.any_design(edit rng),
+    ..draw.any_design(edit rng),
     regions: ["arctic"],
     test_period: Years { first: 1961, last: 2020 },
     baseline: Years { first, last: first + years - 1 },
@@ -46,7 +46,7 @@ test "no gap that's accepted moves a change by more than the design's coverage a
 test "no gaps that are accepted drop a season from a complete future's change" (seed: u64) {
   var rng = random.new(seed), warming = [0; 12], gaps = List<Int>()
   design = Design {
-    ..plain.any_design(edit rng),
+    ..draw.any_design(edit rng),
     regions: ["arctic"],
     test_period: Years { first: 1961, last: 2020 },
     baseline: Years { first: 1961, last: 1962 + rng.below(29) },
@@ -76,14 +76,15 @@ test "a drawn submission is refused for just the first fault that a plain versio
 ) {
   var rng = random.new(seed)
   design = Design {
-    ..plain.any_design(edit rng),
+    ..draw.any_design(edit rng),
     test_period: Years { first: 1986, last: 2009 },
     max_change: ChangeLimit.units(1 + rng.below(1_500)),
   }
 
-  (whole, future) = (plain.any_whole_test(edit rng, design), plain.any_future(edit rng, design))
-  test = faulty.spoiled(edit rng, design, whole)
-  (refused, expected) = (refusal_of(design, test, future), faulty.refusal(design, test, future))
+  (whole, future) = (draw.any_whole_test(edit rng, design), draw.any_future(edit rng, design))
+  test = draw.spoiled(edit rng, design, whole)
+  (refused, expected) =
+    (refusal_of(design, test, future), plain_refusals.refusal(design, test, future))
   expect refused.map(e => Text(e.client_code())) == expected.map(fault => fault.code)
   if refused is some(e) and expected is some(fault) {
     expect fault.named.all(words => e.public_message().contains(words))

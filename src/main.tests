@@ -9,10 +9,11 @@ import server/scenarios {
 }
 import server/two_worlds
 import ./design { Amount, BlockYears, Bounds, ChangeLimit, Climate, Correlation, Design, Years }
-import ./faulty
+import ./draw
 import ./monthly { Months }
 import ./plain { Entries }
-import ./published
+import ./plain_refusals
+import ./plain_results
 import ./series { Projection, Series }
 import ./samples { by_region, seasonal, small_design, steady, with_gaps }
 import ./weights { Weight }
@@ -597,7 +598,7 @@ fn enter(cora: TestClient, centers: [TestClient], drawn: Entries) -> (Text, List
     expect cora.put("{study}/observations", body).status() == 204
   }
 
-  perfect = Projection { ..models[0], test: plain.sealable(design, observed) }
+  perfect = Projection { ..models[0], test: draw.sealable(design, observed) }
   mistake = seal_projection(centers[0], study, design, "m0", perfect).text_at("id")
   expect centers[0].delete("{study}/submissions/{mistake}").status() == 204
   (
@@ -613,12 +614,12 @@ test "two drawn studies each publish what a plain version finds" (seed: u64) wit
   set_time_limit(120s)
   with_server(() => {
     (cora, centers) = (sign_up("cora"), [sign_up("ann"), sign_up("bo")])
-    drawn = [plain.sealable_entries(seed), plain.sealable_entries(~seed)]
+    drawn = [draw.sealable_entries(seed), draw.sealable_entries(~seed)]
     entered = drawn.map(entries => enter(cora, centers, entries))
     for (study, _) in entered { expect close(cora, study).status() == 202 }
     for at, (study, ids) in entered {
       _ = await_results(study)
-      published.check(drawn[at], ids, path => anonymous().get("{study}{path}").body)
+      plain_results.check(drawn[at], ids, path => anonymous().get("{study}{path}").body)
     }
   })
 }
@@ -926,12 +927,12 @@ test "a thin baseline is refused first, then an early end, a sparse month and a 
 
 fn try_drawn_observations(edit rng: random.Rng, cora: TestClient, study: Str, design: Design) {
   path = "{study}/observations"
-  sound = plain.any_test(edit rng, design)
-  test = faulty.spoiled(edit rng, design, sound)
+  sound = draw.any_test(edit rng, design)
+  test = draw.spoiled(edit rng, design, sound)
   body = json.object().put("test", by_region(design, test)).finish()
   before = cora.get(path).body
   reply = cora.put(path, body)
-  if faulty.refusal(design, test, none) is some(refusal) {
+  if plain_refusals.refusal(design, test, none) is some(refusal) {
     expect_refusal(reply, refusal.code, refusal.named)
     expect cora.get(path).body == before
   } else {
@@ -941,14 +942,14 @@ fn try_drawn_observations(edit rng: random.Rng, cora: TestClient, study: Str, de
 }
 
 fn try_drawn_submission(edit rng: random.Rng, ann: TestClient, study: Str, design: Design) {
-  (test, future) = (plain.any_test(edit rng, design), plain.any_future(edit rng, design))
+  (test, future) = (draw.any_test(edit rng, design), draw.any_future(edit rng, design))
   sent = Projection {
-    test: faulty.spoiled(edit rng, design, test),
-    future: faulty.spoiled(edit rng, design, future),
+    test: draw.spoiled(edit rng, design, test),
+    future: draw.spoiled(edit rng, design, future),
   }
 
   reply = seal_projection(ann, study, design, "m", sent)
-  if faulty.refusal(design, sent.test, sent.future) is some(refusal) {
+  if plain_refusals.refusal(design, sent.test, sent.future) is some(refusal) {
     expect_refusal(reply, refusal.code, refusal.named)
   } else {
     expect reply.status() == 201
@@ -971,7 +972,7 @@ test "a drawn series is stored as it was sent, or else refused for its first fau
   set_time_limit(120s)
   with_server(() => {
     var rng = random.new(seed)
-    design = plain.any_design(edit rng)
+    design = draw.any_design(edit rng)
     (cora, ann, study) = empty_study(design)
     for _ in 0..10 {
       try_drawn_observations(edit rng, cora, study, design)

@@ -1,9 +1,7 @@
 // Runs whole studies, and compares random ones with a plain version of the method.
 import random
-import ./plain {
-  Entries, any_climate, any_design, any_future, any_whole_test, entries, is_rounded, nudged,
-  thinned,
-}
+import ./draw { any_climate, any_design, any_future, any_whole_test, entries, nudged, thinned }
+import ./plain { Entries, is_rounded }
 import ./samples { seasonal, small_design, steady, with_gaps }
 import ./design { Climate, Years }
 import ./monthly { Months }

@@ -1,31 +1,7 @@
-// Random series with faults, and a plain version of which refusal each should get. It calls none of
-// the code that it checks.
-import random
-import ./design { Amount, Bounds, Design, Years }
+// A plain version of which refusal a series should get. It calls none of the code that it checks.
+import ./design { Bounds, Design, Years }
 import ./plain { Entries }
 import ./series { Projection, Series }
-
-// Makes up to three changes, of which some are allowed.
-pub fn spoiled(edit rng: random.Rng, design: Design, take series: Series) -> Series {
-  bounds = design.plausible else Bounds { min: 0, max: 1 }
-  (low, high) = (bounds.min.units, bounds.max.units)
-  values = [low, high, low - 1, high + 1, -999_000, 0].map(units => Amount.units(units))
-  for _ in 0..rng.below(4) {
-    edit months = series[rng.below(series.size)]
-    at = rng.below(months.size)
-    match rng.below(15) {
-      0 => months.truncate(months.size - 1)
-      12 => for gap in months.size - 11 - rng.below(3)..months.size { months[gap] = none }
-      13 | 14 => for gap in at % 12..months.size by 12 {
-        if rng.below(2) == 0 { months[gap] = none }
-      }
-      1..=4 => for gap in at..months.size.clamp(at, at + 1 + rng.below(10)) { months[gap] = none }
-      else => months[at] = values[rng.below(values.size)]
-    }
-  }
-
-  series
-}
 
 // `named` is what the message has to mention.
 pub data Refusal { code: Text, named: List<Text> }
