@@ -15,10 +15,10 @@ import ./plain { Entries }
 import ./plain_refusals
 import ./plain_results
 import ./series { Projection, Series }
-import ./samples { by_region, seasonal, small_design, steady, with_gaps }
+import ./samples { by_region, seasonal, small_design, steady, with_gaps, wobbling }
 import ./weights { Weight }
 
-fn with_server(scenario: fn()) { scenarios.run(main, scenario) }
+pub fn with_server(scenario: fn()) { scenarios.run(main, scenario) }
 
 fn credentials(name: Str) -> Text {
   json.object().put("name", name).put("password", "{name} password").finish()
@@ -64,228 +64,10 @@ fn submission_body(model: Str, test: Months, future: Months) -> Text {
   json.object().put("model", model).put("test", arctic(test)).put("future", arctic(future)).finish()
 }
 
-// Right in the baseline, and then off by `size`, with a sign that flips every `run` months.
-fn wobbling(run: Int, size: Int) -> Months {
-  seasonal(3, at => if at < 24 { 0 } else { 1_000 * size * (1 - 2 * (at / run % 2)) })
-}
-
 // Models with different runs of 1, 2 or 6 months are unrelated, and are equally good.
 fn seal(center: TestClient, study: Str, model: Str, run: Int, warming: Int) -> Reply {
   body = submission_body(model, wobbling(run, 3), seasonal(2, _ => 1_000 * warming))
   center.post("{study}/submissions", body)
-}
-
-test "a design that makes no sense is refused with the reason" with scenarios {
-  with_server(() => {
-    cora = sign_up("cora")
-    good = json.encode(small_design())
-    expect anonymous().post("/studies", good).status() == 401
-    expect cora.post("/studies", good).text_at("coordinator") == "cora"
-
-    for (part, replacement, reason) in [
-      (`["arctic"]`, `["arctic","arctic"]`, "a region twice"),
-      (`"first":2000,"last":2002`, `"first":2003,"last":2002`, "end before it begins"),
-      (`"first":2000,"last":2001`, `"first":1999,"last":2001`, "baseline inside"),
-      (`"first":2000,"last":2001`, `"first":2001,"last":2001`, "at least two years"),
-      (`"first":2050,"last":2051`, `"first":2002,"last":2051`, "after the test period"),
-      (`"first":2051,"last":2051`, `"first":2051,"last":2052`, "windows inside"),
-      (`"half_skill_error":1.000`, `"half_skill_error":0`, "half_skill_error"),
-    ] {
-      refused = cora.post("/studies", good.replace(part, replacement))
-      expect refused.status() == 400 and refused.contains(reason)
-    }
-
-    huge =
-      good.replace(`["arctic"]`, `["a","b","c"]`).replace(`2050,"last":2051`, `2050,"last":9999`)
-    expect cora.post("/studies", huge).contains("at most 200,000 values")
-  })
-}
-
-test "a design may give plausible bounds, with both ends and in order" with scenarios {
-  with_server(() => {
-    cora = sign_up("cora")
-    good = json.encode(small_design())
-    for (given, shown) in [
-      ("", `null`),
-      (`,"plausible":null`, `null`),
-      (`,"plausible":{"min":-50,"max":50}`, `{"min":-50.000,"max":50.000}`),
-      (`,"plausible":{"min":-1000000,"max":1000000}`, `{"min":-1000000.000,"max":1000000.000}`),
-    ] {
-      id = cora.post("/studies", good.replace(`,"plausible":null`, given)).text_at("id")
-      expect anonymous().get("/studies/{id}").json_at("design.plausible") == shown
-    }
-
-    for bounds in [
-      `{"min":5,"max":5}`,
-      `{"min":6,"max":5}`,
-      `{"min":5}`,
-      `{"max":5}`,
-      `{"min":null,"max":5}`,
-      `{"min":0,"max":1000000.001}`,
-      `{"min":0.0001,"max":5}`,
-    ] {
-      refused = cora.post("/studies", good.replace(`"plausible":null`, `"plausible":` + bounds))
-      expect refused.status() == 400 and refused.contains("plausible")
-    }
-  })
-}
-
-test "a design may give a climate, with blocks of at most half its test period" with scenarios {
-  test_period = Years { first: 2000, last: each(2003, 2004) }
-  with_server(() => {
-    cora = sign_up("cora")
-    good = json.encode(Design { ..small_design(), test_period })
-    for (given, shown) in [
-      ("", `null`),
-      (`,"climate":null`, `null`),
-      (`,"climate":{"block_years":2}`, `{"block_years":2,"bias_correlation":0.900}`),
-      (
-        `,"climate":{"block_years":1,"bias_correlation":1}`,
-        `{"block_years":1,"bias_correlation":1.000}`,
-      ),
-    ] {
-      id = cora.post("/studies", good.replace(`,"climate":null`, given)).text_at("id")
-      expect anonymous().get("/studies/{id}").json_at("design.climate") == shown
-    }
-
-    for (given, named) in [
-      (`{}`, "block_years"),
-      (`{"block_years":0}`, "block_years"),
-      (`{"block_years":3}`, "block_years"),
-      (`{"block_years":1.5}`, "block_years"),
-      (`{"block_years":9223372036854775807}`, "block_years"),
-      (`{"block_years":2,"bias_correlation":0}`, "bias_correlation"),
-      (`{"block_years":2,"bias_correlation":1.001}`, "bias_correlation"),
-      (`{"block_years":2,"bias_correlation":0.9001}`, "bias_correlation"),
-      (`{"block_years":2,"bias_correlation":null}`, "bias_correlation"),
-      (`{"block_years":2,"weather":1}`, "climate"),
-      (`true`, "climate"),
-    ] {
-      refused = cora.post("/studies", good.replace(`"climate":null`, `"climate":` + given))
-      expect refused.status() == 400 and refused.contains(named)
-    }
-  })
-}
-
-test "a design may give a max_change above 0 that a series could hold" with scenarios {
-  with_server(() => {
-    cora = sign_up("cora")
-    good = json.encode(small_design())
-    for (given, shown) in [
-      ("", "null"),
-      (`,"max_change":null`, "null"),
-      (`,"max_change":20`, "20.000"),
-      (`,"max_change":0.001`, "0.001"),
-      (`,"max_change":1000000`, "1000000.000"),
-    ] {
-      id = cora.post("/studies", good.replace(`,"max_change":null`, given)).text_at("id")
-      expect anonymous().get("/studies/{id}").json_at("design.max_change") == shown
-    }
-
-    for given in ["0", "-1", "0.0001", "1000000.001", "true"] {
-      refused = cora.post("/studies", good.replace(`"max_change":null`, `"max_change":` + given))
-      expect refused.status() == 400 and refused.contains("max_change")
-    }
-  })
-}
-
-test "a coordinator has at most 100 studies" with scenarios {
-  with_server(() => {
-    cora = sign_up("cora")
-    for _ in 0..100 { _ = create_study(cora) }
-    expect cora.post("/studies", json.encode(small_design())).status() == 409
-    _ = create_study(sign_up("ann"))
-  })
-}
-
-test "anyone can look studies up, newest first" with scenarios {
-  with_server(() => {
-    cora = sign_up("cora")
-    oldest = create_study(cora)
-    for _ in 0..50 { _ = create_study(cora) }
-    expect anonymous().get(oldest).json_at("design") == json.encode(small_design())
-    expect anonymous().get("/studies/unknown").status() == 404
-
-    first = anonymous().get("/studies")
-    second = anonymous().get("/studies?from={first.text_at("next")}")
-    expect first.int_at("studies.size") == 50 and second.json_at("next") == "null"
-    expect oldest == "/studies/{second.text_at("studies.0.id")}"
-  })
-}
-
-test "only the coordinator invites centers, and can't be one" with scenarios {
-  with_server(() => {
-    (cora, ann) = (sign_up("cora"), sign_up("ann"))
-    study = create_study(cora)
-    expect invite(ann, study, "ann").status() == 403
-    expect invite(cora, study, "nobody").text_at("error") == "no_such_member"
-    expect invite(cora, study, "cora").text_at("error") == "coordinator_as_center"
-    for name in ["ann", "ANN"] {
-      expect invite(cora, study, name).json_at("centers") == `["ann"]`
-    }
-  })
-}
-
-test "an email address is invited like any other name" with scenarios {
-  with_server(() => {
-    cora = sign_up("cora@example.org")
-    study = create_study(cora)
-    for name in ["ann@example.org", "a@b"] {
-      center = sign_up(name)
-      expect invite(cora, study, name).status() == 200
-      expect seal(center, study, "A1", 1, 2).text_at("center") == name
-    }
-
-    again = invite(cora, study, "ANN@example.org")
-    expect again.status() == 200 and again.json_at("centers") == `["ann@example.org","a@b"]`
-    expect_refusal(invite(cora, study, "nobody@example.org"), "no_such_member", [])
-    expect_refusal(invite(cora, study, "cora@example.org"), "coordinator_as_center", [])
-  })
-}
-
-test "whoever can sign up under a name can be invited by it" (seed: u64) with scenarios {
-  with_server(() => {
-    cora = sign_up("cora")
-    study = create_study(cora)
-    pieces = [
-      "ann",
-      "B",
-      "7",
-      "@",
-      "@example.org",
-      ".",
-      "+",
-      "/",
-      " ",
-      "%40",
-      `"`,
-      "é",
-      "İ",
-      "気象庁",
-    ]
-    var rng = random.new(seed), joined = List<Text>()
-    for _ in 0..20 {
-      name = List.filled_by(1 + rng.below(8), _ => pieces[rng.below(pieces.size)]).join("")
-      if anonymous().post("/join", credentials(name)).status() != 200 { continue }
-      joined.push(name)
-      expect invite(cora, study, name).status() == 200
-      expect log_in(name).get("{study}/submissions").status() == 200
-    }
-
-    expect json.decode<List<Text>>(anonymous().get(study).json_at("centers")) == joined
-  })
-}
-
-test "a study has at most 100 centers" with scenarios {
-  set_time_limit(120s)
-  with_server(() => {
-    Cast { cora, study, .. } = ready_study()
-    for number in 3..=101 {
-      wait(10m)  // Sign-ups from one address are rate limited.
-      _ = sign_up("center{number}")
-      expect invite(cora, study, "center{number}").status() == if number <= 100 { 200 } else { 409 }
-    }
-  })
 }
 
 test "only the coordinator sets and sees the observations" with scenarios {

@@ -3,7 +3,7 @@ import json
 import ./design { Amount, Design, Years }
 import ./families { Model }
 import ./monthly { Months }
-import ./series { Sent, Series }
+import ./series { Projection, Sent, Series }
 
 // One region, with three years to test on, of which two are the baseline, and two future years.
 pub fn small_design() -> Design {
@@ -29,6 +29,21 @@ pub fn steady(years: Int) -> Months { seasonal(years, _ => 0) }
 
 pub fn with_gaps(months: Months, gaps: [Int]) -> Months {
   List.filled_by(months.size, at => if gaps.has(at) { none } else { months[at] })
+}
+
+pub fn one_region(test: Months, future: Months) -> Projection {
+  Projection { test: [test], future: [future] }
+}
+
+// Right in the baseline, and then off by `size`, with a sign that flips every `run` months.
+pub fn wobbling(run: Int, size: Int) -> Months {
+  seasonal(3, at => if at < 24 { 0 } else { 1_000 * size * (1 - 2 * (at / run % 2)) })
+}
+
+// It fits `small_design`. Those with different runs of 1, 2 or 6 months are unrelated, and are
+// equally good against steady observations.
+pub fn wobbler(run: Int, warming: Int) -> Projection {
+  one_region(wobbling(run, 3), seasonal(2, _ => 1_000 * warming))
 }
 
 // The regions come in the opposite of the design's order, so that it shows if their order is used.
