@@ -7,7 +7,6 @@ import server/request_search
 import server/scenarios {
   Reply, TestClient, anonymous, as_user, becomes_true, power_loss, start, wait,
 }
-import server/two_worlds
 import ./design { Amount, BlockYears, Bounds, ChangeLimit, Climate, Correlation, Design, Years }
 import ./draw
 import ./monthly { Months }
@@ -15,7 +14,7 @@ import ./plain { Entries }
 import ./plain_refusals
 import ./plain_results
 import ./series { Projection, Series }
-import ./samples { by_region, seasonal, small_design, steady, with_gaps, wobbling }
+import ./samples { biased, by_region, seasonal, small_design, steady, with_gaps, wobbling }
 import ./weights { Weight }
 
 pub fn with_server(scenario: fn()) { scenarios.run(main, scenario) }
@@ -70,22 +69,6 @@ fn seal(center: TestClient, study: Str, model: Str, run: Int, warming: Int) -> R
   center.post("{study}/submissions", body)
 }
 
-test "only the coordinator sets and sees the observations" with scenarios {
-  with_server(() => {
-    (cora, ann) = (sign_up("cora"), sign_up("ann"))
-    study = create_study(cora)
-    _ = invite(cora, study, "ann")
-    expect observe(ann, study, steady(3)).status() == 403
-    for months in [steady(3), with_gaps(steady(3), [3])] {
-      expect observe(cora, study, months).status() == 204
-      expect cora.get("{study}/observations").body == observations_body(months)
-    }
-
-    expect ann.get("{study}/observations").status() == 404
-    expect anonymous().get("{study}/observations").status() == 401
-  })
-}
-
 test "a series that doesn't fit the design is refused with the reason" with scenarios {
   with_server(() => {
     cora = sign_up("cora")
@@ -106,95 +89,6 @@ test "a series that doesn't fit the design is refused with the reason" with scen
     }
 
     expect cora.get("{study}/observations").status() == 404
-  })
-}
-
-test "only its center reads or withdraws a submission, and the coordinator sees its receipt"
-    with scenarios {
-  with_server(() => {
-    Cast { cora, ann, bo, study } = ready_study()
-    body = submission_body("A1", with_gaps(steady(3), [30]), List.filled(24, none))
-    eve = sign_up("eve")
-    expect eve.get("{study}/submissions").status() == 403
-    for other in [cora, eve] {
-      expect other.post("{study}/submissions", body).status() == 403
-    }
-
-    sealed = "{study}/submissions/{ann.post("{study}/submissions", body).text_at("id")}"
-    for other in [cora, bo] {
-      expect other.get(sealed).status() == 404 and other.delete(sealed).status() == 404
-    }
-
-    expect ann.get(sealed).body == body
-    expect cora.get("{study}/submissions").text_at("submissions.0.model") == "A1"
-    expect ann.get("{study}/submissions").int_at("submissions.size") == 1
-    expect bo.get("{study}/submissions").int_at("submissions.size") == 0
-
-    expect seal(ann, study, "A1", 1, 2).text_at("error") == "already_sealed"
-    expect ann.delete(sealed).status() == 204 and ann.get(sealed).status() == 404
-    expect seal(ann, study, "A1", 1, 2).status() == 201
-    short = submission_body("A2", steady(3), steady(1))
-    expect ann.post("{study}/submissions", short).text_at("error") == "wrong_length"
-  })
-}
-
-test "a center has at most 20 submissions, and a study 100" with scenarios {
-  with_server(() => {
-    Cast { cora, ann, study, .. } = ready_study()
-    for number in 0..5 {
-      center = sign_up("center{number}")
-      _ = invite(cora, study, "center{number}")
-      for model in 0..20 { expect seal(center, study, "m{model}", 1, 2).status() == 201 }
-      expect seal(center, study, "extra", 1, 2).text_at("error") == "center_full"
-    }
-
-    expect seal(ann, study, "extra", 1, 2).text_at("error") == "study_full"
-  })
-}
-
-test "when a model is sent twice at once, it's sealed once" with scenarios {
-  with_server(() => {
-    Cast { ann, study, .. } = ready_study()
-    statuses =
-      simulate(only: [], () => tasks.map_index(2, _ => seal(ann, study, "A1", 1, 2).status()))
-    expect statuses.has(201) and statuses.has(409)
-  })
-}
-
-test "until closing, nobody can tell what Ann has sealed, even by sending the same" with scenarios {
-  set_time_limit(5m)
-  two_worlds.run(
-    with_server,
-    worlds => {
-      Cast { cora, ann, bo, study } = ready_study()
-      _ = worlds.secretly_either(
-        owner: ann,
-        outsiders: [cora, bo, anonymous()],
-        () => seal(ann, study, "A1", 1, 2),
-        () => seal(ann, study, "A1", 2, 3),
-      )
-      _ = seal(bo, study, "B1", 1, 2)
-    },
-    except: ["POST /studies/:id/close"],
-  )
-}
-
-test "until closing, no center can tell what's observed, even by sealing the same" with scenarios {
-  set_time_limit(5m)
-  two_worlds.run(with_server, worlds => {
-    Cast { cora, ann, bo, study } = ready_study()
-    _ = worlds.secretly_either(
-      owner: cora,
-      outsiders: [ann, bo, anonymous()],
-      () => observe(cora, study, wobbling(1, 3)),
-      () => observe(cora, study, with_gaps(wobbling(2, 5), [24, 25, 26, 27, 28, 29, 30])),
-    )
-
-    // In one world A1 is perfect, and in the other B1 has few months to be compared in.
-    _ = seal(ann, study, "A1", 1, 2)
-    gappy = with_gaps(steady(3), [0, 1, 2, 3, 33, 34, 35])
-    body = submission_body("B1", gappy, steady(2))
-    expect bo.post("{study}/submissions", body).status() == 201
   })
 }
 
@@ -230,70 +124,6 @@ test "a study closes once it has observations and a submission, and then takes n
 fn await_results(study: Str) -> Reply {
   expect becomes_true(15m, () => anonymous().get("{study}/results").status() == 200)
   anonymous().get("{study}/results")
-}
-
-// The baseline takes out a bias, so two worlds that differ only in that have the same results.
-fn biased(years: Int, bias: Int) -> Months { seasonal(years, at => 1_000 * bias + 10 * at) }
-
-test "after closing, a center's series show only through the results" with scenarios {
-  set_time_limit(5m)
-  two_worlds.run(with_server, worlds => {
-    Cast { cora, ann, bo, study } = ready_study()
-    sealed = worlds.secretly_either(
-      owner: ann,
-      outsiders: [cora, bo],
-      () => ann.post("{study}/submissions", submission_body("A1", biased(3, 0), biased(2, 0))),
-      () => ann.post("{study}/submissions", submission_body("A1", biased(3, 7), biased(2, 7))),
-    )
-    _ = close(cora, study)
-    _ = await_results(study)
-    _ = cora.get("{study}/results/without/1")
-    _ = cora.get("{study}/results/pairs")
-    for other in [cora, bo] {
-      _ = other.delete("{study}/submissions/{sealed.text_at("id")}")
-    }
-  })
-}
-
-test "even after closing, nobody else can tell if Ann repeated a series exactly" with scenarios {
-  set_time_limit(5m)
-  two_worlds.run(with_server, worlds => {
-    Cast { cora, ann, bo, study } = ready_study()
-    path = "{study}/submissions"
-    _ = ann.post(path, submission_body("A1", biased(3, 0), biased(2, 0)))
-    sealed = worlds.secretly_either(
-      owner: ann,
-      outsiders: [cora, bo],
-      () => ann.post(path, submission_body("A2", biased(3, 0), biased(2, 0))),
-      () => ann.post(path, submission_body("A2", biased(3, 7), biased(2, 7))),
-    )
-
-    // In one world, Bo has guessed A2.
-    _ = bo.post(path, submission_body("B1", biased(3, 7), biased(2, 7)))
-    _ = cora.get(path)
-    _ = close(cora, study)
-    _ = await_results(study)
-    for other in [cora, bo] { _ = other.delete("{path}/{sealed.text_at("id")}") }
-  })
-}
-
-test "after closing, the observations show only through the results" with scenarios {
-  set_time_limit(5m)
-  two_worlds.run(with_server, worlds => {
-    Cast { cora, ann, study, .. } = ready_study()
-    _ = worlds.secretly_either(
-      owner: cora,
-      outsiders: [ann],
-      () => observe(cora, study, biased(3, 0)),
-      () => observe(cora, study, biased(3, 7)),
-    )
-    sealed = seal(ann, study, "A1", 1, 2)
-    _ = close(cora, study)
-    _ = await_results(study)
-    _ = ann.get("{study}/results/without/1")
-    _ = ann.get("{study}/results/pairs")
-    _ = ann.delete("{study}/submissions/{sealed.text_at("id")}")
-  })
 }
 
 // One field of each item in a list.

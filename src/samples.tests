@@ -46,6 +46,9 @@ pub fn wobbler(run: Int, warming: Int) -> Projection {
   one_region(wobbling(run, 3), seasonal(2, _ => 1_000 * warming))
 }
 
+// The baseline takes out a bias, so two worlds that differ only in that have the same results.
+pub fn biased(years: Int, bias: Int) -> Months { seasonal(years, at => 1_000 * bias + 10 * at) }
+
 // The regions come in the opposite of the design's order, so that it shows if their order is used.
 pub fn by_region(design: Design, series: Series) -> Map<Text, Months> {
   var regions = Map<Text, Months>()
