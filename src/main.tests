@@ -14,7 +14,10 @@ import ./plain { Entries }
 import ./plain_refusals
 import ./plain_results
 import ./series { Projection, Series }
-import ./samples { biased, by_region, seasonal, small_design, steady, with_gaps, wobbling }
+import ./samples {
+  biased, by_region, seasonal, small_design, steady, with_gaps, with_value, wobbling, yearly,
+  zigzag,
+}
 import ./weights { Weight }
 
 pub fn with_server(scenario: fn()) { scenarios.run(main, scenario) }
@@ -247,14 +250,6 @@ fn bounded_design() -> Design {
   }
 }
 
-// Each year has one value in all of its months.
-fn yearly(values: [Amount]) -> Months { values.flat_map(value => List.filled(12, some(value))) }
-
-fn with_value(take months: Months, at: Int, value: Amount?) -> Months {
-  months[at] = value
-  months
-}
-
 // Cora has invited Ann, and holds no observations.
 fn empty_study(design: Design) -> (TestClient, TestClient, Text) {
   (cora, ann) = (sign_up("cora"), sign_up("ann"))
@@ -280,75 +275,6 @@ fn expect_refusal(reply: Reply, code: Str, named: [Text]) {
   expect reply.status() == 422
   expect reply.text_at("error") == code
   for words in named { expect reply.text_at("message").contains(words) }
-}
-
-test "a fill value in a future is refused, and a null in its place is a gap" with scenarios {
-  with_server(() => {
-    (cora, ann, study) = study_without_b(bounded_design())
-    expect_refusal(seal_b(ann, study, -999), "implausible", ["future", "regions[0]", "2050-12"])
-    expect column(ann.get("{study}/submissions"), "submissions", "model") == ["A", "A-copy"]
-
-    expect seal_b(ann, study, none).status() == 201 and close(cora, study).status() == 202
-    results = await_results(study)
-    expect column(results, "models", "weight") == ["0.615384615", "0.000000000", "0.384615385"]
-    expect results.json_at("ranges.0.spread.mean") == "3.242"
-  })
-}
-
-test "a study with no bounds reads a fill value as data" with scenarios {
-  with_server(() => {
-    (cora, ann, study) = study_without_b(Design { ..bounded_design(), plausible: none })
-    expect seal_b(ann, study, -999).status() == 201 and close(cora, study).status() == 202
-    expect await_results(study).json_at("ranges.0.submissions.1.change") == "-79.250"
-  })
-}
-
-test "both ends of the bounds are allowed, and nothing past them" with scenarios {
-  with_server(() => {
-    (_, ann, study) = empty_study(bounded_design())
-    expect_refusal(seal_b(ann, study, 50.001), "implausible", [])
-    expect_refusal(seal_b(ann, study, -50.001), "implausible", [])
-    ends = submission_body("B", yearly([-50, 50]), with_value(yearly([50]), 0, -50))
-    expect ann.post("{study}/submissions", ends).status() == 201
-  })
-}
-
-test "observations with a fill value are refused, and the earlier ones stay" with scenarios {
-  with_server(() => {
-    (cora, _, study) = study_without_b(bounded_design())
-    refused = observe(cora, study, with_value(yearly([0, 2]), 14, -999))
-    expect_refusal(refused, "implausible", ["test", "regions[0]", "2001-03"])
-    expect cora.get("{study}/observations").body == observations_body(yearly([0, 1]))
-  })
-}
-
-test "a month before the year 1000 is named with four digits too" with scenarios {
-  with_server(() => {
-    early = Years { first: 1, last: 2 }
-    (cora, _, study) =
-      empty_study(Design { ..bounded_design(), test_period: early, baseline: early })
-    expect_refusal(observe(cora, study, yearly([0, 99])), "implausible", [" 0002-01"])
-  })
-}
-
-test "the first implausible value is named: by part, then region, then month" with scenarios {
-  with_server(() => {
-    future_period = Years { first: 2050, last: 2051 }
-    design = Design { ..bounded_design(), regions: ["b", "a"], future_period }
-    (_, ann, study) = empty_study(design)
-    flat = yearly([0, 0])
-    var sent = Projection {
-      test: [with_value(with_value(flat, 17, 99), 20, 99), with_value(flat, 0, 99)],
-      future: [with_value(flat, 13, 99), flat],
-    }
-
-    refused = seal_projection(ann, study, design, "m", sent)
-    expect_refusal(refused, "implausible", ["test", "regions[0]", "2001-06"])
-
-    sent.test = [flat, flat]
-    refused_again = seal_projection(ann, study, design, "m", sent)
-    expect_refusal(refused_again, "implausible", ["future", "regions[0]", "2051-02"])
-  })
 }
 
 // It warms by 0.02 K a year, and its first `missing` months are null.
@@ -465,60 +391,6 @@ test "a submission needs each calendar month in half of the baseline, and the ob
     expect observe(cora, study, long_run(at => is_early_winter(at, 16))).status() == 204
     expect close(cora, study).status() == 202
     expect await_results(study).json_at("ranges.0.submissions.0.change") == "4.000"
-  })
-}
-
-// It allows values in either Celsius or kelvins.
-fn wide_design(max_change: ChangeLimit?) -> Design {
-  Design { ..bounded_design(), plausible: Bounds { min: -50, max: 350 }, max_change }
-}
-
-fn in_kelvins(months: Months) -> Months { months.map(month => month.map(value => value + 280)) }
-
-test "a future on another scale than its test series is refused, if the design has a max_change"
-    with scenarios {
-  with_server(() => {
-    (cora, ann, study) = empty_study(wide_design(20))
-    (test, future) = (series_a().test[0], series_a().future[0])
-    refused = seal_run(ann, study, in_kelvins(test), future)
-    expect_refusal(refused, "implausible_change", [])
-    expect refused.text_at("message")
-      == "The change for regions[0] in windows[0] is further from 0 than max_change."
-    expect ann.get("{study}/submissions").int_at("submissions.size") == 0
-    expect seal_run(ann, study, in_kelvins(test), in_kelvins(future)).status() == 201
-
-    unlimited = create_study(cora, wide_design(none))
-    _ = invite(cora, unlimited, "ann")
-    expect seal_run(ann, unlimited, in_kelvins(test), future).status() == 201
-  })
-}
-
-test "a change may be max_change either way, and a window with no change isn't checked"
-    with scenarios {
-  with_server(() => {
-    (_, ann, study) = empty_study(wide_design(20))
-    test = yearly([0, 3])
-    for future in [yearly([21.501]), yearly([-18.501]), with_gaps(yearly([300]), [10, 11])] {
-      expect_refusal(seal_run(ann, study, test, future), "implausible_change", [])
-    }
-
-    for at, future in [yearly([21.5]), yearly([-18.5]), with_gaps(yearly([300]), [9, 10, 11])] {
-      expect ann.post("{study}/submissions", submission_body("B{at}", test, future)).status() == 201
-    }
-  })
-}
-
-test "the first implausible change is named: by region, and then by window" with scenarios {
-  with_server(() => {
-    design = Design { ..small_design(), regions: ["c", "b", "a"], max_change: 20 }
-    (_, ann, study) = empty_study(design)
-    sent = Projection {
-      test: List.filled(3, yearly([0, 0, 0])),
-      future: [yearly([3, 3]), yearly([3, 30]), yearly([30, 30])],
-    }
-
-    refused = seal_projection(ann, study, design, "m", sent)
-    expect_refusal(refused, "implausible_change", ["regions[1]", "windows[1]"])
   })
 }
 
@@ -817,11 +689,6 @@ test "a near copy with no future leaves the range as it was" with scenarios {
 // To six decimals.
 fn weights_in(reply: Reply, list: Str) -> List<Weight> {
   column(reply, list, "weight").filter_map(text => json.decode<Weight>(text).round(6, :half_even))
-}
-
-// Twelve 0s, and then `high` and `low` by turns.
-fn zigzag(high: Amount, low: Amount) -> Months {
-  yearly([0]) + List.filled_by(12, at => some(if at % 2 == 0 { high } else { low }))
 }
 
 test "in a window that its best member lacks, a family counts as the best of the rest would"

@@ -1,6 +1,6 @@
 // Sample data that the tests share.
 import json
-import ./design { Amount, Design, Years }
+import ./design { Amount, Bounds, Design, Years }
 import ./families { Model }
 import ./monthly { Months }
 import ./series { Projection, Sent, Series }
@@ -48,6 +48,35 @@ pub fn wobbler(run: Int, warming: Int) -> Projection {
 
 // The baseline takes out a bias, so two worlds that differ only in that have the same results.
 pub fn biased(years: Int, bias: Int) -> Months { seasonal(years, at => 1_000 * bias + 10 * at) }
+
+// Each year has one value in all of its months.
+pub fn yearly(values: [Amount]) -> Months { values.flat_map(value => List.filled(12, some(value))) }
+
+pub fn with_value(take months: Months, at: Int, value: Amount?) -> Months {
+  months[at] = value
+  months
+}
+
+// Twelve 0s, and then `high` and `low` by turns.
+pub fn zigzag(high: Amount, low: Amount) -> Months {
+  yearly([0]) + List.filled_by(12, at => some(if at % 2 == 0 { high } else { low }))
+}
+
+// README.md's first study, with its observations and its models A and B.
+pub fn readme_design() -> Design {
+  Design {
+    ..small_design(),
+    test_period: Years { first: 2000, last: 2001 },
+    future_period: Years { first: 2050, last: 2050 },
+    windows: [Years { first: 2050, last: 2050 }],
+    plausible: Bounds { min: -50, max: 50 },
+    max_change: 20,
+  }
+}
+
+pub fn readme_observed() -> Series { [yearly([0, 1])] }
+pub fn readme_a() -> Projection { one_region(zigzag(2, 0), with_gaps(yearly([3]), [11])) }
+pub fn readme_b() -> Projection { one_region(yearly([0, 3]), yearly([6])) }
 
 // The regions come in the opposite of the design's order, so that it shows if their order is used.
 pub fn by_region(design: Design, series: Series) -> Map<Text, Months> {
