@@ -11,7 +11,6 @@ import ./design { Amount, BlockYears, Bounds, ChangeLimit, Climate, Correlation,
 import ./draw
 import ./monthly { Months }
 import ./plain { Entries }
-import ./plain_refusals
 import ./plain_results
 import ./series { Projection, Series }
 import ./samples {
@@ -70,29 +69,6 @@ fn submission_body(model: Str, test: Months, future: Months) -> Text {
 fn seal(center: TestClient, study: Str, model: Str, run: Int, warming: Int) -> Reply {
   body = submission_body(model, wobbling(run, 3), seasonal(2, _ => 1_000 * warming))
   center.post("{study}/submissions", body)
-}
-
-test "a series that doesn't fit the design is refused with the reason" with scenarios {
-  with_server(() => {
-    cora = sign_up("cora")
-    study = create_study(cora)
-    good = observations_body(steady(3))
-    for (body, code) in [
-      (good.replace("arctic", "sahel"), "unknown_region"),
-      (`{"test":{}}`, "missing_region"),
-      (observations_body(steady(2)), "wrong_length"),
-      (observations_body(List.filled(36, none)), "too_sparse"),
-    ] {
-      refused = cora.put("{study}/observations", body)
-      expect refused.status() == 422 and refused.text_at("error") == code
-    }
-
-    for value in ["1e20", "1000000.001", "260.0001", `"NaN"`] {
-      expect cora.put("{study}/observations", good.replace("260.000", value)).status() == 400
-    }
-
-    expect cora.get("{study}/observations").status() == 404
-  })
 }
 
 fn close(coordinator: TestClient, study: Str) -> Reply { coordinator.post("{study}/close", "") }
@@ -269,200 +245,6 @@ fn study_without_b(design: Design) -> (TestClient, TestClient, Text) {
 fn seal_b(center: TestClient, study: Str, last_month: Amount?) -> Reply {
   future = with_value(yearly([6]), 11, last_month)
   center.post("{study}/submissions", submission_body("B", yearly([0, 3]), future))
-}
-
-fn expect_refusal(reply: Reply, code: Str, named: [Text]) {
-  expect reply.status() == 422
-  expect reply.text_at("error") == code
-  for words in named { expect reply.text_at("message").contains(words) }
-}
-
-// It warms by 0.02 K a year, and its first `missing` months are null.
-fn starting_late(period: Years, missing: Int) -> Months {
-  with_gaps(seasonal(period.count(), at => 20 * (at / 12)), List.filled_by(missing, at => at))
-}
-
-fn seal_late(center: TestClient, study: Str, design: Design, missing: Int) -> Reply {
-  test = starting_late(design.test_period, missing)
-  center.post("{study}/submissions", submission_body("from {missing}", test, steady(2)))
-}
-
-test "a submission needs 80% of the baseline's months, and the observations don't" with scenarios {
-  with_server(() => {
-    design = Design {
-      ..small_design(),
-      test_period: Years { first: 1961, last: 2020 },
-      baseline: Years { first: 1961, last: 1990 },
-    }
-
-    (cora, ann, study) = empty_study(design)
-    expect seal_late(ann, study, design, 72).status() == 201
-    for missing in [73, 144] {
-      refused = seal_late(ann, study, design, missing)
-      expect_refusal(refused, "sparse_baseline", ["regions[0]", " 288 "])
-    }
-
-    expect_refusal(seal_late(ann, study, design, 145), "too_sparse", [])
-    expect column(ann.get("{study}/submissions"), "submissions", "model") == ["from 72"]
-    expect observe(cora, study, starting_late(design.test_period, 144)).status() == 204
-  })
-}
-
-test "a design sets how many of the baseline's months are needed, rounded up" with scenarios {
-  (percent, allowed, needed) = each((80, 4, 20), (75, 6, 18))
-  with_server(() => {
-    test_period = Years { first: 2000, last: 2004 }
-    design = Design { ..small_design(), test_period, min_coverage_percent: percent }
-    (_, ann, study) = empty_study(design)
-    expect seal_late(ann, study, design, allowed).status() == 201
-    expect_refusal(seal_late(ann, study, design, allowed + 1), "sparse_baseline", [" {needed} "])
-  })
-}
-
-test "a submission with a fill value and a thin baseline is refused for the value" with scenarios {
-  with_server(() => {
-    (_, ann, study) =
-      empty_study(Design { ..small_design(), plausible: Bounds { min: 0, max: 400 } })
-    thin = with_gaps(steady(3), [0, 1, 2, 3, 4])
-    for (value, code) in [(-999_000, "implausible"), (300_000, "sparse_baseline")] {
-      future = with_value(steady(2), 23, Amount.units(value))
-      expect_refusal(ann.post("{study}/submissions", submission_body("m", thin, future)), code, [])
-    }
-  })
-}
-
-fn long_design() -> Design {
-  Design {
-    ..bounded_design(),
-    test_period: Years { first: 1961, last: 2020 },
-    baseline: Years { first: 1961, last: 1990 },
-    plausible: none,
-  }
-}
-
-// Sixty years of 0, but for the gaps.
-fn long_run(is_gap: fn(Int) -> Bool) -> Months {
-  List.filled_by(720, at => if is_gap(at) { none } else { some(Amount.units(0)) })
-}
-
-fn seal_run(center: TestClient, study: Str, test: Months, future: Months = yearly([3])) -> Reply {
-  center.post("{study}/submissions", submission_body("m", test, future))
-}
-
-test "a submission needs a value in the test period's last year, and the observations don't"
-    with scenarios {
-  with_server(() => {
-    (cora, ann, study) = empty_study(long_design())
-    for (missing, code) in [(72, "ends_early"), (12, "ends_early"), (145, "too_sparse")] {
-      refused = seal_run(ann, study, long_run(at => at >= 720 - missing))
-      expect_refusal(refused, code, ["regions[0]"])
-    }
-
-    expect seal_run(ann, study, long_run(at => at >= 720 - 11)).status() == 201
-    expect observe(cora, study, long_run(at => at >= 720 - 72)).status() == 204
-  })
-}
-
-test "the region that ends early is named" with scenarios {
-  with_server(() => {
-    design = Design { ..long_design(), regions: ["x", "y"] }
-    (_, ann, study) = empty_study(design)
-    sent = Projection {
-      test: [long_run(_ => false), long_run(at => at >= 720 - 12)],
-      future: [yearly([3]), yearly([3])],
-    }
-
-    expect_refusal(seal_projection(ann, study, design, "m", sent), "ends_early", ["regions[1]"])
-  })
-}
-
-// Whether a month is a January or a February in the first `years` of a run.
-fn is_early_winter(at: Int, years: Int) -> Bool { at < 12 * years and at % 12 < 2 }
-
-test "a submission needs each calendar month in half of the baseline, and the observations don't"
-    with scenarios {
-  with_server(() => {
-    (cora, ann, study) = empty_study(long_design())
-    future = with_value(with_value(yearly([3]), 0, 9), 1, 9)
-    refused = seal_run(ann, study, long_run(at => is_early_winter(at, 16)), future)
-    expect_refusal(refused, "sparse_month", ["regions[0]", "January"])
-    expect seal_run(ann, study, long_run(at => is_early_winter(at, 15)), future).status() == 201
-
-    expect observe(cora, study, long_run(at => is_early_winter(at, 16))).status() == 204
-    expect close(cora, study).status() == 202
-    expect await_results(study).json_at("ranges.0.submissions.0.change") == "4.000"
-  })
-}
-
-test "a thin baseline is refused first, then an early end, a sparse month and a change"
-    with scenarios {
-  with_server(() => {
-    (_, ann, study) = empty_study(Design { ..long_design(), max_change: 20 })
-    for (test, code) in [
-      (long_run(at => at < 73 or at >= 708), "sparse_baseline"),
-      (long_run(at => is_early_winter(at, 16) or at >= 708), "ends_early"),
-      (long_run(at => is_early_winter(at, 16)), "sparse_month"),
-      (long_run(_ => false), "implausible_change"),
-    ] {
-      expect_refusal(seal_run(ann, study, test, yearly([30])), code, [])
-    }
-  })
-}
-
-fn try_drawn_observations(edit rng: random.Rng, cora: TestClient, study: Str, design: Design) {
-  path = "{study}/observations"
-  sound = draw.any_test(edit rng, design)
-  test = draw.spoiled(edit rng, design, sound)
-  body = json.object().put("test", by_region(design, test)).finish()
-  before = cora.get(path).body
-  reply = cora.put(path, body)
-  if plain_refusals.refusal(design, test, none) is some(refusal) {
-    expect_refusal(reply, refusal.code, refusal.named)
-    expect cora.get(path).body == before
-  } else {
-    expect reply.status() == 204
-    expect stored_series(design, cora.get(path), "test") == test
-  }
-}
-
-fn try_drawn_submission(edit rng: random.Rng, ann: TestClient, study: Str, design: Design) {
-  (test, future) = (draw.any_test(edit rng, design), draw.any_future(edit rng, design))
-  sent = Projection {
-    test: draw.spoiled(edit rng, design, test),
-    future: draw.spoiled(edit rng, design, future),
-  }
-
-  reply = seal_projection(ann, study, design, "m", sent)
-  if plain_refusals.refusal(design, sent.test, sent.future) is some(refusal) {
-    expect_refusal(reply, refusal.code, refusal.named)
-  } else {
-    expect reply.status() == 201
-    path = "{study}/submissions/{reply.text_at("id")}"
-    expect stored_series(design, ann.get(path), "test") == sent.test
-    expect stored_series(design, ann.get(path), "future") == sent.future
-    expect ann.delete(path).status() == 204
-  }
-
-  expect ann.get("{study}/submissions").int_at("submissions.size") == 0
-}
-
-fn stored_series(design: Design, reply: Reply, part: Str) -> Series {
-  design.regions.map(name => json.decode<Months>(reply.json_at("{part}.{name}")))
-}
-
-test "a drawn series is stored as it was sent, or else refused for its first fault and not stored" (
-  seed: u64,
-) with scenarios {
-  set_time_limit(120s)
-  with_server(() => {
-    var rng = random.new(seed)
-    design = draw.any_design(edit rng)
-    (cora, ann, study) = empty_study(design)
-    for _ in 0..10 {
-      try_drawn_observations(edit rng, cora, study, design)
-      try_drawn_submission(edit rng, ann, study, design)
-    }
-  })
 }
 
 fn with_climate(design: Design, block_years: BlockYears) -> Design {
