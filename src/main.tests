@@ -14,8 +14,8 @@ import ./plain { Entries }
 import ./plain_results
 import ./series { Projection, Series }
 import ./samples {
-  biased, by_region, seasonal, small_design, steady, with_gaps, with_value, wobbling, yearly,
-  zigzag,
+  biased, by_region, seasonal, small_design, steady, with_climate, with_gaps, with_value, wobbling,
+  yearly, zigzag,
 }
 import ./weights { Weight }
 
@@ -232,202 +232,6 @@ fn empty_study(design: Design) -> (TestClient, TestClient, Text) {
   study = create_study(cora, design)
   _ = invite(cora, study, "ann")
   (cora, ann, study)
-}
-
-// README.md's study as far as A and its copy.
-fn study_without_b(design: Design) -> (TestClient, TestClient, Text) {
-  (cora, ann, study) = empty_study(design)
-  _ = observe(cora, study, yearly([0, 1]))
-  for model in ["A", "A-copy"] { _ = seal_projection(ann, study, design, model, series_a()) }
-  (cora, ann, study)
-}
-
-fn seal_b(center: TestClient, study: Str, last_month: Amount?) -> Reply {
-  future = with_value(yearly([6]), 11, last_month)
-  center.post("{study}/submissions", submission_body("B", yearly([0, 3]), future))
-}
-
-fn with_climate(design: Design, block_years: BlockYears) -> Design {
-  Design { ..design, climate: Climate { block_years } }
-}
-
-// In each month, its value is its region's number plus its year's.
-fn model_of(regions: [Amount], years: [Amount]) -> Series {
-  regions.map(region => yearly(years.map(year => region + year)))
-}
-
-fn without_months(take test: Series, region: Int, first: Int, count: Int) -> Series {
-  for at in first..first + count { test[region][at] = none }
-  test
-}
-
-// Seals the models as P, Q, R and S, in a study whose observations are all 0, and returns its path.
-fn study_of(cora: TestClient, design: Design, tests: [Series]) -> Text {
-  (ann, study) = (sign_up("ann"), create_study(cora, design))
-  _ = invite(cora, study, "ann")
-  zeros = design.regions.map(_ => List.filled(design.test_period.months(), some(Amount.units(0))))
-  _ = cora.put("{study}/observations", json.object().put("test", by_region(design, zeros)).finish())
-  for at, test in tests {
-    sent = Projection { test, future: design.regions.map(_ => yearly([3, 3])) }
-    expect seal_projection(ann, study, design, ["P", "Q", "R", "S"][at], sent).status() == 201
-  }
-
-  study
-}
-
-fn published_study(design: Design, tests: [Series]) -> Text {
-  cora = sign_up("cora")
-  study = study_of(cora, design, tests)
-  _ = close(cora, study)
-  _ = await_results(study)
-  study
-}
-
-fn of_models(study: Str, field: Str) -> List<Text> {
-  column(anonymous().get("{study}/results"), "models", field)
-}
-
-// Each pair as a line, with the models' names for their ids.
-fn pairs_of(study: Str) -> List<Text> {
-  reply = anonymous().get("{study}/results/pairs")
-  var lines = List.filled_by(reply.int_at("pairs.size"), at => {
-    fields = ["a", "b", "error_correlation", "bias_correlation", "related"]
-    fields.map(field => reply.json_at("pairs.{at}.{field}")).join(" ")
-  })
-
-  names = of_models(study, "model")
-  for at, id in of_models(study, "submission") {
-    for edit line in lines { line = line.replace(json.quote(id), names[at]) }
-  }
-
-  lines
-}
-
-test "with a climate, each month has its block's mean error, and the last block may be shorter"
-    with scenarios {
-  (gaps, error, months) = each((0, "1.897", "60"), (6, "1.491", "54"))
-  with_server(() => {
-    design = Design { ..small_design(), test_period: Years { first: 2000, last: 2004 } }
-    model = without_months(model_of([0], [0, 0, 1, 1, 4]), 0, 48, gaps)
-    study = published_study(with_climate(design, 2), [model])
-    expect of_models(study, "error") == [error] and of_models(study, "months_compared") == [months]
-    expect anonymous().get("{study}/results/pairs").body == `{"pairs":[]}`
-  })
-}
-
-test "with a climate, README.md's A loses its weather and has no error" with scenarios {
-  with_server(() => {
-    (cora, ann, study) = study_without_b(with_climate(bounded_design(), 1))
-    expect seal_b(ann, study, 6).status() == 201 and close(cora, study).status() == 202
-    expect await_results(study).json_at("ranges.0.spread.mean") == "3.137"
-    expect of_models(study, "error") == ["0.000", "0.000", "1.000"]
-    expect of_models(study, "weight") == ["0.666666667", "0.000000000", "0.333333333"]
-    expect pairs_of(study) == ["A B 0.000 null false"]
-  })
-}
-
-fn design_of_three(climate: Climate? = Climate { block_years: 2 }) -> Design {
-  test_period = Years { first: 2000, last: 2003 }
-  Design { ..small_design(), regions: ["x", "y", "z"], test_period, climate }
-}
-
-// P, Q and R.
-fn the_three() -> List<Series> {
-  [
-    model_of([1, 2, 3], [1, -1, 1, -1]),
-    model_of([1, 2, 4], [-1, 1, 2, 0]),
-    model_of([3, 1, 2], [0, 0, 1, 1]),
-  ]
-}
-
-const pairs_of_three: List<Text> = [
-  "P Q 0.000 0.982 true",
-  "P R 0.000 -0.500 false",
-  "Q R 0.447 -0.327 false",
-]
-
-test "with a climate, biases make a family, and the pairs say why" with scenarios {
-  with_server(() => {
-    cora = sign_up("cora")
-    study = study_of(cora, design_of_three(), the_three())
-    early = anonymous().get("{study}/results/pairs")
-    expect early.status() == 409 and early.text_at("error") == "open"
-    expect anonymous().get("/studies/unknown/results/pairs").status() == 404
-
-    _ = close(cora, study)
-    results = await_results(study)
-    expect of_models(study, "error") == ["0.000", "0.707", "0.707"]
-    expect of_models(study, "months_compared") == ["144", "144", "144"]
-    expect of_models(study, "family") == ["1", "1", "2"]
-    expect of_models(study, "weight") == ["0.360000000", "0.240000000", "0.400000000"]
-    expect pairs_of(study) == pairs_of_three
-
-    power_loss()
-    start([])
-    expect await_results(study).body == results.body and pairs_of(study) == pairs_of_three
-  })
-}
-
-test "with no climate, the pairs have only their error correlations" with scenarios {
-  with_server(() => {
-    study = published_study(design_of_three(none), the_three())
-    expect anonymous().get(study).json_at("design.climate") == "null"
-    expect of_models(study, "error") == ["1.000", "1.225", "0.707"]
-    expect of_models(study, "family") == ["1", "2", "3"]
-    expect of_models(study, "weight") == ["0.319148936", "0.255319149", "0.425531915"]
-    expect pairs_of(study)
-      == ["P Q 0.000 null false", "P R 0.000 null false", "Q R 0.447 null false"]
-  })
-}
-
-test "a pair is related or not before its correlation is rounded" with scenarios {
-  (thousandths, related, families) = each((982, false, "1 2 3"), (981, true, "1 1 2"))
-  with_server(() => {
-    strict = Climate { block_years: 2, bias_correlation: Correlation.units(thousandths) }
-    study = published_study(design_of_three(strict), the_three())
-    expect pairs_of(study)[0] == "P Q 0.000 0.982 {related}"
-    expect of_models(study, "family").join(" ") == families
-  })
-}
-
-test "a copy's own bias relates it to nothing" with scenarios {
-  with_server(() => {
-    study = published_study(design_of_three(), the_three() + [model_of([3, 1, 2], [1, -1, 1, -1])])
-    expect of_models(study, "copy_of")[3] == of_models(study, "submission")[0]
-    expect of_models(study, "family") == ["1", "1", "2", "1"]
-    expect of_models(study, "weight")
-      == ["0.360000000", "0.240000000", "0.400000000", "0.000000000"]
-    expect pairs_of(study) == pairs_of_three
-  })
-}
-
-test "a chain of pairs is one family, whether errors or biases relate each" with scenarios {
-  with_server(() => {
-    near_copy = model_of([3, 1, 2], [1, -1, 1, -0.5])
-    study = published_study(design_of_three(), the_three() + [near_copy])
-    expect of_models(study, "copy_of")[3] == "null" and of_models(study, "error")[3] == "0.177"
-    expect of_models(study, "family") == ["1", "1", "1", "1"]
-    expect pairs_of(study) == [
-      "P Q 0.000 0.982 true",
-      "P R 0.000 -0.500 false",
-      "P S 0.980 -0.500 true",
-      "Q R 0.447 -0.327 false",
-      "Q S -0.063 -0.327 false",
-      "R S 0.140 1.000 true",
-    ]
-  })
-}
-
-test "a gap counts in no block, bias or correlation" with scenarios {
-  with_server(() => {
-    var models = the_three()
-    models[1] = without_months(models[1], 2, 24, 9)
-    study = published_study(design_of_three(), models)
-    expect of_models(study, "error")[1] == "0.611"
-    expect of_models(study, "months_compared")[1] == "135"
-    expect pairs_of(study)
-      == ["P Q -0.099 0.984 true", "P R 0.000 -0.500 false", "Q R 0.395 -0.375 false"]
-  })
 }
 
 // README.md's A and B.
@@ -803,4 +607,25 @@ test "each route keeps customers apart" with scenarios {
 test "no sequence of requests breaks a rule" (seed: request_search.Seed) with scenarios {
   set_time_limit(120s)
   request_search.run(with_server, seed, set_up_customer)
+}
+
+// One field of each published model.
+fn of_models(study: Str, field: Str) -> List<Text> {
+  column(anonymous().get("{study}/results"), "models", field)
+}
+
+// Each pair as a line, with the models' names for their ids.
+fn pairs_of(study: Str) -> List<Text> {
+  reply = anonymous().get("{study}/results/pairs")
+  var lines = List.filled_by(reply.int_at("pairs.size"), at => {
+    fields = ["a", "b", "error_correlation", "bias_correlation", "related"]
+    fields.map(field => reply.json_at("pairs.{at}.{field}")).join(" ")
+  })
+
+  names = of_models(study, "model")
+  for at, id in of_models(study, "submission") {
+    for edit line in lines { line = line.replace(json.quote(id), names[at]) }
+  }
+
+  lines
 }

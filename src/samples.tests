@@ -1,6 +1,6 @@
 // Sample data that the tests share.
 import json
-import ./design { Amount, Bounds, Design, Years }
+import ./design { Amount, BlockYears, Bounds, Climate, Design, Years }
 import ./families { Model }
 import ./monthly { Months }
 import ./series { Projection, Sent, Series }
@@ -77,6 +77,10 @@ pub fn readme_design() -> Design {
 pub fn readme_observed() -> Series { [yearly([0, 1])] }
 pub fn readme_a() -> Projection { one_region(zigzag(2, 0), with_gaps(yearly([3]), [11])) }
 pub fn readme_b() -> Projection { one_region(yearly([0, 3]), yearly([6])) }
+
+pub fn with_climate(design: Design, block_years: BlockYears) -> Design {
+  Design { ..design, climate: Climate { block_years } }
+}
 
 // The regions come in the opposite of the design's order, so that it shows if their order is used.
 pub fn by_region(design: Design, series: Series) -> Map<Text, Months> {

@@ -88,6 +88,27 @@ pub fn column(reply: Reply, list: Str, field: Str) -> List<Text> {
   )
 }
 
+// One field of each published model.
+pub fn of_models(study: Study, field: Str) -> List<Text> {
+  column(anonymous().get("{study}/results"), "models", field)
+}
+
+// Each pair as a line, with the models' names for their ids.
+pub fn pairs_of(study: Study) -> List<Text> {
+  reply = anonymous().get("{study}/results/pairs")
+  var lines = List.filled_by(reply.int_at("pairs.size"), at => {
+    fields = ["a", "b", "error_correlation", "bias_correlation", "related"]
+    fields.map(field => reply.json_at("pairs.{at}.{field}")).join(" ")
+  })
+
+  names = of_models(study, "model")
+  for at, id in of_models(study, "submission") {
+    for edit line in lines { line = line.replace(json.quote(id), names[at]) }
+  }
+
+  lines
+}
+
 // `named` is what the message has to mention.
 pub fn expect_refusal(reply: Reply, code: Str, named: [Text] = []) {
   expect reply.status() == 422
