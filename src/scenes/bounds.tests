@@ -9,15 +9,15 @@ import ../samples {
 }
 import ../series { Projection }
 import ./stage {
-  Cast, column, create_study, expect_refusal, invite, observations_body, observe, publish, seal,
-  set_up,
+  Cast, Study, column, create_study, expect_refusal, invite, observations_body, observe, publish,
+  seal, set_up,
 }
 
 with scenarios
 
-// README.md's B, with another last month in its future.
-fn b_ending_in(last_month: Amount?) -> Projection {
-  Projection { ..readme_b(), future: [with_value(readme_b().future[0], 11, last_month)] }
+// B's test series, with a future of eleven `usual` months and then `last_month`.
+fn b_ending_in(last_month: Amount?, usual: Amount = 6) -> Projection {
+  Projection { ..readme_b(), future: [with_value(yearly([usual]), 11, last_month)] }
 }
 
 // It allows values in either Celsius or kelvins.
@@ -130,6 +130,20 @@ test "a change may be max_change either way, and a window with no change isn't c
     for at, future in [yearly([21.5]), yearly([-18.5]), with_gaps(yearly([300]), [9, 10, 11])] {
       expect seal(ann, study, "B{at}", one_region(test, future)).status() == 201
     }
+  })
+}
+
+test "a change is compared with max_change as it would be published" {
+  cases: List<(Amount, Amount, Amount, Text)> = [
+    (21.5, 21.505, 21.506, "20.000"),
+    (-18.5, -18.506, -18.507, "-20.000"),
+  ]
+  (usual, allowed, refused, change) = cases[each(0, 1)]
+  with_server(() => {
+    Cast { cora, ann, study, .. } = set_up(readme_design(), readme_observed())
+    expect_refusal(seal(ann, study, "B", b_ending_in(refused, usual)), "implausible_change")
+    expect seal(ann, study, "B", b_ending_in(allowed, usual)).status() == 201
+    expect publish(cora, study).json_at("ranges.0.submissions.0.change") == change
   })
 }
 

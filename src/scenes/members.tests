@@ -3,12 +3,25 @@ import json
 import random
 import server/scenarios { anonymous, wait }
 import ../main { with_server }
-import ../samples { steady, wobbler }
+import ../samples { readme_design, readme_observed, steady, wobbler }
 import ./stage {
   Cast, create_study, credentials, expect_refusal, invite, log_in, seal, set_up, sign_up,
 }
 
 with scenarios
+
+test "logging out ends just that token, and a wrong password gets none" {
+  with_server(() => {
+    Cast { ann, study, .. } = set_up(readme_design(), readme_observed())
+    second = log_in("ann")
+    expect second.get("{study}/submissions").status() == 200
+    _ = second.post("/logout", "")
+    expect second.get("{study}/submissions").status() == 401
+    expect ann.get("{study}/submissions").status() == 200
+    expect anonymous().post("/login", `{"name":"ann","password":"not her password"}`).status()
+      == 401
+  })
+}
 
 test "only the coordinator invites centers, and can't be one" {
   with_server(() => {

@@ -8,12 +8,13 @@ import ../main { with_server }
 import ../monthly { Months }
 import ../plain_refusals
 import ../samples {
-  one_region, readme_design, seasonal, small_design, steady, with_gaps, with_value, yearly,
+  one_region, readme_a, readme_design, readme_observed, seasonal, small_design, steady, with_gaps,
+  with_value, yearly,
 }
 import ../series { Projection, Series }
 import ./stage {
-  Cast, Study, column, create_study, expect_refusal, observations_body, observe, publish, seal,
-  set_up, sign_up,
+  Cast, Study, close, column, create_study, expect_refusal, observations_body, observe, publish,
+  seal, set_up, sign_up,
 }
 
 with scenarios
@@ -178,6 +179,26 @@ test "a submission needs each calendar month in half of the baseline, and the ob
 
     expect observe(cora, study, long_run(at => is_early_winter(at, 16)).test).status() == 204
     expect publish(cora, study).json_at("ranges.0.submissions.0.change") == "4.000"
+  })
+}
+
+test "a stranger is refused first, then a closed study, a used name, and only then the series" {
+  with_server(() => {
+    Cast { cora, ann, study, .. } = set_up(readme_design(), readme_observed())
+    expect seal(ann, study, "A", readme_a()).status() == 201
+    too_hot = Projection { ..readme_a(), future: [yearly([99])] }
+    used = seal(ann, study, "A", too_hot)
+    expect used.status() == 409 and used.text_at("error") == "already_sealed"
+    expect_refusal(seal(ann, study, "Z", too_hot), "implausible")
+
+    // It's checked though it would be a copy.
+    too_far = Projection { ..readme_a(), future: [yearly([30])] }
+    expect_refusal(seal(ann, study, "Z", too_far), "implausible_change")
+
+    expect close(cora, study).status() == 202
+    (late, uninvited) = (seal(ann, study, "A", too_hot), seal(sign_up("eve"), study, "A", too_hot))
+    expect late.status() == 409 and late.text_at("error") == "closed"
+    expect uninvited.status() == 403 and uninvited.text_at("error") == "not_invited"
   })
 }
 

@@ -1,9 +1,10 @@
 // The weights, families, ranges and shifts that a closed study publishes.
 import json
 import server/scenarios { Reply, anonymous, power_loss, start }
-import ../design { Design }
+import ../design { Amount, Design }
 import ../draw
 import ../main { with_server }
+import ../monthly { Months }
 import ../plain { Entries }
 import ../plain_results
 import ../samples {
@@ -69,6 +70,76 @@ test "closing publishes weights, families, ranges and shifts" {
     power_loss()
     start([])
     expect anonymous().get("{study}/results").body == results.body
+  })
+}
+
+test "a gap in a two-year baseline makes that month's error 0 in the other year" {
+  with_server(() => {
+    Cast { cora, ann, study, .. } = set_up(readme_design(), readme_observed())
+    _ = seal(ann, study, "A", readme_a())
+    gappy = Projection { ..readme_b(), test: [with_gaps(readme_b().test[0], [0, 1, 2, 3])] }
+    _ = seal(ann, study, "B", gappy)
+
+    results = publish(cora, study)
+    expect of_models(study, "error") == ["0.500", "0.894"]
+    expect of_models(study, "months_compared") == ["24", "20"]
+    expect of_models(study, "weight") == ["0.590163934", "0.409836066"]
+    expect column(results, "ranges.0.submissions", "change") == ["2.455", "4.000"]
+  })
+}
+
+test "a copy doesn't stand in for an original that has no future" {
+  with_server(() => {
+    Cast { cora, ann, study, .. } = set_up(readme_design(), readme_observed())
+    _ = seal(ann, study, "A", Projection { ..readme_a(), future: [List.filled(12, none)] })
+    _ = seal(ann, study, "A2", readme_a())
+    b = seal(ann, study, "B", readme_b()).text_at("id")
+
+    results = publish(cora, study)
+    expect of_models(study, "weight") == ["0.615384615", "0.000000000", "0.384615385"]
+    expect column(results, "ranges.0.submissions", "submission") == [b]
+    expect results.json_at("ranges.0.spread")
+      == `{"low":4.500,"median":4.500,"high":4.500,"mean":4.500}`
+    expect anonymous().get("{study}/results/without/1").json_at("ranges.0.shift")
+      == `{"low":0.000,"median":0.000,"high":0.000,"mean":0.000}`
+
+    nobody = anonymous().get("{study}/results/without/2")
+    expect nobody.json_at("ranges.0.submissions") == "[]"
+    expect nobody.json_at("ranges.0.spread") == "null"
+      and nobody.json_at("ranges.0.shift") == "null"
+  })
+}
+
+// Twelve 0s, and then these four months three times.
+fn thrice(months: [Amount]) -> Months {
+  yearly([0]) + List.filled_by(12, at => some(months[at % 4]))
+}
+
+test "a submission with no future moves a range if it chains two families into one" {
+  has_chain = each(false, true)
+  with_server(() => {
+    design = Design { ..readme_design(), family_correlation: 0.7 }
+    Cast { cora, ann, study, .. } = set_up(design, readme_observed())
+    e = one_region(thrice([2, 2, 0, 0]), yearly([3]))
+    for (model, sent) in [("A", readme_a()), ("B", readme_b()), ("E", e)] {
+      _ = seal(ann, study, model, sent)
+    }
+
+    if has_chain {
+      _ = seal(ann, study, "M", one_region(thrice([3, 1, 1, -1]), List.filled(12, none)))
+    }
+
+    results = publish(cora, study)
+    expect column(results, "ranges.0.submissions", "submission")
+      == of_models(study, "submission")[..3]
+    if has_chain {
+      expect of_models(study, "family") == ["1", "2", "1", "1"]
+      expect weights_in(results, "ranges.0.submissions") == [0.307692, 0.384615, 0.307692]
+      expect results.json_at("ranges.0.spread.mean") == "3.255"
+    } else {
+      expect of_models(study, "family") == ["1", "2", "3"]
+      expect results.json_at("ranges.0.spread.mean") == "2.959"
+    }
   })
 }
 

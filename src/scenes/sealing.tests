@@ -2,7 +2,9 @@
 import tasks
 import server/scenarios { anonymous }
 import ../main { with_server }
-import ../samples { one_region, steady, with_gaps, wobbler }
+import ../samples {
+  one_region, readme_a, readme_design, readme_observed, steady, with_gaps, wobbler,
+}
 import ./stage { Cast, invite, observations_body, observe, seal, set_up, sign_up, submission_body }
 
 with scenarios
@@ -75,5 +77,21 @@ test "when a model is sent twice at once, it's sealed once" {
       () => tasks.map_index(2, _ => seal(ann, study, "A1", wobbler(1, 2)).status()),
     )
     expect statuses.has(201) and statuses.has(409)
+  })
+}
+
+test "a seal under a used idempotency-key gets its first reply, and stores nothing" {
+  with_server(() => {
+    Cast { ann, study, .. } = set_up(readme_design(), readme_observed())
+    with_key = ann.with_header("idempotency-key", "sealing-a")
+    first = seal(with_key, study, "A", readme_a())
+    again = seal(with_key, study, "A", readme_a())
+    expect first.status() == 201 and again.status() == 201 and again.body == first.body
+    expect ann.get("{study}/submissions").int_at("submissions.size") == 1
+
+    expect ann.delete("{study}/submissions/{first.text_at("id")}").status() == 204
+    third = seal(with_key, study, "A", readme_a())
+    expect third.status() == 201 and third.body == first.body
+    expect ann.get("{study}/submissions").int_at("submissions.size") == 0
   })
 }
