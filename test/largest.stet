@@ -1,12 +1,9 @@
 // Takes the largest study that the limits allow through the built server, and kills it on the way.
-//
-// It runs in an empty folder, with the program's path in PROGRAM and its address in URL.
 import exec
 import json
 import random
-import settings
-import tasks
 import web
+import ./server { anonymous, await_results, sign_up, start, stop }
 
 // With 267 years to test on and 10 in the future, a submission has 199,440 values.
 const region_count = 60
@@ -41,34 +38,6 @@ fn noise(seed: Int, months: Int) -> Map<Text, List<Kelvin?>> {
   }
 
   regions
-}
-
-fn start() -> exec.Child {
-  program = settings.program("PROGRAM") else panic("PROGRAM isn't set")
-  options = exec.Start { output: :pipe, error: :inherit, overrides: exec.any_environment() }
-  :started(server) = exec.start(program, options) else panic("the server didn't start")
-  if Exec.stream(server, :output)?.next() is none { panic("the server didn't start") }
-  server
-}
-
-fn anonymous() -> web.Client {
-  web.Client { site: web.site(settings.url("URL") else panic("URL isn't set")) }
-}
-
-fn sign_up(name: Str) -> web.Client {
-  login = json.object().put("name", name).put("password", "a long password").finish()
-  token = json.parse(anonymous().post("/join", :json(login)).body).at("token").text()
-  url = settings.url("URL") else panic("URL isn't set")
-  web.Client { ..anonymous(), auth: web.bearer_from_secret(copy token, url) }
-}
-
-fn await_results(id: Str) -> web.Response {
-  for _ in 0..1_200 {
-    if anonymous().send("/studies/{id}/results", web.Request {}).status() != some(409) { break }
-    _ = tasks.sleep(250ms)
-  }
-
-  anonymous().get("/studies/{id}/results")
 }
 
 fn check_ranges(reply: web.Response, members: Int) {
@@ -172,7 +141,7 @@ fn main() {
   _ = exec.stop(server, :kill, 0s)
   server = start()
   began = Clock.monotonic()
-  check_ranges(await_results(id), model_count)
+  check_ranges(await_results(id, 5m), model_count)
   Console.print("weighed in {Clock.monotonic() - began}")
   check_ranges(anonymous().get("/studies/{id}/results/without/{model_count}"), model_count - 1)
   pairs = json.parse(anonymous().get("/studies/{id}/results/pairs").body)
@@ -181,5 +150,5 @@ fn main() {
   }
 
   check_repeats(coordinator)
-  if exec.stop(server, :term, 10s) is not :exited(0) { panic("the server didn't stop cleanly") }
+  stop(server)
 }

@@ -1,48 +1,25 @@
 // Starts the built server on data that earlier versions wrote, and expects the results that those
 // versions gave. It's a script because a scene can't check a real password hash.
-//
-// It runs in an empty folder, with the program's path in PROGRAM and its address in URL.
-import exec
 import io
 import json { Json }
-import settings
-import tasks
 import web
+import ./server { anonymous, await_results, log_in, start, stop }
 
-fn start() -> exec.Child {
-  program = settings.program("PROGRAM") else panic("PROGRAM isn't set")
-  options = exec.Start { output: :pipe, error: :inherit, overrides: exec.any_environment() }
-  :started(server) = exec.start(program, options) else panic("the server didn't start")
-  if Exec.stream(server, :output)?.next() is none { panic("the server didn't start") }
-  server
-}
-
-fn anonymous() -> web.Client {
-  web.Client { site: web.site(settings.url("URL") else panic("URL isn't set")) }
-}
-
-fn log_in(name: Str, password: Str) -> web.Client {
-  login = json.object().put("name", name).put("password", password).finish()
-  token = json.parse(anonymous().post("/login", :json(login)).body).at("token").text()
-  url = settings.url("URL") else panic("URL isn't set")
-  web.Client { ..anonymous(), auth: web.bearer_from_secret(copy token, url) }
+// Runs `check` against a server that starts on these files.
+fn with_data<E>(files: [(Str, [u8])], check: fn() fails E) {
+  io.make_folders("data")
+  for (name, contents) in files { io.save("data/{name}", contents) }
+  server = start()
+  check()
+  stop(server)
+  io.remove_tree("data")
 }
 
 fn check_results(id: Str, parts: [Str]) {
-  for _ in 0..120 {
-    if anonymous().send("/studies/{id}/results", web.Request {}).status() != some(409) { break }
-    _ = tasks.sleep(250ms)
-  }
-
-  body = anonymous().get("/studies/{id}/results").body
+  body = await_results(id, 30s).body
   for part in parts {
     if not body.contains(part) { panic("the results lack {part}") }
   }
-}
-
-fn stop(take server: exec.Child) {
-  if exec.stop(server, :term, 10s) is not :exited(0) { panic("the server didn't stop cleanly") }
-  io.remove_tree("data")
 }
 
 // This is from before designs had bounds, or baselines needed their own coverage. Cora has two
@@ -52,10 +29,6 @@ const before_bounds = embed "stored-before-bounds/"
 
 fn check_before_bounds() {
   (published, open) = ("066495e57b6570bee2b30d7c88aee24d", "066495e58ad6904dab926701b1e2a2c7")
-  io.make_folders("data")
-  for (name, contents) in before_bounds { io.save("data/{name}", contents) }
-  server = start()
-
   for id in [published, open] {
     shown = anonymous().get("/studies/{id}").body
     if not shown.contains(`"plausible":null`) { panic("an old design isn't shown as unbounded") }
@@ -74,8 +47,6 @@ fn check_before_bounds() {
     `"weight":0.554677202,"change":1.370}`,
     `"weight":0.445322798,"change":-78.250}`,
   ])
-
-  stop(server)
 }
 
 // This is from before designs had a climate, or pairs were published. It has README.md's first
@@ -84,11 +55,7 @@ const before_pairs = embed "stored-before-pairs/"
 
 fn check_before_pairs() {
   (published, open) = ("066497ed3a3c80abbe70012f2afd6d5a", "066497ed4b3440a66e13397d0ef704ec")
-  io.make_folders("data")
-  for (name, contents) in before_pairs { io.save("data/{name}", contents) }
-  server = start()
-
-  _ = log_in("cora", "a long password").post("/studies/{open}/close", :empty)
+  _ = log_in("cora").post("/studies/{open}/close", :empty)
   for id in [published, open] {
     shown = anonymous().get("/studies/{id}").body
     if not shown.contains(`"climate":null`) { panic("an old design isn't shown without a climate") }
@@ -111,8 +78,6 @@ fn check_before_pairs() {
   if anonymous().get("/studies/{open}/results/pairs").body != "\{\"pairs\":[{only_pair}]}".bytes {
     panic("the study that was weighed just now doesn't have its pair")
   }
-
-  stop(server)
 }
 
 // This is from before receipts warned of repeats. It has README.md's first study, still open.
@@ -124,11 +89,7 @@ data ReceiptList is Json { submissions: List<Receipt> }
 fn check_before_repeats() {
   path: Url = "/studies/066498a1413a087f0c7352029ac29448/submissions"
   (a, b) = ("066498a141f9700e2b8633b2987aa2ac", "066498a1427e4000eddde1ec9a9067a6")
-  io.make_folders("data")
-  for (name, contents) in before_repeats { io.save("data/{name}", contents) }
-  server = start()
-
-  ann = log_in("ann", "a long password")
+  ann = log_in("ann")
   listed = json.decode<ReceiptList>(ann.get(path).body).submissions
   if listed.map(receipt => receipt.repeats else "null") != ["null", a, "null"] {
     panic("the old receipts don't show that A-copy repeats A")
@@ -140,8 +101,6 @@ fn check_before_repeats() {
   if json.decode<Receipt>(ann.post(path, :json(like_b)).body).repeats != some(b) {
     panic("a new submission doesn't name the old one that it repeats")
   }
-
-  stop(server)
 }
 
 // This is from when a range always used its models' own weights, and runs could end early or lack a
@@ -153,16 +112,12 @@ const before_family_parts = embed "stored-before-family-parts/"
 fn check_before_family_parts() {
   (published, open) = ("06649a00829d08450dd7a1a6280fd1c9", "06649a0082b478a915de2f3a8b223cbb")
   (winterless, early) = ("06649a0082c41894f6e87348ba09b659", "06649a0082cfd0c35ca4574813cd2982")
-  io.make_folders("data")
-  for (name, contents) in before_family_parts { io.save("data/{name}", contents) }
-  server = start()
-
   for id in [published, open, winterless, early] {
     shown = anonymous().get("/studies/{id}").body
     if not shown.contains(`"max_change":null`) { panic("an old design is shown with a max_change") }
   }
 
-  cora = log_in("cora", "a long password")
+  cora = log_in("cora")
   invited = cora.post("/studies/{open}/centers", :json(`{"name":"ann@example.org"}`)).body
   if not invited.contains(`"centers":["ann","ann@example.org"]`) { panic("she wasn't invited") }
 
@@ -179,7 +134,6 @@ fn check_before_family_parts() {
   check_results(winterless, [`"weight":1.000000000,"change":3.000}`])
   check_results(early, [`"weight":0.592624907,"change":4.000}`, `"mean":2.778}`])
   check_ranges_are_kept(published)
-  stop(server)
 }
 
 fn check_ranges_are_kept(id: Str) {
@@ -198,8 +152,8 @@ fn check_ranges_are_kept(id: Str) {
 }
 
 fn main() {
-  check_before_bounds()
-  check_before_pairs()
-  check_before_repeats()
-  check_before_family_parts()
+  with_data(before_bounds, check_before_bounds)
+  with_data(before_pairs, check_before_pairs)
+  with_data(before_repeats, check_before_repeats)
+  with_data(before_family_parts, check_before_family_parts)
 }
