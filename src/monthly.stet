@@ -80,12 +80,12 @@ spec fn is_normal(years: [Amount?], normal: Amount?) -> Bool {
   }
 }
 
-// How far off a model is in each calendar month, given its `errors` and their part in the baseline.
-// That's the mean of the baseline's years that have the month, however few. If none does, all the
-// years stand in for them, so that no month is lost.
-pub fn biases(errors: [Amount?], baseline: [Amount?]) -> Normals {
+// What to subtract from each calendar month's `errors` to put them on the baseline, given their
+// part in it. That's the mean of the baseline's years that have the month, however few. If none
+// does, all the years stand in for them, so that no month is lost.
+pub fn offsets(errors: [Amount?], baseline: [Amount?]) -> Normals {
   claim every month in 0..12 {
-    is_bias(in_each_year(errors, month), in_each_year(baseline, month), result[month])
+    is_offset(in_each_year(errors, month), in_each_year(baseline, month), result[month])
   }
 
   var found: Normals = [none; 12]
@@ -96,8 +96,8 @@ pub fn biases(errors: [Amount?], baseline: [Amount?]) -> Normals {
   found
 }
 
-spec fn is_bias(all_years: [Amount?], baseline_years: [Amount?], bias: Amount?) -> Bool {
-  is_mean_if_any(if given(baseline_years).is_empty() { all_years } else { baseline_years }, bias)
+spec fn is_offset(all_years: [Amount?], baseline_years: [Amount?], offset: Amount?) -> Bool {
+  is_mean_if_any(if given(baseline_years).is_empty() { all_years } else { baseline_years }, offset)
 }
 
 spec fn is_mean_if_any(months: [Amount?], found: Amount?) -> Bool {

@@ -43,14 +43,13 @@ pub fn measure(
 ) -> Measured {
   // The errors and biases don't depend on the future.
   claim result.model.errors.value == series.errors(design, projection.test, observed)
-  claim result.model.biases
-    == series.raw_biases(design, projection.test, observed, result.model.errors)
+  claim result.model.biases == series.biases(design, projection.test, observed, result.model.errors)
   claim result.is_of(design, observed, submission, projection)
 
   errors = Frozen.of(series.errors(design, projection.test, observed))
   Measured {
     submission,
-    model: Model { errors, biases: series.raw_biases(design, projection.test, observed, errors) },
+    model: Model { errors, biases: series.biases(design, projection.test, observed, errors) },
     changes: series.changes(design, projection.test, projection.future),
   }
 }
@@ -65,8 +64,8 @@ pub spec fn Measured.is_of(
   @submission == submission
     and series.errors(design, projection.test, observed) returns _
     and @model.errors.value == series.errors(design, projection.test, observed)
-    and series.raw_biases(design, projection.test, observed, @model.errors) returns _
-    and @model.biases == series.raw_biases(design, projection.test, observed, @model.errors)
+    and series.biases(design, projection.test, observed, @model.errors) returns _
+    and @model.biases == series.biases(design, projection.test, observed, @model.errors)
     and series.changes(design, projection.test, projection.future) returns _
     and @changes == series.changes(design, projection.test, projection.future)
 }

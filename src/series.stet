@@ -174,7 +174,7 @@ pub fn errors(design: Design, test: Series, observed: Series) -> Months {
     result.size == test.size * months and every region in 0..test.size {
       apart = differences(design, test[region], observed[region])
       every at in 0..months {
-        result[region * months + at]?.units == anomaly(apart, biases(design, apart), at)
+        result[region * months + at]?.units == anomaly(apart, offsets(design, apart), at)
       }
     }
   }
@@ -231,7 +231,7 @@ fn of_region(design: Design, errors: [Amount?], region: Int) -> [Amount?] {
 
 // How far a model's values are from the observations before any baseline is taken out, for each
 // region and then each calendar month. It counts just the months that have one of its `errors`.
-pub fn raw_biases(design: Design, test: Series, observed: Series, errors: [Amount?]) -> Months {
+pub fn biases(design: Design, test: Series, observed: Series, errors: [Amount?]) -> Months {
   claim result.size == 12 * test.size and every region in 0..test.size {
     apart = raw_differences(test[region], observed[region], of_region(design, errors, region))
     every month in 0..12 {
@@ -279,7 +279,7 @@ pub fn with_gaps_of(design: Design, errors: [Amount?], other: [Amount?]) -> Mont
   claim result.size == errors.size and every region in 0..design.regions.size {
     kept = in_common(design, errors, other, region)
     every at in 0..months {
-      result[region * months + at]?.units == anomaly(kept, biases(design, kept), at)
+      result[region * months + at]?.units == anomaly(kept, offsets(design, kept), at)
     }
   }
 
@@ -296,10 +296,8 @@ fn in_common(design: Design, errors: [Amount?], other: [Amount?], region: Int) -
     error == if other[start + at] is none { none } else { errors[start + at] }
   }
 
-  months = design.test_period.months()
-  List.filled_by(months, at => {
-    if other[region * months + at] is none { none } else { errors[region * months + at] }
-  })
+  (own, others) = (of_region(design, errors, region), of_region(design, other, region))
+  List.filled_by(own.size, at => if others[at] is none { none } else { own[at] })
 }
 
 // Two series with different gaps get their normals from different years, so they'd seem to differ
@@ -310,12 +308,12 @@ fn on_common_baseline(design: Design, apart: Series) -> Months {
     result.size == apart.size * months and every region in 0..apart.size {
       every at in 0..months {
         result[region * months + at]?.units
-          == anomaly(apart[region], biases(design, apart[region]), at)
+          == anomaly(apart[region], offsets(design, apart[region]), at)
       }
     }
   }
 
-  apart.flat_map(region => monthly.anomalies(region, biases(design, region)))
+  apart.flat_map(region => monthly.anomalies(region, offsets(design, region)))
 }
 
 spec fn anomaly(months: [Amount?], usual: Normals, at: Int) -> Int? {
@@ -392,12 +390,13 @@ fn normals(design: Design, test: [Amount?]) -> Normals {
   monthly.normals(within(test, design.test_period, design.baseline))
 }
 
-fn biases(design: Design, errors: [Amount?]) -> Normals {
+// What `on_common_baseline` takes out of one region's errors.
+fn offsets(design: Design, errors: [Amount?]) -> Normals {
   spec start = 12 * (design.baseline.first - design.test_period.first)
   spec end = 12 * (design.baseline.last + 1 - design.test_period.first)
-  claim result == monthly.biases(errors, errors[start..end])
+  claim result == monthly.offsets(errors, errors[start..end])
 
-  monthly.biases(errors, within(errors, design.test_period, design.baseline))
+  monthly.offsets(errors, within(errors, design.test_period, design.baseline))
 }
 
 // The months of `part`, out of those of `whole`.

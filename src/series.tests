@@ -80,8 +80,7 @@ test "a block's mean skips its gaps, stays in its region and rounds halves up" {
 test "a bias is measured as sent, in just the years in which its month has an error" {
   model = with_gaps(seasonal(3, at => 5_000 + 1_000 * (at / 12)), [24, 2, 14])
   observed = with_gaps(steady(3), [1])
-  found =
-    raw_biases(small_design(), [model], [observed], errors(small_design(), [model], [observed]))
+  found = biases(small_design(), [model], [observed], errors(small_design(), [model], [observed]))
 
   // Both have March 2002, but the model has no baseline for it.
   expect found[..4] == [some(5.5), some(6.5), none, some(6)] and found.size == 12
