@@ -2,7 +2,8 @@
 import error { Sentence }
 import server/http
 import ./design { Design }
-import ./series { Misfit, Projection, Sent, Series }
+import ./screening { Misfit }
+import ./series { Projection, Sent, Series }
 
 // Room for the most values that a design can ask for, even in indented JSON.
 pub const large_body = http.Options { max_body: 8 << 20, cpu: 2s }
@@ -12,21 +13,21 @@ type Part = test | future
 pub fn observations(design: Design, sent: Sent) -> Series {
   claim if succeeds { series.holds(design, result, sent) }
 
-  observed = in_part(:test, () => series.arrange_test(design, sent))
-  in_part(:test, () => series.check_plausible(design, design.test_period, observed))
+  observed = in_part(:test, () => screening.arrange_test(design, sent))
+  in_part(:test, () => screening.check_plausible(design, design.test_period, observed))
   observed
 }
 
 // The order of these steps decides which of several faults is reported (see NOTES.md).
 pub fn projection(design: Design, sent_test: Sent, sent_future: Sent) -> Projection {
-  test = in_part(:test, () => series.arrange_test(design, sent_test))
-  future = in_part(:future, () => series.arrange(design, design.future_period, sent_future))
-  in_part(:test, () => series.check_plausible(design, design.test_period, test))
-  in_part(:future, () => series.check_plausible(design, design.future_period, future))
-  in_part(:test, () => series.check_baseline(design, test))
-  in_part(:test, () => series.check_last_year(test))
-  in_part(:test, () => series.check_each_month(design, test))
-  in_part(:future, () => series.check_changes(design, test, future))
+  test = in_part(:test, () => screening.arrange_test(design, sent_test))
+  future = in_part(:future, () => screening.arrange(design, design.future_period, sent_future))
+  in_part(:test, () => screening.check_plausible(design, design.test_period, test))
+  in_part(:future, () => screening.check_plausible(design, design.future_period, future))
+  in_part(:test, () => screening.check_baseline(design, test))
+  in_part(:test, () => screening.check_last_year(test))
+  in_part(:test, () => screening.check_each_month(design, test))
+  in_part(:future, () => screening.check_changes(design, test, future))
   Projection { test, future }
 }
 

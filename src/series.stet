@@ -10,36 +10,6 @@ pub type Series = List<Months>
 
 pub data Projection { test: Series, future: Series }
 
-// `region` and `window` are positions in the design's lists, and January is `month` 1.
-pub type Misfit =
-  | unknown_region
-  | missing_region(region: Int)
-  | wrong_length(region: Int, months: Int)
-  | too_sparse(region: Int, needed: Int)
-  | implausible(region: Int, year: Int, month: Int)
-  | sparse_baseline(region: Int, needed: Int)
-  | ends_early(region: Int)
-  | sparse_month(region: Int, month: Int)
-  | implausible_change(region: Int, window: Int)
-
-// Fails unless every region is there, with a value or a null for every month of the period.
-pub fn arrange(design: Design, period: Years, sent: Sent) -> Series {
-  claim if succeeds { holds(design, result, sent) and fits(design, period, result) }
-
-  if sent.any((name, _) => not design.regions.any(known => known == name)) {
-    fail Misfit.unknown_region
-  }
-
-  var series = Series()
-  for region, name in design.regions {
-    readings = sent.get(name) else fail Misfit.missing_region(region)
-    if readings.size != period.months() { fail Misfit.wrong_length(region, period.months()) }
-    series.push(readings.map(reading => reading.map(value => Amount.units(value.units))))
-  }
-
-  series
-}
-
 // The series has just what was sent for each region, and a gap for each null.
 pub spec fn holds(design: Design, series: Series, sent: Sent) -> Bool {
   series.size == design.regions.size and every region, months in series {
@@ -53,94 +23,7 @@ pub spec fn fits(design: Design, period: Years, series: Series) -> Bool {
   series.size == design.regions.size and every months in series { months.size == period.months() }
 }
 
-// Fails with the earliest month that's out of bounds, in the first region that has one.
-pub fn check_plausible(design: Design, period: Years, series: Series) {
-  claim succeeds == is_plausible(design, series)
-
-  bounds = design.plausible else return
-  for region, months in series {
-    at = months.find_where(month => month is some(value) and not bounds.has(value)) else continue
-    fail Misfit.implausible(region, period.first + at / 12, 1 + at % 12)
-  }
-}
-
-// No value is outside the design's bounds, if it has any.
-pub spec fn is_plausible(design: Design, series: Series) -> Bool {
-  every months in series {
-    every month in months {
-      if design.plausible is some(bounds) and month is some(value) {
-        bounds.min.units <= value.units <= bounds.max.units
-      }
-    }
-  }
-}
-
-// A change is measured from the baseline months that its model has, so gaps there move it.
-pub fn check_baseline(design: Design, test: Series) {
-  claim succeeds == covers_baseline(design, test)
-
-  needed = months_needed(design, design.baseline)
-  for region, months in test {
-    baseline = within(months, design.test_period, design.baseline)
-    if baseline.filter_map(month => month).size < needed {
-      fail Misfit.sparse_baseline(region, needed)
-    }
-  }
-}
-
-// In each region, at least the design's percentage of the baseline's months are given.
-pub spec fn covers_baseline(design: Design, test: Series) -> Bool {
-  start = 12 * (design.baseline.first - design.test_period.first)
-  end = 12 * (design.baseline.last + 1 - design.test_period.first)
-  every months in test {
-    0 <= start <= end <= months.size
-      and 100 * monthly.given(months[start..end]).size
-        >= design.min_coverage_percent * (end - start)
-  }
-}
-
-// A model isn't scored on the months that it lacks, and one that drifts is at its worst at the end.
-pub fn check_last_year(test: Series) {
-  claim succeeds == reaches_last_year(test)
-
-  for region, months in test {
-    if months.last_items(12).all(month => month is none) { fail Misfit.ends_early(region) }
-  }
-}
-
-// Each region has a value in one of its last twelve months.
-pub spec fn reaches_last_year(test: Series) -> Bool {
-  every months in test {
-    any at in 0..months.size { at >= months.size - 12 and months[at] is not none }
-  }
-}
-
-// A calendar month with no normal would drop out of the future too, and so out of every change.
-pub fn check_each_month(design: Design, test: Series) {
-  require test.all(months => months.size == design.test_period.months())
-  claim succeeds == covers_each_month(design, test)
-
-  for region, months in test {
-    usual = normals(design, months)
-    for month in 0..12 {
-      if usual[month] is none { fail Misfit.sparse_month(region, month + 1) }
-    }
-  }
-}
-
-// In each region, each calendar month is given in at least half of the baseline's years.
-pub spec fn covers_each_month(design: Design, test: Series) -> Bool {
-  start = 12 * (design.baseline.first - design.test_period.first)
-  end = 12 * (design.baseline.last + 1 - design.test_period.first)
-  every months in test {
-    0 <= start <= end <= months.size and every month in 0..12 {
-      2 * monthly.given(monthly.in_each_year(months[start..end], month)).size
-        >= design.baseline.count()
-    }
-  }
-}
-
-// The reverse of `arrange`.
+// The reverse of `screening.arrange`.
 pub fn as_sent(design: Design, series: Series) -> Sent {
   var sent = Sent()
   for region, name in design.regions {
@@ -149,22 +32,6 @@ pub fn as_sent(design: Design, series: Series) -> Sent {
   }
 
   sent
-}
-
-// Like `arrange`, and also fails if a region has too few months left once it's on the baseline.
-pub fn arrange_test(design: Design, sent: Sent) -> Series {
-  claim if succeeds {
-    holds(design, result, sent) and fits(design, design.test_period, result)
-  }
-
-  series = arrange(design, design.test_period, sent)
-  needed = months_needed(design, design.test_period)
-  for region, months in series {
-    usable = monthly.anomalies(months, normals(design, months)).count(month => month is not none)
-    if usable < needed { fail Misfit.too_sparse(region, needed) }
-  }
-
-  series
 }
 
 // How a model differs from the observations on a common baseline, for one region after another.
@@ -347,28 +214,6 @@ pub fn changes(design: Design, test: Series, future: Series) -> List<List<Amount
   })
 }
 
-// Bounds can't tell that a future is on another scale than its test series, but its changes can.
-pub fn check_changes(design: Design, test: Series, future: Series) {
-  claim succeeds == changes_are_plausible(design, test, future)
-
-  limit = design.max_change else return
-  for region, by_window in changes(design, test, future) {
-    window =
-      by_window.find_where(change => change is some(value) and value.abs() > limit) else continue
-    fail Misfit.implausible_change(region, window)
-  }
-}
-
-// No change is further from 0 than the design's `max_change`, if it has one.
-pub spec fn changes_are_plausible(design: Design, test: Series, future: Series) -> Bool {
-  limit = design.max_change else return true
-  changes(design, test, future) returns _ and every by_window in changes(design, test, future) {
-    every change in by_window {
-      if change is some(value) { -limit.units <= value.units <= limit.units }
-    }
-  }
-}
-
 // The mean of the window's months that are given, if they're at least the design's percentage.
 spec fn is_change(design: Design, window: Years, anomalies: [Amount?], change: Amount?) -> Bool {
   start = 12 * (window.first - design.future_period.first)
@@ -382,7 +227,7 @@ spec fn is_change(design: Design, window: Years, anomalies: [Amount?], change: A
   }
 }
 
-fn normals(design: Design, test: [Amount?]) -> Normals {
+pub fn normals(design: Design, test: [Amount?]) -> Normals {
   spec start = 12 * (design.baseline.first - design.test_period.first)
   spec end = 12 * (design.baseline.last + 1 - design.test_period.first)
   claim result == monthly.normals(test[start..end])
@@ -400,22 +245,13 @@ fn offsets(design: Design, errors: [Amount?]) -> Normals {
 }
 
 // The months of `part`, out of those of `whole`.
-fn within(months: [Amount?], whole: Years, part: Years) -> [Amount?] {
+pub fn within(months: [Amount?], whole: Years, part: Years) -> [Amount?] {
   start = 12 * (part.first - whole.first)
   months[start..start + part.months()]
 }
 
-fn months_needed(design: Design, period: Years) -> Int {
+pub fn months_needed(design: Design, period: Years) -> Int {
   (period.months() * design.min_coverage_percent).ceil_div(100)
-}
-
-// With such a baseline, `changes` counts each month of the future that was sent.
-pub proof fn no_season_is_lost(design: Design, test: Series, future: Series, region: Size) {
-  require covers_each_month(design, test) and region < test.size == future.size
-  claim if normals(design, test[region]) returns usual
-      and monthly.anomalies(future[region], usual) returns counted {
-    every at, month in future[region] { (counted[at] is none) == (month is none) }
-  }
 }
 
 pub proof fn errors_ignore_climate(design: Design, other: Design, test: Series, observed: Series) {

@@ -7,6 +7,7 @@ import ./access
 import ./design { Design, Label }
 import ./families { Pair }
 import ./outcome { Published }
+import ./screening
 import ./series { Projection, Series }
 
 pub const max_studies_per_coordinator = 100
@@ -179,7 +180,7 @@ spec fn new_observations_are_sound(before: State, after: State) -> Bool {
   every id: Text {
     row = after.observations.row(id)
     if row != before.observations.row(id) and access.contents(row) is some(observed) {
-      after.studies.row(id) is some(study) and series.is_plausible(study.design, observed)
+      after.studies.row(id) is some(study) and screening.is_plausible(study.design, observed)
     }
   }
 }
@@ -189,12 +190,12 @@ spec fn new_projections_are_sound(before: State, after: State) -> Bool {
     row = after.projections.row(key)
     if row != before.projections.row(key) and access.contents(row) is some(sealed) {
       after.studies.row(key.0) is some(study)
-        and series.is_plausible(study.design, sealed.test)
-        and series.is_plausible(study.design, sealed.future)
-        and series.covers_baseline(study.design, sealed.test)
-        and series.reaches_last_year(sealed.test)
-        and series.covers_each_month(study.design, sealed.test)
-        and series.changes_are_plausible(study.design, sealed.test, sealed.future)
+        and screening.is_plausible(study.design, sealed.test)
+        and screening.is_plausible(study.design, sealed.future)
+        and screening.covers_baseline(study.design, sealed.test)
+        and screening.reaches_last_year(sealed.test)
+        and screening.covers_each_month(study.design, sealed.test)
+        and screening.changes_are_plausible(study.design, sealed.test, sealed.future)
     }
   }
 }
