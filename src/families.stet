@@ -1,8 +1,8 @@
 // Compares each two models, and groups those that are related.
 import graph
 import ./design { Amount, Correlation, Design }
+import ./model_errors
 import ./monthly { Months }
-import ./series
 
 // How a model differs from the observations. Weather is its own, but relatives share their biases.
 pub data Model { errors: Frozen<Months>, biases: Months }
@@ -189,7 +189,10 @@ fn Pearson.shown(self) -> Coefficient? {
 // compared as if each had the other's gaps too. That's slow, so it's skipped if they already do.
 fn error_correlation(left: [Amount?], right: [Amount?], design: Design) -> Pearson {
   if have_same_gaps(left, right) { return correlation(left, right) }
-  correlation(series.with_gaps_of(design, left, right), series.with_gaps_of(design, right, left))
+  correlation(
+    model_errors.with_gaps_of(design, left, right),
+    model_errors.with_gaps_of(design, right, left),
+  )
 }
 
 fn have_same_gaps(left: [Amount?], right: [Amount?]) -> Bool {
@@ -288,7 +291,7 @@ pub proof fn a_climate_only_adds(
   // Giving one model the other's gaps doesn't read the climate.
   (left, right) = (one.0.errors, one.1.errors)
   if left.size == right.size == design.regions.size * design.test_period.months() {
-    series.gaps_ignore_climate(design, with_climate, left, right)
-    series.gaps_ignore_climate(design, with_climate, right, left)  // And the other way round.
+    model_errors.gaps_ignore_climate(design, with_climate, left, right)
+    model_errors.gaps_ignore_climate(design, with_climate, right, left)  // And the other way round.
   }
 }

@@ -1,4 +1,5 @@
 import random
+import ./changes
 import ./design { ChangeLimit, Years }
 import ./draw
 import ./monthly { Months }
@@ -12,7 +13,7 @@ fn change_of(design: Design, test: Months, warming: [Int; 12] = [5_000; 12]) -> 
     return none
   }
 
-  change = series.changes(design, accepted.test, accepted.future)[0][0] else panic("it's whole")
+  change = changes.of(design, accepted.test, accepted.future)[0][0] else panic("it's whole")
   change.units
 }
 

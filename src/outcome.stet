@@ -2,8 +2,10 @@
 part proofs/outcome
 
 import server/store
+import ./changes
 import ./design { Amount, Design }
 import ./families { Model, Pair }
+import ./model_errors
 import ./ranges { Candidate, Member, Range }
 import ./series { Projection, Series }
 import ./shares
@@ -42,15 +44,16 @@ pub fn measure(
   projection: Projection,
 ) -> Measured {
   // The errors and biases don't depend on the future.
-  claim result.model.errors.value == series.errors(design, projection.test, observed)
-  claim result.model.biases == series.biases(design, projection.test, observed, result.model.errors)
+  claim result.model.errors.value == model_errors.of(design, projection.test, observed)
+  claim result.model.biases
+    == model_errors.biases(design, projection.test, observed, result.model.errors)
   claim result.is_of(design, observed, submission, projection)
 
-  errors = Frozen.of(series.errors(design, projection.test, observed))
+  errors = Frozen.of(model_errors.of(design, projection.test, observed))
   Measured {
     submission,
-    model: Model { errors, biases: series.biases(design, projection.test, observed, errors) },
-    changes: series.changes(design, projection.test, projection.future),
+    model: Model { errors, biases: model_errors.biases(design, projection.test, observed, errors) },
+    changes: changes.of(design, projection.test, projection.future),
   }
 }
 
@@ -62,12 +65,12 @@ pub spec fn Measured.is_of(
   projection: Projection,
 ) -> Bool {
   @submission == submission
-    and series.errors(design, projection.test, observed) returns _
-    and @model.errors.value == series.errors(design, projection.test, observed)
-    and series.biases(design, projection.test, observed, @model.errors) returns _
-    and @model.biases == series.biases(design, projection.test, observed, @model.errors)
-    and series.changes(design, projection.test, projection.future) returns _
-    and @changes == series.changes(design, projection.test, projection.future)
+    and model_errors.of(design, projection.test, observed) returns _
+    and @model.errors.value == model_errors.of(design, projection.test, observed)
+    and model_errors.biases(design, projection.test, observed, @model.errors) returns _
+    and @model.biases == model_errors.biases(design, projection.test, observed, @model.errors)
+    and changes.of(design, projection.test, projection.future) returns _
+    and @changes == changes.of(design, projection.test, projection.future)
 }
 
 pub fn assess(design: Design, measured: [Measured]) -> Findings {

@@ -2,6 +2,7 @@
 // refusals.
 part proofs/screening
 
+import ./changes
 import ./design { Amount, Design, Years }
 import ./monthly
 import ./series { Sent, Series }
@@ -147,7 +148,7 @@ pub fn check_changes(design: Design, test: Series, future: Series) {
   claim succeeds == changes_are_plausible(design, test, future)
 
   limit = design.max_change else return
-  for region, by_window in series.changes(design, test, future) {
+  for region, by_window in changes.of(design, test, future) {
     window =
       by_window.find_where(change => change is some(value) and value.abs() > limit) else continue
     fail Misfit.implausible_change(region, window)
@@ -157,8 +158,8 @@ pub fn check_changes(design: Design, test: Series, future: Series) {
 // No change is further from 0 than the design's `max_change`, if it has one.
 pub spec fn changes_are_plausible(design: Design, test: Series, future: Series) -> Bool {
   limit = design.max_change else return true
-  series.changes(design, test, future) returns _
-    and every by_window in series.changes(design, test, future) {
+  changes.of(design, test, future) returns _
+    and every by_window in changes.of(design, test, future) {
       every change in by_window {
         if change is some(value) { -limit.units <= value.units <= limit.units }
       }

@@ -4,8 +4,8 @@ part proofs/weights
 
 import ./design { Amount, Design, ErrorScale }
 import ./families { Model, Pair }
+import ./model_errors
 import ./monthly { Months }
-import ./series
 import ./shares
 
 pub type Weight = Decimal(9)
@@ -180,14 +180,14 @@ fn rate_distinct(design: Design, models: [Model]) -> Weighing {
 // The errors that a model's skill comes from. A block's mean has little of the weather left in it.
 fn scored(design: Design, errors: Frozen<Months>) -> Frozen<Months> {
   claim match design.climate {
-    some(climate) => result.value == series.by_block(design, climate.block_years, errors)
+    some(climate) => result.value == model_errors.by_block(design, climate.block_years, errors)
     none => result == errors
   }
 
   claim monthly.given(result).size == monthly.given(errors).size
 
   climate = design.climate else return errors
-  replaced = series.by_block(design, climate.block_years, errors)
+  replaced = model_errors.by_block(design, climate.block_years, errors)
   proof monthly.same_gaps_leave_as_many(errors, replaced)
   Frozen.of(replaced)
 }

@@ -92,7 +92,7 @@ pub proof fn a_climate_parts_nobody(
   prove every at, model in sealed {
     measured[at].model.errors == other_measured[at].model.errors
   } by {
-    series.errors_ignore_climate(design, with_climate, model.test, observed)
+    model_errors.errors_ignore_climate(design, with_climate, model.test, observed)
   }
 
   weights.a_climate_parts_nobody(

@@ -1,6 +1,6 @@
 part of screening
 
-// With such a baseline, `series.changes` counts each month of the future that was sent.
+// With such a baseline, `changes.of` counts each month of the future that was sent.
 pub proof fn no_season_is_lost(design: Design, test: Series, future: Series, region: Size) {
   require covers_each_month(design, test) and region < test.size == future.size
   claim if series.normals(design, test[region]) returns usual
