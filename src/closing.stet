@@ -9,7 +9,8 @@ import server/saved_state { Tx }
 import server/store
 import server/verbs { Verbs }
 import ./access
-import ./outcome { Findings, Measured, Published }
+import ./outcome { Findings, Measured }
+import ./published { Published }
 import ./series { Series }
 import ./state { database, State }
 import ./studies

@@ -5,6 +5,8 @@ import ./plain { Entries, is_rounded }
 import ./samples { seasonal, small_design, steady, with_gaps }
 import ./design { Climate, Years }
 import ./monthly { Months }
+import ./published { Published }
+import ./ranges { Member, Range }
 
 fn close(study: Entries) -> Outcome { findings(study).outcome }
 

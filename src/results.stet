@@ -7,7 +7,8 @@ import server/verbs { Verbs }
 import ./access
 import ./design { Amount, Design, Years }
 import ./families { Coefficient, Pair }
-import ./outcome { Outcome, Published }
+import ./outcome { Outcome }
+import ./published { Published }
 import ./ranges { Member, Spread }
 import ./state { database, Receipt, State }
 import ./weights { Weight }
@@ -77,18 +78,20 @@ pub fn of_study(state: State, id: Str) -> Results {
   claim if succeeds {
     state.studies.row(id) is some(study)
       and study.closed_at is not none
-      and state.outcomes.row(id) is some(saved)
-      and shows_ranges(result.ranges, study.design, saved, none)
+      and state.outcomes.row(id) is some(published)
+      and shows_ranges(result.ranges, study.design, published, none)
       and result.models.map(model => (model.submission, model.family, model.weight))
-        == saved.outcome.map(model => (model.submission, model.rating.family, model.rating.weight))
+        == published.outcome.map(
+          model => (model.submission, model.rating.family, model.rating.weight)
+        )
   }
 
   design = access.study(state, id).design
-  found = published(state, id)
+  published = published_of(state, id)
   Results {
-    models: model_views(state.receipts, id, found.outcome),
-    families: family_views(found.outcome),
-    ranges: range_views(design, found, none),
+    models: model_views(state.receipts, id, published.outcome),
+    families: family_views(published.outcome),
+    ranges: range_views(design, published, none),
   }
 }
 
@@ -96,35 +99,35 @@ pub fn without_family(state: State, id: Str, family: Int) -> ResultsWithout {
   claim if succeeds {
     state.studies.row(id) is some(study)
       and study.closed_at is not none
-      and state.outcomes.row(id) is some(saved)
-      and shows_ranges(result.ranges, study.design, saved, family)
+      and state.outcomes.row(id) is some(published)
+      and shows_ranges(result.ranges, study.design, published, family)
       and result.left_out.family == family
   }
 
   design = access.study(state, id).design
-  found = published(state, id)
-  families = family_views(found.outcome)
+  published = published_of(state, id)
+  families = family_views(published.outcome)
   left_out = families.first_where(view => view.family == family) else fail error.not_found()
-  ResultsWithout { left_out, ranges: range_views(design, found, family) }
+  ResultsWithout { left_out, ranges: range_views(design, published, family) }
 }
 
 pub fn pair_list(state: State, id: Str) -> PairList {
   claim if succeeds {
     state.is_closed(id)
-      and state.outcomes.row(id) is some(saved)
+      and state.outcomes.row(id) is some(published)
       and state.pairs.row(id) is some(compared)
       and result.pairs.size == compared.size
-      and every at, view in result.pairs { view.shows(compared[at], saved.outcome) }
+      and every at, view in result.pairs { view.shows(compared[at], published.outcome) }
   }
 
   _ = access.study(state, id)
-  assessed = published(state, id).outcome
+  outcome = published_of(state, id).outcome
   pairs = state.pairs.get(id)
     else fail error.conflict("The study was published before pairs were kept.", code: "no_pairs")
   PairList {
     pairs: pairs.map(pair => PairView {
-      a: assessed[pair.a].submission,
-      b: assessed[pair.b].submission,
+      a: outcome[pair.a].submission,
+      b: outcome[pair.b].submission,
       error_correlation: pair.likeness.error_correlation,
       bias_correlation: pair.likeness.bias_correlation,
       related: pair.likeness.related,
@@ -132,9 +135,9 @@ pub fn pair_list(state: State, id: Str) -> PairList {
   }
 }
 
-spec fn PairView.shows(self, pair: Pair, assessed: Outcome) -> Bool {
-  assessed.get(pair.a)?.submission == some(@a)
-    and assessed.get(pair.b)?.submission == some(@b)
+spec fn PairView.shows(self, pair: Pair, outcome: Outcome) -> Bool {
+  outcome.get(pair.a)?.submission == some(@a)
+    and outcome.get(pair.b)?.submission == some(@b)
     and @error_correlation == pair.likeness.error_correlation
     and @bias_correlation == pair.likeness.bias_correlation
     and @related == pair.likeness.related
@@ -145,19 +148,19 @@ spec fn PairView.shows(self, pair: Pair, assessed: Outcome) -> Bool {
 spec fn shows_ranges(
   views: [RangeView],
   design: Design,
-  saved: Published,
+  published: Published,
   left_out_family: Int?,
 ) -> Bool {
   views.size == design.regions.size * design.windows.size and every place, view in views {
     (region, window) = (place / design.windows.size, place % design.windows.size)
     design.regions.get(region) == some(view.region)
       and view.window == design.windows[window]
-      and saved.is_listed(view.submissions, region, window, left_out_family)
+      and published.is_listed(view.submissions, region, window, left_out_family)
       and ranges.is_spread(view.submissions, view.spread)
   }
 }
 
-fn published(state: State, id: Str) -> Published {
+fn published_of(state: State, id: Str) -> Published {
   if not state.is_closed(id) {
     fail error.conflict("The study hasn't closed.", code: "open")
   }
@@ -169,9 +172,9 @@ fn published(state: State, id: Str) -> Published {
 fn model_views(
   receipts: store.Table<(Text, Text), Receipt>,
   id: Str,
-  assessed: Outcome,
+  outcome: Outcome,
 ) -> List<ModelView> {
-  assessed.map(model => {
+  outcome.map(model => {
     receipt = receipts.get((id, model.submission)) else panic("a closed study keeps its receipts")
     ModelView {
       submission: model.submission,
@@ -181,31 +184,31 @@ fn model_views(
       weight: model.rating.weight,
       error: model.rating.error,
       months_compared: model.rating.months_compared,
-      copy_of: model.rating.copy_of.map(original => assessed[original].submission),
+      copy_of: model.rating.copy_of.map(original => outcome[original].submission),
     }
   })
 }
 
-fn family_views(assessed: Outcome) -> List<FamilyView> {
-  assessed.group_by(model => model.rating.family).map((family, members) => FamilyView {
+fn family_views(outcome: Outcome) -> List<FamilyView> {
+  outcome.group_by(model => model.rating.family).map((family, members) => FamilyView {
     family,
     weight: members.sum(model => model.rating.weight),
     submissions: members.map(model => model.submission),
   })
 }
 
-fn range_views(design: Design, saved: Published, left_out_family: Int?) -> List<RangeView> {
-  claim shows_ranges(result, design, saved, left_out_family)
+fn range_views(design: Design, published: Published, left_out_family: Int?) -> List<RangeView> {
+  claim shows_ranges(result, design, published, left_out_family)
 
   List.filled_by(design.regions.size * design.windows.size, place => {
     (region, window) = (place / design.windows.size, place % design.windows.size)
-    range = saved.range(region, window, left_out_family)
+    range = published.range(region, window, left_out_family)
     RangeView {
       region: design.regions[region],
       window: design.windows[window],
       spread: range.spread,
       shift: left_out_family.map(
-        _ => shift(saved.range(region, window, none).spread, range.spread)
+        _ => shift(published.range(region, window, none).spread, range.spread)
       ),
       submissions: range.members,
     }

@@ -6,7 +6,7 @@ import server/store
 import ./access
 import ./design { Design, Label }
 import ./families { Pair }
-import ./outcome { Published }
+import ./published { Published }
 import ./screening
 import ./series { Projection, Series }
 
