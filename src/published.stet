@@ -1,14 +1,14 @@
 // What's saved of a weighed study, and the ranges that follow from it.
 //
-// `Published.range` takes the range's weights from shares.stet, and has ranges.stet work out
+// `Published.range` takes the range's weights from range_weights.stet, and has ranges.stet work out
 // its numbers. results.stet puts it in the reply.
 part proofs/published
 
 import server/store
 import ./design { Amount }
 import ./outcome { Assessed, Outcome }
+import ./range_weights
 import ./ranges { Candidate, Member, Range }
-import ./shares
 import ./weights { Weight }
 
 // What a range does with a family that lacks some of its members there. Either the rest keep their
@@ -47,7 +47,7 @@ fn Published.weights_in(self, region: Int, window: Int) -> List<Weight> {
   own = @outcome.map(model => model.rating.weight)
   match @rule {
     :own_weights => own
-    :best_present => shares.in_range(
+    :best_present => range_weights.best_present(
       own,
       @outcome.map(model => model.rating.family),
       @outcome.map(model => model.changes[region][window] is not none),
@@ -93,8 +93,8 @@ spec fn Published.are_used(self, used: [Weight], region: Int, window: Int) -> Bo
   has_change = @outcome.map(model => change_of(model, region, window) is not none)
   match @rule {
     :own_weights => used == own
-    :best_present => shares.follow_range_rule(own, family, has_change, used)
-      and shares.no_family_gains(own, family, has_change, used)
+    :best_present => range_weights.follow_range_rule(own, family, has_change, used)
+      and range_weights.no_family_gains(own, family, has_change, used)
   }
 }
 

@@ -21,19 +21,3 @@ pub proof fn only_the_best_count(skills: [Int], family: [Int], best_skills: [Int
     prove all.map(at => best_skills[at]) == best_skills
   }
 }
-
-// Raising some of the shares by a unit adds at most a unit for each member.
-proof fn raised_by_one(shares: [Weight], raised: [Weight], present: [Int]) {
-  require shares.size == raised.size == present.size
-  require every at, own in present {
-    raised[at].units <= shares[at].units + if own > 0 { 1 } else { 0 }
-  }
-
-  claim raised.map(share => share.units).sum()
-    <= shares.sum(share => share.units) + present.count(own => own > 0)
-
-  if not shares.is_empty() {
-    last = shares.size - 1
-    raised_by_one(shares[..last], raised[..last], present[..last])
-  }
-}
