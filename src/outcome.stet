@@ -28,10 +28,6 @@ pub fn measure(
   submission: Str,
   projection: Projection,
 ) -> Measured {
-  // The errors and biases don't depend on the future.
-  claim result.model.errors.value == model_errors.of(design, projection.test, observed)
-  claim result.model.biases
-    == model_errors.biases(design, projection.test, observed, result.model.errors)
   claim result.is_of(design, observed, submission, projection)
 
   errors = Frozen.of(model_errors.of(design, projection.test, observed))
@@ -42,6 +38,7 @@ pub fn measure(
   }
 }
 
+// The errors and biases come from the test series alone. Only the changes depend on the future.
 pub spec fn Measured.is_of(
   self,
   design: Design,

@@ -15,36 +15,8 @@ pub data Spread is Json { low: Amount, median: Amount, high: Amount, mean: Amoun
 // With no members there's no spread, and not one of zeros.
 pub data Range { members: List<Member>, spread: Spread? }
 
+// `Published.range`, its one caller, claims just who is listed.
 pub fn combine(candidates: [Candidate], left_out_family: Int?) -> Range {
-  // It lists every submission that has a weight and a change and isn't left out, once, and no
-  // other.
-  claim every candidate in candidates {
-    if candidate.change is some(change)
-        and candidate.weight > 0
-        and left_out_family != some(candidate.family) {
-      result.members.has(Member {
-        submission: candidate.submission,
-        weight: candidate.weight,
-        change,
-      })
-    }
-  }
-
-  claim every member in result.members {
-    member.weight > 0 and any candidate in candidates {
-      candidate.submission == member.submission
-        and candidate.weight == member.weight
-        and candidate.change == some(member.change)
-        and left_out_family != some(candidate.family)
-    }
-  }
-
-  claim result.members.size == candidates.count(candidate => {
-    candidate.weight > 0
-      and candidate.change is not none
-      and left_out_family != some(candidate.family)
-  })
-
   // Its numbers are those of the submissions that it lists.
   claim is_spread(result.members, result.spread)
 
