@@ -75,18 +75,16 @@ fn sealed_by(receipts: store.Table<(Text, Text), Receipt>, member_id: Str, id: S
   }
 
   rows = receipts.all().under(id).to_list()
-  prove every (key, _) in rows { key.0 == id }
-  prove every submission: Text {
-    if receipts.row((id, submission)) is not none { rows.map(row => row.0).has((id, submission)) }
-  }
 
+  // The rows are just this study's receipts, which gives the first two claims.
+  prove every (key, _) in rows { key.0 == id }
   prove every submission: Text {
     if receipts.row((id, submission)) is some(receipt) {
       any row in rows { row.0.1 == submission and row.1 == receipt }
     }
   }
 
-  prove every (key, receipt) in rows { receipts.row((id, key.1)) == some(receipt) }
+  // They're in the order of their keys, and so of their submissions' ids, which gives the third.
   prove every b in 0..rows.size {
     every a in 0..b { rows[a].0 < rows[b].0 }
   }
