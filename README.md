@@ -1,35 +1,53 @@
 # Weighing Related Climate Models
 
-An HTTP service that gathers modeling centers' sealed projections and combines them, rewarding skill
-on withheld observations and discounting models that are near copies.
+This is an HTTP service that combines several climate models' projections into one range. Ten models
+built from shared code aren't ten independent opinions, so it doesn't just average them. It gives more
+weight to models that match observations which their makers haven't been shown, and it counts near
+copies as one.
+
+- A **study** is one such comparison. Its **design** fixes the regions, a past **test period**, a
+  **baseline** inside that period, a future period, and the **windows** of the future to report on.
+- The **coordinator** is the member who creates a study. They invite the centers, hold back the
+  observations of the test period, and close the study.
+- A **center** is a member who has been invited to send in models. A coordinator can't be a center of
+  their own study.
+- To **seal** a submission is to hand in one model's monthly values for the test period and the future.
+  Nobody else can read them, and nobody can edit them. Their center can withdraw them until closing.
+- A **family** is a group of models whose errors move together. It counts for no more than its best
+  member would alone.
+
+When a study closes, the service publishes each model's weight and family, a range of the projected
+change for each region and window, and how those ranges shift when a family is left out.
+
+## Starting the service
 
     stet build && tmp/main
 
-It listens on `HOST` and `PORT` (127.0.0.1:8080), and keeps its data in the folder `DATA` (data/).
-The largest study needs about 400 MB of memory while it's weighed. That takes under 10 seconds, or up
-to a minute if every model has gaps of its own. In such a study, a center with 20 submissions takes
-about 40 MB and up to a tenth of a second each time that it seals or lists its receipts.
+It listens on `HOST` and `PORT`, which default to 127.0.0.1 and 8080. It keeps its data in the folder
+`DATA`, which defaults to data/.
 
 Anyone who can reach the service can sign up and store studies, so **whoever runs it has to limit who
 can reach it.**
 
-A name may be an email address, but **an address is public and unchecked, like any name.** Anyone can
-sign up under one that's free, so ask a center what it signed up as before you invite it. **Two names
-can look alike,** as `ann` does with a Latin or a Cyrillic first letter.
+The largest study needs about 400 MB of memory while it's weighed. That takes under 10 seconds, or up
+to a minute if every model has gaps of its own. In such a study, a center with 20 submissions takes
+about 40 MB and up to a tenth of a second each time that it seals or lists its receipts.
 
-A token lasts 30 days, but an account's 21st login ends its least recently used token early. **A
-password can't be changed,** so whoever learns a center's can read its series for good.
+## Running a study
 
-## A whole study
+With the service running, paste this into sh or bash in another terminal. It needs curl 7.82 or later,
+and the names cora and ann have to be free. Cora is the coordinator, and Ann is a center.
 
 ```sh
 url=${URL:-http://127.0.0.1:8080}
 field() { sed "s/.*\"$1\":\"\([^\"]*\)\".*/\1/"; }
 join() { curl -s $url/join --json "{\"name\":\"$1\",\"password\":\"a long password\"}" | field token; }
 as() { token=$1; shift; curl -s -H "Authorization: Bearer $token" "$@"; echo; }
+results() { curl -sf --retry 30 --retry-all-errors --retry-delay 1 $study/results; echo; }
 cora=$(join cora)
 ann=$(join ann)
 
+# Cora fixes the design, invites Ann and hands in the observations.
 study=$url/studies/$(as $cora $url/studies --json '{
   "title": "Arctic warming", "unit": "K", "regions": ["arctic"], "half_skill_error": 1,
   "plausible": {"min": -50, "max": 50}, "max_change": 20,
@@ -40,50 +58,62 @@ as $cora $study/centers --json '{"name": "ann"}'
 as $cora -X PUT $study/observations --json '{"test": {"arctic":
   [0,0,0,0,0,0,0,0,0,0,0,0, 1,1,1,1,1,1,1,1,1,1,1,1]}}'
 
+# Ann seals three submissions, each with a test series and a future.
 seal() { as $ann $study/submissions --json \
   "{\"model\":\"$1\", \"test\":{\"arctic\":[$2]}, \"future\":{\"arctic\":[$3]}}"; }
 seal A      0,0,0,0,0,0,0,0,0,0,0,0,2,0,2,0,2,0,2,0,2,0,2,0 3,3,3,3,3,3,3,3,3,3,3,null
 seal A-copy 0,0,0,0,0,0,0,0,0,0,0,0,2,0,2,0,2,0,2,0,2,0,2,0 3,3,3,3,3,3,3,3,3,3,3,null
 seal B      0,0,0,0,0,0,0,0,0,0,0,0,3,3,3,3,3,3,3,3,3,3,3,3 6,6,6,6,6,6,6,6,6,6,6,6
 
+# Cora closes the study, and then anyone can read the results.
 as $cora -X POST $study/close
-sleep 1
-curl -s $study/results; echo
+results
 curl -s $study/results/without/1; echo
 ```
 
-A gets a weight of 0.615, its copy 0 and B 0.385. The range runs from 2.455 to 4.5 K, and without A's
-family its median rises by 2.045.
+A gets a weight of 0.615, its copy gets 0, and B gets 0.385. The range runs from 2.455 to 4.5 K, and
+without A's family its median rises by 2.045.
 
-## Repeated test series
+## The method
 
-It's easy to seal one test series twice, by picking the wrong file or by sending one historical run
-with two futures. The later submission then gets no weight, so its receipt warns of that at once.
-Above, A-copy's `repeats` is A's id:
+1. **Baseline.** Each series, in each region, has its own baseline mean for each calendar month
+   subtracted from it.
+2. **Errors.** A model's errors are its differences from the observations, over the test months that
+   both have, in all regions together. For this, both baseline means come from just the months that
+   both have. Its `error` is their root mean square, and its skill is
+   1 / (1 + (error / `half_skill_error`)²).
+3. **Copies.** A submission with just the same monthly errors as an earlier one gets no weight, whatever
+   its future.
+4. **Families.** Two models are related if their monthly errors correlate by `family_correlation`
+   (0.9 by default) or more. For that, they're compared as if each had the other's gaps too. Families
+   are the chains of related pairs. A family is weighed by its best member's skill, and its members
+   share that weight by skill. The weights add up to 1.
+5. **Ranges.** A model's change is the mean of its future in a window, measured from its baseline. For
+   each region and window, a range has the weighted 5th, 50th and 95th percentiles and mean of those
+   changes, and lists the submissions in it. A model with under `min_coverage_percent` of the window's
+   months is left out of that range. That setting is from 75 to 100, and is 80 by default.
+6. **Families in a range.** Where a range has only some of a family, the family counts as the best of
+   those would alone. That's its weight, times the largest weight among those, over the largest in the
+   family, and they share it by their weights. A range lists the weights that it used, which are the
+   models' own wherever their family is whole. The ranges without a family follow the same rule. A
+   study that an earlier version published keeps the ranges that it had.
 
-    {"id": "…", "center": "ann", "model": "A-copy", "sealed_at": "…", "repeats": "…"}
-
-`repeats` is the id of your earliest submission in the study that was sealed before this one, hasn't
-been withdrawn, and has the same test series, or null if there's none. Two are the same if each month
-of each region has the same number in both, or is null in both. Futures and observations play no part.
-It's worked out for each request, so a withdrawal can change it, and it's still shown after closing.
-
-It only warns: the submission is accepted, counted and weighed like any other. Until the study closes,
-you can withdraw it and seal the right file. If it's the later one's future that should count,
-withdraw the earlier one instead.
-
-**Null doesn't promise that a submission is no copy.** One that differs only by a bias, or in months
-that weren't observed, is found only at closing. So is one that repeats another center's series, since
-a warning would tell you what they had sealed. For the same reason, `repeats` is always null in the
-coordinator's list.
+**Unrelated ensemble means can become one family,** since their errors are mostly the observations' own
+weather.
 
 ## Comparing climates
 
 **Give the design a `climate` when the models are free runs,** each with weather of its own. That
 weather swamps the monthly errors, so without one, relatives look unrelated, and a model with no
-weather looks best. With one, skill comes from the mean errors of blocks of years, and models are also
-related by their regional and seasonal biases. Choose blocks that are long enough to average the
-weather out, such as `"climate": {"block_years": 10, "bias_correlation": 0.9}`.
+weather looks best. A `climate` changes the method in two ways.
+
+- **Skill comes from blocks of years.** The test period is cut into blocks of `block_years` from its
+  first year, and the last may be shorter. For a model's `error`, each month's error is replaced by the
+  mean of those in its region and block. Choose blocks that are long enough to average the weather
+  out, as in `"climate": {"block_years": 10, "bias_correlation": 0.9}`.
+- **Biases relate models too.** A model has a bias for each region and calendar month, which is the
+  mean of its value less the observation. Two models are also related if their biases correlate by
+  `bias_correlation` (0.9 by default) or more. A family's chain can have pairs of either kind.
 
 **Biases tell relatives apart only where there are several regions, and centers send raw values,** not
 anomalies or bias-corrected ones. The observations have to be raw too, or every model's bias is mostly
@@ -92,10 +122,8 @@ the climate itself, and they all look related.
 **With a `climate` and few regions, unrelated models become families by chance.** Thirty unrelated
 models made about twenty families with three regions, and thirty with eight.
 
-**Unrelated ensemble means can become one family,** with a `climate` or without, since their errors are
-mostly the observations' own weather.
-
-This goes on from the study above. Each value is a number for its region plus one for its year.
+This example goes on from the one above, in the same shell. Each value is a number for its region plus
+one for its year.
 
 ```sh
 series() {
@@ -121,14 +149,86 @@ seal Q '1 2 4' '-1 1 2 0'
 seal R '3 1 2' '0 0 1 1'
 
 as $cora -X POST $study/close
-sleep 1
-curl -s $study/results; echo
+results
 curl -s $study/results/pairs; echo
 ```
 
 P and Q are one family, with weights of 0.36 and 0.24, and R gets 0.4. The first pair says why:
 
     {"a": "…", "b": "…", "error_correlation": 0.000, "bias_correlation": 0.982, "related": true}
+
+## Sending series
+
+Periods are whole years. A series is a list with one entry for each month of its period, from January.
+An entry is a number within ±1,000,000 with at most three decimals, or `null` if the month is missing.
+A future may be all null.
+
+### What's refused
+
+A series that's refused gets 422 and one of these codes. The last four apply only to submissions, and
+not to the observations.
+
+| Code | Why |
+|-|-|
+| `unknown_region`, `missing_region` | The regions aren't those of the design. |
+| `wrong_length` | A series doesn't have one entry for each month of its period. |
+| `too_sparse` | A region's test series has under `min_coverage_percent` of its months. |
+| `implausible` | A value is outside the design's `plausible` bounds, which allow both ends. The message names the first such value's part, region and month. |
+| `sparse_baseline` | A region has under `min_coverage_percent` of the baseline's months. |
+| `ends_early` | A region's test series is null throughout the test period's last year. |
+| `sparse_month` | In some region, a calendar month is given in under half of the baseline's years. It would have no baseline mean, and so drop out of every change. The message names the first such month. |
+| `implausible_change` | A change is further from 0 than the design's `max_change`. The message names the first such region and window, and gives no value. A window with no change isn't checked. |
+
+Historical runs often end in 2014. If the test period goes on later, **continue such a run with its
+scenario,** or it gets `ends_early`.
+
+### What isn't caught
+
+- A design may give `plausible` bounds, which catch a fill value such as -999. **A fill value inside
+  the bounds is still read as data,** and so is one in a study that has none, so send `null` in its
+  place.
+- A design may give `max_change`, which catches a future on another scale than its test series, such as
+  Celsius after kelvins. **Without `max_change`, nothing checks a change.**
+- **The gaps that are allowed in a baseline can move a change.** A model that warms 0.02 K a year, and
+  lacks the first 6 of 30 baseline years, seems to warm by 0.06 K less. A coverage of 100 rules that out.
+- **With a two-year baseline, a gap there makes that month's error 0 in the other year.**
+- **Gaps in a test series can raise a weight,** since a model isn't scored on the months that it lacks.
+- **A future's own gaps can drop a season.** One that lacks every January and February has 83% of its
+  months, and its change comes from the other ten.
+
+### Sealing the same series twice
+
+It's easy to seal one test series twice, by picking the wrong file or by sending one historical run
+with two futures. The later submission then gets no weight, so its receipt warns of that at once. In
+the first example, A-copy's `repeats` is A's id:
+
+    {"id": "…", "center": "ann", "model": "A-copy", "sealed_at": "…", "repeats": "…"}
+
+`repeats` is the id of your earliest submission in the study that was sealed before this one, hasn't
+been withdrawn, and has the same test series, or null if there's none. Two are the same if each month
+of each region has the same number in both, or is null in both. Futures and observations play no part.
+It's worked out for each request, so a withdrawal can change it, and it's still shown after closing.
+
+It only warns: the submission is accepted, counted and weighed like any other. Until the study closes,
+you can withdraw it and seal the right file. If it's the later one's future that should count,
+withdraw the earlier one instead.
+
+**Null doesn't promise that a submission is no copy.** One that differs only by a bias, or in months
+that weren't observed, is found only at closing. So is one that repeats another center's series, since
+a warning would tell you what they had sealed. For the same reason, `repeats` is always null in the
+coordinator's list.
+
+A seal that's retried with the same `idempotency-key` header gets its first reply, with `repeats` as it
+was then. So **sealing again under a used key, after a withdrawal, says 201 and stores nothing.**
+
+## Accounts
+
+A name may be an email address, but **an address is public and unchecked, like any name.** Anyone can
+sign up under one that's free, so ask a center what it signed up as before you invite it. **Two names
+can look alike,** as `ann` does with a Latin or a Cyrillic first letter.
+
+A token lasts 30 days, but an account's 21st login ends its least recently used token early. **A
+password can't be changed,** so whoever learns a center's can read its series for good.
 
 ## Routes
 
@@ -147,69 +247,11 @@ P and Q are one family, with weights of 0.36 and 0.24, and R gets 0.4. The first
 | `GET /studies/:id/results/without/:family` | anyone | The ranges without that family, and each one's `shift` |
 | `GET /studies/:id/results/pairs` | anyone | For each two submissions that aren't copies, their correlations and whether they're `related`. A correlation is null if there's none, as of biases in a study with no `climate` |
 
-Periods are whole years. A series is a list with one entry for each month of its period, from
-January: a number within ±1,000,000 with at most three decimals, or `null` if the month is missing.
-
-A design may give `plausible` bounds, which catch a fill value such as -999. They hold for every
-month of the observations and of a submission's test and future series, and both ends are allowed. A
-request with a value outside them gets 422 `implausible`, which names the first one's part, region
-and month. **A fill value inside the bounds is still read as data,** and so is one in a study that
-has none, so send `null` in its place.
-
-A design may also give `max_change`, which catches a future on another scale than its test series, such
-as Celsius after kelvins. A submission gets 422 `implausible_change` if its change in any region and
-window is further than that from 0. The message names the first such region and window, and gives no
-value. A window in which it has no change isn't checked. **Without `max_change`, nothing checks a
-change.**
-
-A submission gets 422 `sparse_baseline` unless each region has `min_coverage_percent` (80 by default)
-of the baseline's months. That isn't asked of the observations. **The gaps that are still allowed can
-move a change:** a model that warms 0.02 K a year, and lacks the first 6 of 30 baseline years, seems
-to warm by 0.06 K less. A coverage of 100 rules that out.
-
-**With a two-year baseline, a gap there makes that month's error 0 in the other year.**
-
-**Sealing again under a used `idempotency-key`, after a withdrawal, says 201 and stores nothing.**
-
-A submission gets 422 `ends_early` if a region's test series is null throughout the test period's last
-year. Historical runs often end in 2014, so **continue such a run with its scenario** to the end of the
-test period. **Other gaps can still raise a weight,** since a model isn't scored on the months that it
-lacks.
-
-A submission gets 422 `sparse_month` unless, in each region, every calendar month is given in at least
-half of the baseline's years. The message names the first month that isn't, which would have no
-baseline and so drop out of every change. **A future's own gaps can still drop a season:** one that
-lacks every January and February has 83% of its months, and its change comes from the other ten.
-
-## The method
-
-1. **Baseline.** Each series, in each region, has its own baseline mean for each calendar month
-   subtracted from it.
-2. **Errors.** A model's errors are its differences from the observations, over the test months that
-   both have, in all regions together. For this, both baseline means come from just the months that
-   both have. Its `error` is their root mean square, and its skill is
-   1 / (1 + (error / `half_skill_error`)²). With a `climate`, the test period is cut into blocks of
-   `block_years` from its first year, and the last may be shorter. For `error`, each month's is then
-   replaced by the mean of those in its region and block.
-3. **Copies.** A submission with just the same monthly errors as an earlier one gets no weight.
-4. **Families.** Two models are related if their monthly errors correlate by `family_correlation`
-   (0.9 by default) or more. For that, they're compared as if each had the other's gaps too. With a
-   `climate`, they're also related if their biases correlate by `bias_correlation` (0.9 by default) or
-   more. A model has a bias for each region and calendar month, which is the mean of its value less
-   the observation. Families are the chains of related pairs, of either kind. A family is weighed by
-   its best member's skill, and its members share that weight by skill. The weights add up to 1.
-5. **Ranges.** For each region and window, a range has the weighted 5th, 50th and 95th percentiles
-   and mean of the models' changes from the baseline, and lists the submissions in it. One with under
-   `min_coverage_percent` of the window's months is left out of that range. Where that leaves only some
-   of a family, it counts as the best of those would alone: its weight, times the largest weight among
-   those, over the largest in the family. They share that by their weights. A range lists the weights
-   that it used, which are the models' own wherever their family is whole. The ranges without a family
-   follow the same rule. A study that an earlier version published keeps the ranges that it had.
-
 ## What's proved, and what's tested
 
-The numbers are those of the rules in NOTES.md. The proofs hold for every design, with a `climate` or
-without. They trust Stet's store, and don't rule out a crash.
+What's proved holds for every input, and what's only tested has been tried on some. The proofs hold for
+every design, with a `climate` or without. They trust Stet's store, and don't rule out a crash. To run
+them and the tests, use `stet prove --thorough` and then `stet test --thorough --scripts`.
 
 **The steps that join the proved parts are only tested,** for all of the rules:
 - A route acts for its real caller, accepts a sound request, and stores what it accepted.
@@ -217,7 +259,7 @@ without. They trust Stet's store, and don't rule out a crash.
   observations, and saves what it worked out.
 - Requests and replies are read and written correctly as JSON.
 
-The rules:
+The numbers below are those of the rules in NOTES.md.
 
 1. **Copies.** Proved: a submission with exactly an earlier one's test series gets no weight, and
    changes nobody else's. Only tested: that it moves no range and no pair. For near copies, see rule 7.
@@ -261,14 +303,14 @@ The rules:
 
    Proved, of a study that this version saves: a range's weights follow the method's formula, and a
    whole family's are exactly its models' own. No family has more than the formula gives it, but for a
-   billionth for each member. Only tested: that closing saves a study under this rule, and that the
-   formula gives what the best member would get if it alone had been sealed.
+   billionth for each member. Only tested: that closing saves a study so that this formula applies, and
+   that it gives what the best member would get if it alone had been sealed.
 8. **Bounds.** Proved: no series is stored with a value outside its study's bounds, and the bounds
    refuse no other series. No submission is stored with a change past its study's `max_change`, and
    that refuses no other. Accepted observations have just the values that were sent. Only tested: which
    of several faults is reported, and which value, region, month or window a refusal names.
 9. **Refusals.** Only tested: a refused series leaves the receipts and observations as they were.
-10. **Old studies.** Only tested, on nine studies that four earlier versions stored.
+10. **Old studies.** Only tested, on ten studies that five earlier versions stored.
 11. **Pairs.** Proved: there's one pair for each two submissions that aren't copies, in order. The
     families are exactly the chains of the related pairs, with each copy in its original's family. The
     route shows just the saved pairs, under their submissions' ids. Only tested: a pair's correlations.
@@ -277,11 +319,11 @@ The rules:
     weather, on made-up runs.
 13. **Repeats.** Proved: on your own receipts, `repeats` names the first of your earlier submissions
     that has the same test series and isn't withdrawn, or is null if there's none. On anyone else's
-    it's null. A submission whose receipt names another gets no weight. A seal that's retried with the
-    same `idempotency-key` gets its first reply, whose `repeats` may be out of date.
-    Only tested: studies with repeats get the same results as before there were warnings.
+    it's null. A submission whose receipt names another gets no weight. Only tested: that a warning
+    changes no result, and that a seal that's retried with the same `idempotency-key` gets its first
+    reply. That reply's `repeats` may be out of date.
 14. **Invitations.** Only tested, on drawn names: whoever can sign up under a name can be invited by it.
 
 The tests compare random studies, with every setting varied, with a plain version of the method, both
-directly and through the server. Also only tested: quotas, races with closing, crashes and disk faults,
-and the largest study, on the built server.
+directly and through the server. Logging in and out, quotas, races with closing, crashes and disk faults
+are also only tested. The largest study and this page's two examples are run against the built server.

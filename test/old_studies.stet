@@ -151,9 +151,23 @@ fn check_ranges_are_kept(id: Str) {
   }
 }
 
+// This is from when `Published` was declared in outcome.stet. It has README.md's first study,
+// published with A, B and a near copy of A that has no future.
+const before_tidying = embed "stored-before-tidying/"
+
+fn check_before_tidying() {
+  check_results("06649b9efab57836944da6e0699ad323", [
+    `"model":"A","family":1,"weight":0.307691125,`,
+    `"spread":{"low":2.455,"median":2.455,"high":4.500,"mean":3.242}`,
+    `"weight":0.615372003,"change":2.455}`,
+    `"weight":0.384607503,"change":4.500}`,
+  ])
+}
+
 fn main() {
   with_data(before_bounds, check_before_bounds)
   with_data(before_pairs, check_before_pairs)
   with_data(before_repeats, check_before_repeats)
   with_data(before_family_parts, check_before_family_parts)
+  with_data(before_tidying, check_before_tidying)
 }

@@ -1,0 +1,2 @@
+
+1739978855 15136 22 2 10392
