@@ -14,13 +14,13 @@ Each holds with a design's `climate` or without, and of the pairs as of the othe
    of my values until the study has closed.
 6. What I sealed is what's weighed. Nobody else can change or withdraw it, and once a study has
    closed, neither its inputs nor its results change.
-7. A family of near copies counts for no more than its best member would alone. In a range, that's its
-   best member in that range, but for rounding, and but for ranges that rule 10 keeps.
+7. A family of near copies counts for no more than its best member would alone. In a range, that means
+   its best member there, to within rounding. Ranges that were published earlier stay (rule 10).
 8. Where a design has bounds, no value outside them is ever stored or weighed, nor turned into a gap
    or another number.
 9. A refused request changes nothing.
 10. Studies that an earlier version stored still open. What was sealed in them is weighed as before,
-    and published results stay as they are.
+    even if it couldn't be sealed again, and published results stay as they are.
 11. The published families are exactly the chains of the published related pairs, with each copy in
     its original's family.
 12. Giving `climate` never parts two models that would be one family without it.
@@ -29,56 +29,50 @@ Each holds with a design's `climate` or without, and of the pairs as of the othe
 14. Whoever can sign up under a name can be invited by it.
 
 ## Other rules
+These are the ones that neither SPEC.md nor README.md gives.
+
+### Designs and limits
 - A design has up to 60 regions and 10 windows, and asks for at most 200,000 values in a submission.
   Its baseline is two years or more inside the test period, and its future comes after that period.
-- A design's `plausible` needs both ends. Each is a number that a series could hold, and `min` is
-  below `max`. It's shown as null if none was given.
-- A design's `climate` needs `block_years`, a whole number from 1 to half of the test period's years.
-  Its `bias_correlation`, like `family_correlation`, is above 0 and at most 1, with up to three
-  decimals. It's shown as null if none was given.
-- A design's `max_change` is a number above 0 that a series could hold. It's shown as null if none was
-  given. A change is compared with it as it would be published, to three decimals, and may equal it.
-  A copy's changes are checked too, though it goes into no range.
-- A submission's last refusals are `implausible`, `sparse_baseline`, `ends_early`, `sparse_month` and
-  `implausible_change`, in that order. Each is tried in every region before the next, and names the
-  first region that fails it. Only the first applies to observations.
-- `implausible` names the first value that's out of bounds: test before future, then regions in the
-  design's order, then the earliest month. Its year has four digits.
+- A design's `plausible`, `climate` and `max_change` are each shown as null if none was given.
+- `plausible` needs both ends. Each is a number that a series could hold, and `min` is below `max`.
+- `climate` needs `block_years`, a whole number from 1 to half of the test period's years. Its
+  `bias_correlation`, like `family_correlation`, is above 0 and at most 1, with up to three decimals.
+- `max_change` is a number above 0 that a series could hold. A change is compared with it as it would
+  be published, to three decimals. A copy's changes are checked too, though it goes into no range.
 - A coordinator has up to 100 studies. A study has up to 100 centers and 100 submissions, of which
   one center may have 20. Copies count toward those.
 - Titles, units, regions' names and models' names have up to 200 bytes.
-- Signing up is open to anyone, under any name that's free.
+
+### Members
 - Accounts and studies can't be deleted, and an invitation can't be taken back.
-- A coordinator can't be one of their own study's centers. Nothing can tell if they use a second
-  account, which is why centers' names are public.
 - Centers are invited and named in public, so the method needn't withstand one that games it, as with
-  noisy copies, many near copies, or blends that chain two families into one.
-- Decided: the pairs stay as they are, and don't break rule 5. A center that seals a model with a huge
-  error in one month can read from its pairs, after closing, roughly what each other model's error was
-  in that month, and likewise for a bias. Its 20 submissions give some 20 such numbers for each model.
-  That counts as gaming.
+  noisy copies, many near copies, or blends that chain two families into one. Nothing can tell if a
+  coordinator takes part through a second account.
+- Reading the pairs for another model's errors counts as gaming too, and doesn't break rule 5. A center
+  that seals a model with a huge error in one month can read from its pairs, after closing, roughly
+  what each other model's error was in that month, and likewise for a bias. Its 20 submissions give
+  some 20 such numbers for each model.
 - Series stay private after closing. Outsiders can recompute the ranges, but not the weights.
-- Observations can be replaced until closing. Closing needs them and one submission, and has no
-  deadline.
+
+### Sealing and closing
 - A center can't have two submissions with one model name. To correct one, it withdraws it and seals
   again, which puts it last in the order of sealing.
-- A receipt's `repeats` is the earliest of its center's submissions in the study that was sealed
-  before it, hasn't been withdrawn, and has the same test series. The coordinator sees null.
-- Decided: `repeats` names only the reader's own submissions, before and after closing. Looking
-  further would break rule 5, since a center could seal a guess, learn that it's another's series, and
-  withdraw it unseen. So a center isn't warned when it repeats another center's series.
-- A seal that's retried with the same `idempotency-key` gets its first reply, with `repeats` as it was
-  then.
-- A calendar month has a baseline mean only if it's given in at least half of the baseline's years.
-  Otherwise that month counts as missing in every year of the series.
+- A seal is refused first for its caller (`not_invited`), then for a study that has `closed`, then for
+  its name (`already_sealed`) or a quota, and only then for its series.
+- A submission's last refusals are `implausible`, `sparse_baseline`, `ends_early`, `sparse_month` and
+  `implausible_change`, in that order. Each is tried in every region before the next, and names the
+  first region that fails it. `sparse_baseline` also gives the months needed, rounded up.
+- `implausible` names the first value that's out of bounds: test before future, then regions in the
+  design's order, then the earliest month. Its year has four digits.
+- Observations can be replaced until closing. Closing needs them and one submission, and has no
+  deadline.
+
+### Weighing
 - When two series are compared and no baseline year has a calendar month in both, all the test years
   that do stand in for that month's baseline.
-- A test series, observed or modeled, is refused unless each region has `min_coverage_percent` (75
-  to 100) of its months. A future series may be all null.
-- `sparse_baseline` names the first region that falls short, and the months needed, rounded up.
-- A submission that an earlier version accepted is still weighed, even if it couldn't be sealed again.
 - Regions count alike, month for month, whatever their area. A model has one weight for all of them.
-- Decided: errors that never vary in the months that two models share have no correlation, so their
+- Errors that never vary in the months that two models share have no correlation, so their
   pair shows null. Their errors then relate the two only if that's so of both, so a pair can be
   `related` with no correlation to show for it.
 - A bias comes from the values as they were sent, in just the test years in which its month has an
@@ -88,11 +82,15 @@ Each holds with a design's `climate` or without, and of the pairs as of the othe
   related is decided before that, and a correlation within a billionth of its threshold reaches it.
 - Pairs are in the order of sealing, by `a` and then `b`, and `a` was sealed first. Their refusals
   are those of the results, and then 409 `no_pairs` for a study that was published before pairs were.
-- A later submission with an earlier one's test period is a copy with weight 0, whatever its future.
-  So is one that differs only by a bias, or in months that weren't observed.
 - Copies are found from the monthly errors, even with `climate`. A copy is in no pair, and its own
   bias relates it to nothing.
-- A copy is listed in its original's family. Families are numbered in the order of first sealing.
+- Families are numbered in the order of first sealing.
+- Means, including blocks' and biases, are rounded to three decimals, with halves going up, and
+  skills up to fifteen. Weights have nine: each family's is rounded first, and then its members'
+  shares of that. A model whose weight rounds to 0 goes into no range. Errors of over about 30
+  million times `half_skill_error` all tie.
+
+### Ranges
 - A range treats the weights that it lists as relative to each other, so they needn't add up to 1. A
   range with no submissions has a null `spread`.
 - Where a family lacks some of its members, its part of the range is rounded down to nine decimals,
@@ -105,7 +103,3 @@ Each holds with a design's `climate` or without, and of the pairs as of the othe
 - A percentile is always one submission's change: the smallest with that share of the weight at or
   below it. Where equal models would split just there, the rounding of their weights decides, and
   that favors those sealed first.
-- Means, including blocks' and biases, are rounded to three decimals, with halves going up, and
-  skills up to fifteen. Weights have nine: each family's is rounded first, and then its members'
-  shares of that. A model whose weight rounds to 0 goes into no range. Errors of over about 30
-  million times `half_skill_error` all tie.
