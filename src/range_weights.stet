@@ -45,6 +45,8 @@ fn thinned_families(own: [Weight], present: [Weight], family: [Int]) -> List<Int
   }
 
   lacking = List.filled_by(own.size, at => at).filter(at => present[at] != own[at])
+
+  // The filter misses nobody, which gives the first claim.
   prove every at in 0..own.size {
     if present[at] != own[at] { lacking.has(at) }
   }
@@ -66,10 +68,10 @@ fn share_out(all: [Int], present: [Int]) -> List<Weight> {
   claim are_shared_out(all, present, result)
   claim is_within_best(all, present, result.map(share => share.units))
 
-  (best, best_present) = (all.max() else 0, present.max() else 0)
-  prove best == largest(all) and best_present == largest(present)  // These are the claims' terms.
-  if best_present == 0 { return List.filled(present.size, Weight.units(0)) }
-  part = Weight.units(all.sum() * best_present / best)
+  (best, best_there) = (all.max() else 0, present.max() else 0)
+  prove best == largest(all) and best_there == largest(present)  // These are the claims' terms.
+  if best_there == 0 { return List.filled(present.size, Weight.units(0)) }
+  part = Weight.units(all.sum() * best_there / best)
   rounded = shares.split(part, present)
 
   // A share that rounded to 0 gets one unit, so that rounding takes nobody out of a range.
@@ -80,7 +82,7 @@ fn share_out(all: [Int], present: [Int]) -> List<Weight> {
   // Raising adds at most a unit for each member to the part, which was itself rounded down.
   proof raised_by_one(rounded, raised, present)
   prove raised.map(share => share.units).sum() - present.count(units => units > 0) <= part.units
-  prove part.units * best <= all.sum() * best_present
+  prove part.units * best <= all.sum() * best_there
   raised
 }
 
