@@ -9,8 +9,8 @@ import ../samples {
 }
 import ../series { Projection }
 import ./stage {
-  Cast, Study, column, create_study, expect_refusal, invite, observations_body, observe, publish,
-  seal, set_up,
+  Cast, column, create_study, expect_refusal, invite, observations_body, observe, publish, seal,
+  set_up,
 }
 
 with scenarios
